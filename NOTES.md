@@ -1,0 +1,14 @@
+# Notes
+
+## Open questions
+- **What is a statement's version?** Here it's the result's name with its exact wording. So putting the old words back brings back the proofs written for them, and mending a typo sends proofs for another look.
+- **Who wins when coauthors reword one statement while apart?** Nobody. It's disputed, both wordings are shown, and neither is current until someone states it again.
+- **Is a proof circular if its result has another, sound proof?** Yes, if it can't be read without that result. It's suspended, and the result keeps its checkmark.
+
+## Rules that must always hold
+1. A result has a checkmark only through a chain of current proofs that ends in assumptions and has no circle. Reading the list from the top, I never meet a result before what it uses.
+2. Changing a statement unsettles exactly the results left without another valid proof.
+3. A suspended proof is kept, and counts again as soon as its support is back.
+4. Every proof that doesn't count is listed, with the true reason.
+5. Laptops that have the same edits show the same paper, whatever order those came in. Laptops that can reach each other end up with the same edits.
+6. Once my laptop has taken my edit, no crash or network fault loses it, and nobody overwrites it without having seen it.
