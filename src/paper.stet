@@ -1,0 +1,27 @@
+// A paper as one laptop sees it at one moment: its statements, and all of their proofs.
+
+// One version of a result's statement. The wording itself identifies the version, so coauthors who
+// type the same words agree, and going back to old words goes back to the old version.
+pub data Version { name: Text, wording: Text }
+
+pub data Proof { author: Text, label: Text, proves: Version, premises: List<Version> }
+
+// One of the wordings that coauthors gave a statement without seeing each other's.
+pub data Rival { author: Text, wording: Text }
+
+pub type Statement = assumed(Text) | stated(Text) | disputed(List<Rival>)
+
+pub data Paper { statements: Map<Text, Statement> = Map(), proofs: List<Proof> = [] }
+
+// Whether the statement reads this way now. A disputed statement has no current version.
+pub fn Paper.has_version(self, version: Version) -> Bool {
+  match @statements.get(version.name) {
+    some(:assumed(wording)) | some(:stated(wording)) => wording == version.wording
+    some(:disputed(_)) | none => false
+  }
+}
+
+// Whether what the proof proves, and all that it uses, still read as they did when it was written.
+pub fn Paper.is_current(self, argument: Proof) -> Bool {
+  @has_version(argument.proves) and argument.premises.all(premise => @has_version(premise))
+}
