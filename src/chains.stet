@@ -1,10 +1,60 @@
 // Works out which of a paper's results follow from its assumptions.
-import ./paper { Paper }
+import ./paper { Paper, Proof, Version }
+
+part proofs/chains
 
 // Why a result is established. A proof is given by its position among the paper's.
 pub type Basis = assumption | proved_by(Size)
 
 pub data Step { name: Text, basis: Basis }
+
+// The claims' own definitions, which share nothing with the code that they judge.
+pub spec fn reads_as(paper: Paper, version: Version) -> Bool {
+  paper.statements.get(version.name) == :assumed(version.wording)
+    or paper.statements.get(version.name) == :stated(version.wording)
+}
+
+pub spec fn is_up_to_date(paper: Paper, argument: Proof) -> Bool {
+  reads_as(paper, argument.proves)
+    and every premise in argument.premises { reads_as(paper, premise) }
+}
+
+pub spec fn lists(steps: [Step], name: Str) -> Bool {
+  any step in steps { step.name == name }
+}
+
+pub spec fn is_justified(paper: Paper, earlier: [Step], step: Step) -> Bool {
+  match step.basis {
+    :assumption => paper.statements.get(step.name) is some(:assumed(_))
+    :proved_by(position) => paper.proofs.get(position) is some(argument)
+      and argument.proves.name == step.name
+      and is_up_to_date(paper, argument)
+      and every premise in argument.premises { lists(earlier, premise.name) }
+  }
+}
+
+// This lets a claim range over lists of steps of any length.
+pub spec data Chain { steps: List<Step> }
+
+// Each step rests only on earlier ones, so a chain has no circle.
+pub spec fn is_chain(paper: Paper, steps: [Step]) -> Bool {
+  every at in 0..steps.size { is_justified(paper, steps[..at], steps[at]) }
+}
+
+pub spec fn has_assumptions(paper: Paper, steps: [Step]) -> Bool {
+  every name, statement in paper.statements {
+    if statement is :assumed(_) { lists(steps, name) }
+  }
+}
+
+pub spec fn is_closed(paper: Paper, steps: [Step]) -> Bool {
+  every argument in paper.proofs {
+    if is_up_to_date(paper, argument)
+        and every premise in argument.premises { lists(steps, premise.name) } {
+      lists(steps, argument.proves.name)
+    }
+  }
+}
 
 // A proof whose first `met` premises are known to be established.
 data Attempt { position: Size, met: Size }
@@ -15,11 +65,37 @@ data Attempt { position: Size, met: Size }
 // established, so the time is linear in the size of the paper. Proofs in a circle just keep
 // waiting.
 pub fn reading_order(paper: Paper) -> List<Step> {
+  // Nothing is listed without a chain, and nothing that has a chain is left out.
+  claim is_chain(paper, result)
+  claim every chain: Chain {
+    if is_chain(paper, chain.steps) {
+      every step in chain.steps { lists(result, step.name) }
+    }
+  }
+
+  // A current proof counts whenever all that it uses is established.
+  claim has_assumptions(paper, result) and is_closed(paper, result)
+  claim terminates
+
   var steps = assumptions(paper)
   var established = names(steps)
   var ready = current_proofs(paper)
   var waiting = Map<Text, List<Attempt>>()
   while ready.pop() is some(attempt) {
+    invariant is_chain(paper, steps)
+    invariant has_assumptions(paper, steps)
+    invariant every name: Text { established.has(name) == lists(steps, name) }
+    invariant every other in ready { is_accurate(paper, established, other) }
+    invariant every _, others in waiting {
+      every other in others { is_accurate(paper, established, other) }
+    }
+
+    invariant every position in 0..paper.proofs.size {
+      is_tracked(paper, established, ready, waiting, position)
+    }
+
+    decreases (unused_proofs(paper, established), ready.sum(other => work_left(paper, other)))
+
     argument = paper.proofs[attempt.position]
     if argument.premises.get(attempt.met) is some(premise) {
       if established.has(premise.name) {
@@ -33,12 +109,57 @@ pub fn reading_order(paper: Paper) -> List<Step> {
     }
   }
 
+  proof lists_every_chain(paper, steps)
   steps
 }
 
-pub fn names(steps: [Step]) -> Set<Text> { Set.of(steps.map(step => step.name)) }
+// Giving one statement new words leaves established exactly the other results that had a chain
+// without it.
+pub proof fn rewording_unsettles_exactly(before: Paper, after: Paper, changed: Str, name: Str) {
+  require differ_only_in(before, after, changed), has_new_words(after, changed), name != changed
+
+  claim if reading_order(after) returns steps {
+    lists(steps, name) == follows_without(before, name, changed)
+  }
+
+  if reading_order(after) returns steps {
+    keeps_independent_results(before, after, changed, name, steps)
+    keeps_nothing_else(before, after, changed, name, steps)
+  }
+}
+
+pub spec fn follows_without(paper: Paper, name: Str, avoided: Str) -> Bool {
+  any chain: Chain {
+    is_chain(paper, chain.steps) and lists(chain.steps, name) and not lists(chain.steps, avoided)
+  }
+}
+
+pub spec fn differ_only_in(before: Paper, after: Paper, changed: Str) -> Bool {
+  before.proofs == after.proofs and every name: Text {
+    name == changed or before.statements.get(name) == after.statements.get(name)
+  }
+}
+
+// No proof has been written for what this statement says now. That includes any disputed one.
+pub spec fn has_new_words(paper: Paper, name: Str) -> Bool {
+  every argument in paper.proofs {
+    (argument.proves.name != name or not reads_as(paper, argument.proves))
+      and every premise in argument.premises {
+        premise.name != name or not reads_as(paper, premise)
+      }
+  }
+}
+
+pub fn names(steps: [Step]) -> Set<Text> {
+  claim every name: Text { result.has(name) == lists(steps, name) }
+
+  Set.of(steps.map(step => step.name))
+}
 
 fn assumptions(paper: Paper) -> List<Step> {
+  claim has_assumptions(paper, result)
+  claim every step in result { step.basis is :assumption and is_justified(paper, [], step) }
+
   var steps = List<Step>()
   for name, statement in paper.statements {
     if statement is :assumed(_) { steps.push(Step { name, basis: :assumption }) }
@@ -49,6 +170,16 @@ fn assumptions(paper: Paper) -> List<Step> {
 
 // The paper's first proof comes last, so that it's the first to be popped.
 fn current_proofs(paper: Paper) -> List<Attempt> {
+  claim every attempt in result {
+    attempt.met == 0
+      and attempt.position < paper.proofs.size
+      and is_up_to_date(paper, paper.proofs[attempt.position])
+  }
+
+  claim every position, argument in paper.proofs {
+    if is_up_to_date(paper, argument) { has_attempt(result, position) }
+  }
+
   var attempts = List<Attempt>()
   for position in reverse 0..paper.proofs.size {
     if paper.is_current(paper.proofs[position]) { attempts.push(Attempt { position, met: 0 }) }

@@ -15,9 +15,10 @@ pub data Paper { statements: Map<Text, Statement> = Map(), proofs: List<Proof> =
 
 // Whether the statement reads this way now. A disputed statement has no current version.
 pub fn Paper.has_version(self, version: Version) -> Bool {
-  match @statements.get(version.name) {
-    some(:assumed(wording)) | some(:stated(wording)) => wording == version.wording
-    some(:disputed(_)) | none => false
+  statement = @statements.get(version.name) else return false
+  match statement {
+    :assumed(wording) | :stated(wording) => wording == version.wording
+    :disputed(_) => false
   }
 }
 

@@ -1,0 +1,139 @@
+// Why `reading_order` meets its claims.
+part of chains
+
+spec fn has_attempt(attempts: [Attempt], position: Int) -> Bool {
+  any attempt in attempts { attempt.position == position }
+}
+
+spec fn is_accurate(paper: Paper, established: Set<Text>, attempt: Attempt) -> Bool {
+  paper.proofs.get(attempt.position) is some(argument)
+    and is_up_to_date(paper, argument)
+    and attempt.met <= argument.premises.size
+    and every at in 0..attempt.met { established.has(argument.premises[at].name) }
+}
+
+// A proof that could still add a result is ready, or waits for a premise that it really lacks.
+spec fn is_tracked(
+  paper: Paper,
+  established: Set<Text>,
+  ready: [Attempt],
+  waiting: Map<Text, List<Attempt>>,
+  position: Int,
+) -> Bool {
+  argument = paper.proofs.get(position) else return true
+  not is_up_to_date(paper, argument)
+    or established.has(argument.proves.name)
+    or has_attempt(ready, position)
+    or any premise in argument.premises {
+      not established.has(premise.name)
+        and waiting.get(premise.name) is some(attempts)
+        and has_attempt(attempts, position)
+    }
+}
+
+proof fn lists_every_chain(paper: Paper, steps: [Step]) {
+  require has_assumptions(paper, steps), is_closed(paper, steps)
+
+  claim every chain: Chain {
+    if is_chain(paper, chain.steps) {
+      every step in chain.steps { lists(steps, step.name) }
+    }
+  } by {
+    if is_chain(paper, chain.steps) {
+      lists_start_of_chain(paper, steps, chain.steps, chain.steps.size)
+    }
+  }
+}
+
+proof fn lists_start_of_chain(paper: Paper, steps: [Step], chain: [Step], count: Int) {
+  require has_assumptions(paper, steps), is_closed(paper, steps)
+  require is_chain(paper, chain), 0 <= count <= chain.size
+
+  claim every at in 0..count { lists(steps, chain[at].name) }
+
+  if count > 0 {
+    lists_start_of_chain(paper, steps, chain, count - 1)
+    prove is_justified(paper, chain[..count - 1], chain[count - 1])
+    prove lists(steps, chain[count - 1].name)
+  }
+}
+
+spec fn unused_proofs(paper: Paper, established: Set<Text>) -> Int {
+  paper.proofs.count(argument => not established.has(argument.proves.name))
+}
+
+spec fn work_left(paper: Paper, attempt: Attempt) -> Int {
+  argument = paper.proofs.get(attempt.position) else return 0
+  1 + max(argument.premises.size - attempt.met, 0)
+}
+
+spec fn without(chain: [Step], name: Str) -> [Step] {
+  claim every other: Text {
+    lists(result, other) == (other != name and lists(chain, other))
+  }
+
+  last = chain.last() else return []
+  earlier = without(chain[..chain.size - 1], name)
+  if last.name == name { earlier } else { earlier + [last] }
+}
+
+proof fn chain_holds_without(before: Paper, after: Paper, changed: Str, chain: [Step]) {
+  require differ_only_in(before, after, changed), has_new_words(after, changed)
+  require is_chain(after, chain)
+
+  claim is_chain(before, without(chain, changed))
+
+  if chain.last() is some(last) {
+    earlier = chain[..chain.size - 1]
+    chain_holds_without(before, after, changed, earlier)
+    prove is_justified(after, earlier, last)
+    prove last.name == changed or is_justified(before, without(earlier, changed), last)
+  }
+}
+
+proof fn keeps_nothing_else(before: Paper, after: Paper, changed: Str, name: Str, steps: [Step]) {
+  require differ_only_in(before, after, changed), has_new_words(after, changed)
+  require is_chain(after, steps), name != changed
+
+  claim if lists(steps, name) { follows_without(before, name, changed) }
+
+  chain_holds_without(before, after, changed, steps)
+  if lists(steps, name) {
+    is_witness(before, name, changed, Chain { steps: without(steps, changed) })
+  }
+}
+
+proof fn is_witness(paper: Paper, name: Str, avoided: Str, chain: Chain) {
+  require is_chain(paper, chain.steps), lists(chain.steps, name), not lists(chain.steps, avoided)
+
+  claim follows_without(paper, name, avoided)
+}
+
+proof fn chain_survives(before: Paper, after: Paper, changed: Str, chain: [Step]) {
+  require differ_only_in(before, after, changed), is_chain(before, chain), not lists(chain, changed)
+
+  claim is_chain(after, chain)
+}
+
+proof fn keeps_independent_results(
+  before: Paper,
+  after: Paper,
+  changed: Str,
+  name: Str,
+  steps: [Step],
+) {
+  require differ_only_in(before, after, changed),
+    has_assumptions(after, steps),
+    is_closed(after, steps)
+
+  claim if follows_without(before, name, changed) { lists(steps, name) }
+
+  lists_every_chain(after, steps)
+  prove every chain: Chain {
+    if is_chain(before, chain.steps) and not lists(chain.steps, changed) {
+      is_chain(after, chain.steps)
+    }
+  } by {
+    chain_survives(before, after, changed, chain.steps)
+  }
+}
