@@ -6,6 +6,8 @@ pub data Version { name: Text, wording: Text }
 
 pub data Proof { author: Text, label: Text, proves: Version, premises: List<Version> }
 
+pub fn Proof.premise_names(self) -> List<Text> { @premises.map(premise => premise.name) }
+
 // One of the wordings that coauthors gave a statement without seeing each other's.
 pub data Rival { author: Text, wording: Text }
 

@@ -1,0 +1,75 @@
+// Decides whether each of a paper's proofs counts, and if not, why.
+import ./chains { Step }
+import ./circles { Circularity }
+import ./paper { Paper, Proof, Version }
+
+// Every verdict but `valid` suspends the proof. Nothing stores a verdict, so a suspension ends as
+// soon as its cause does.
+pub type Verdict =
+  | valid
+  | stale(outdated: List<Version>)
+  | circular(Circularity)
+  | waiting(lacking: List<Text>)
+
+// There's a verdict for each of the paper's proofs, in the same order.
+pub data Review { reading_order: List<Step>, verdicts: List<Verdict> }
+
+pub fn Review.of(paper: Paper) -> Review {
+  claim result.reading_order == chains.reading_order(paper)
+  claim result.verdicts.size == paper.proofs.size
+  claim every position, argument in paper.proofs {
+    is_fair(paper, result.reading_order, argument, result.verdicts[position])
+  }
+
+  reading_order = chains.reading_order(paper)
+  established = chains.names(reading_order)
+  circular = circles.find(paper, reading_order)
+  var verdicts = List<Verdict>()
+  for position, argument in paper.proofs {
+    invariant verdicts.size == position
+    invariant every at in 0..position {
+      is_fair(paper, reading_order, paper.proofs[at], verdicts[at])
+    }
+
+    verdict = judge(paper, argument, established, circular.get(position))
+    prove is_fair(paper, reading_order, argument, verdict)
+    verdicts.push(verdict)
+  }
+
+  Review { reading_order, verdicts }
+}
+
+// Which proofs are circular is left to the tests.
+pub spec fn is_fair(paper: Paper, steps: [Step], argument: Proof, verdict: Verdict) -> Bool {
+  is_current = chains.is_up_to_date(paper, argument)
+  is_supported = every premise in argument.premises { chains.lists(steps, premise.name) }
+  match verdict {
+    :valid => is_current and is_supported and chains.lists(steps, argument.proves.name)
+    :stale(_) => not is_current
+    :circular(_) => is_current
+    :waiting(_) => is_current and not is_supported
+  }
+}
+
+fn judge(
+  paper: Paper,
+  argument: Proof,
+  established: Set<Text>,
+  circularity: read Circularity?,
+) -> Verdict {
+  claim (result is :stale(_)) == not chains.is_up_to_date(paper, argument)
+  claim if result is :valid | :waiting(_) {
+    (result is :valid) == every premise in argument.premises { established.has(premise.name) }
+  }
+
+  if not paper.is_current(argument) { return :stale(outdated_versions(paper, argument)) }
+  if circularity is some(found) { return :circular(found) }
+  lacking = argument.premise_names().filter(name => not established.has(name))
+  if lacking.is_empty() { :valid } else { :waiting(lacking) }
+}
+
+fn outdated_versions(paper: Paper, argument: Proof) -> List<Version> {
+  var versions = argument.premises.filter(premise => premise != argument.proves)
+  versions.insert(0, argument.proves)
+  versions.filter(version => not paper.has_version(version))
+}
