@@ -13,15 +13,20 @@ pub data Rival { author: Text, wording: Text }
 
 pub type Statement = assumed(Text) | stated(Text) | disputed(List<Rival>)
 
+// A disputed statement has no current wording.
+pub fn Statement.wording(self) -> Str? {
+  match self {
+    :assumed(wording) | :stated(wording) => wording
+    :disputed(_) => none
+  }
+}
+
 pub data Paper { statements: Map<Text, Statement> = Map(), proofs: List<Proof> = [] }
 
-// Whether the statement reads this way now. A disputed statement has no current version.
+// Whether the statement reads this way now.
 pub fn Paper.has_version(self, version: Version) -> Bool {
   statement = @statements.get(version.name) else return false
-  match statement {
-    :assumed(wording) | :stated(wording) => wording == version.wording
-    :disputed(_) => false
-  }
+  statement.wording() is some(wording) and wording == version.wording
 }
 
 // Whether what the proof proves, and all that it uses, still read as they did when it was written.

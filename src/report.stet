@@ -1,0 +1,133 @@
+// Writes out a paper's review for its authors to read.
+import ./chains { Step }
+import ./circles { Circularity }
+import ./paper { Paper, Proof, Version }
+import ./review { Review }
+
+// Sections with nothing in them are left out.
+pub fn render(paper: Paper, review: Review) -> Text {
+  if paper.statements.is_empty() { return "The paper is empty.\n" }
+  section("Established, in reading order", established(paper, review))
+    + section("Not established", unsettled(paper, review))
+    + section("Circular arguments", circular_arguments(paper, review))
+    + section("Proofs needing another look", stale_proofs(paper, review))
+    + section("Proofs waiting for support", waiting_proofs(paper, review))
+}
+
+fn section(heading: Str, lines: [Text]) -> Text {
+  if lines.is_empty() { "" } else { "{heading}:\n  {lines.join("\n  ")}\n" }
+}
+
+fn established(paper: Paper, review: Review) -> List<Text> {
+  var valid_proofs = Map<Text, List<Size>>()
+  for position, verdict in review.verdicts {
+    if verdict is :valid {
+      valid_proofs.get_or_insert(paper.proofs[position].proves.name, []).push(position)
+    }
+  }
+
+  var lines = List<Text>()
+  for step in review.reading_order {
+    wording = paper.statements[step.name].wording() else panic("a disputed result is established")
+    lines.push("✓ {step.name}: {wording}")
+    lines.push("    {basis(paper, step)}")
+    positions = valid_proofs.get(step.name) else continue
+    for position in positions {
+      if step.basis != :proved_by(position) {
+        lines.push("    also {citation(paper.proofs[position])}")
+      }
+    }
+  }
+
+  lines
+}
+
+fn basis(paper: Paper, step: Step) -> Text {
+  match step.basis {
+    :assumption => "assumed"
+    :proved_by(position) => citation(paper.proofs[position])
+  }
+}
+
+fn citation(argument: Proof) -> Text {
+  source = "by {argument.author}/{argument.label}"
+  if argument.premises.is_empty() {
+    source
+  } else {
+    "{source} from {argument.premise_names().join(", ")}"
+  }
+}
+
+fn unsettled(paper: Paper, review: Review) -> List<Text> {
+  settled = chains.names(review.reading_order)
+  var lines = List<Text>()
+  for name, statement in paper.statements {
+    if settled.has(name) { continue }
+    match statement {
+      :assumed(wording) | :stated(wording) => lines.push("? {name}: {wording}")
+      :disputed(rivals) => {
+        lines.push("? {name} is disputed, until someone states it again")
+        for rival in rivals { lines.push("    {rival.author} wrote: {rival.wording}") }
+      }
+    }
+  }
+
+  lines
+}
+
+fn circular_arguments(paper: Paper, review: Review) -> List<Text> {
+  var by_circle = Map<Text, List<Text>>()
+  for position, verdict in review.verdicts {
+    if verdict is :circular(found) {
+      by_circle.get_or_insert(found.circle, []).push(circular_proof(paper.proofs[position], found))
+    }
+  }
+
+  var lines = List<Text>()
+  for index, proofs in by_circle.values() {
+    number = "{index + 1}. "
+    for at, line in proofs {
+      lines.push(if at == 0 { number + line } else { " ".repeat(number.size) + line })
+    }
+  }
+
+  lines
+}
+
+fn circular_proof(argument: Proof, found: Circularity) -> Text {
+  name = argument.proves.name
+  if found.leading_back.has(name) { return "{title(argument)} uses {name} itself" }
+  verb = if found.leading_back.size == 1 { "leads" } else { "lead" }
+  "{title(argument)} uses {found.leading_back.join(", ")}, which {verb} back to {name}"
+}
+
+fn stale_proofs(paper: Paper, review: Review) -> List<Text> {
+  var lines = List<Text>()
+  for position, verdict in review.verdicts {
+    :stale(outdated) = verdict else continue
+    lines.push(title(paper.proofs[position]))
+    for version in outdated { lines.push("    {what_changed(paper, version)}") }
+  }
+
+  lines
+}
+
+fn what_changed(paper: Paper, version: Version) -> Text {
+  statement = paper.statements.get(version.name) else panic("a proof came before its statement")
+  now = if statement.wording() is some(wording) { "\"{wording}\"" } else { "disputed" }
+  "{version.name} was \"{version.wording}\" and is now {now}"
+}
+
+fn waiting_proofs(paper: Paper, review: Review) -> List<Text> {
+  var lines = List<Text>()
+  for position, verdict in review.verdicts {
+    :waiting(lacking) = verdict else continue
+    lines.push("{title(paper.proofs[position])} waits for {lacking.join(", ")}")
+  }
+
+  lines
+}
+
+fn title(argument: Proof) -> Text {
+  "{argument.proves.name} by {argument.author}/{argument.label}"
+}
