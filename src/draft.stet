@@ -1,0 +1,122 @@
+// The merged state of a paper: what each edit does to it, and which edit an author's request
+// becomes.
+import ./paper { Paper, Proof, Rival, Statement, Version }
+import ./progress { Stamp }
+import ./register { Register }
+
+pub data Declaration { wording: Text, is_assumed: Bool }
+
+// The author is part of a proof's name, so coauthors who choose the same label don't collide.
+pub data ProofId { name: Text, author: Text, label: Text }
+
+ProofId is Ordered
+
+// What an author asks for. It names results, and the author's draft supplies their versions.
+pub type Request =
+  | declare(name: Text, Declaration)
+  | write_proof(name: Text, label: Text, premises: List<Text>)
+  | recheck(ProofId)
+  | retract(ProofId)
+
+// A proof usually has one form. It has none once it's retracted, and several if coauthors revised
+// it in different ways while apart.
+pub type Change = set_statement(name: Text, Declaration) | set_proof(ProofId, forms: List<Proof>)
+
+pub data Edit { stamp: Stamp, change: Change }
+
+pub type Refusal = unknown_result(Text) | disputed_result(Text) | unknown_proof(ProofId)
+
+pub type Draft {
+  statements: Map<Text, Register<Declaration>>,
+  proofs: Map<ProofId, Register<List<Proof>>>,
+}
+
+pub fn Draft.new() -> Draft { Draft { statements: Map(), proofs: Map() } }
+
+// Every edit that this one had seen must have been applied already.
+pub fn Draft.apply(edit self, made: Edit) {
+  match made.change {
+    :set_statement(name, declaration) =>
+      @statements.get_or_insert(name, Register()).write(made.stamp, declaration)
+    :set_proof(id, forms) => @proofs.get_or_insert(id, Register()).write(made.stamp, forms)
+  }
+}
+
+pub fn Draft.change_for(self, author: Str, request: Request) -> Change {
+  match request {
+    :declare(name, declaration) => :set_statement(name, declaration)
+    :write_proof(name, label, premises) => {
+      id = ProofId { name, author, label }
+      :set_proof(id, [@pinned(id, premises)])
+    }
+    :recheck(id) => :set_proof(id, @forms_of(id).map(form => @pinned(id, form.premise_names())))
+    :retract(id) => {
+      _ = @forms_of(id)
+      :set_proof(id, [])
+    }
+  }
+}
+
+// Everything is sorted by name, so that the order in which edits arrived leaves no trace.
+pub fn Draft.paper(self) -> Paper {
+  Paper {
+    statements: Map.of(@statements.keys().sorted(), name => (copy name, merged(@statements[name]))),
+    proofs: @proofs.keys().sorted().flat_map(id => distinct_forms(@proofs[id])),
+  }
+}
+
+// A proof of the current version of its result, from the current versions of its premises.
+fn Draft.pinned(self, id: ProofId, premises: [Text]) -> Proof {
+  Proof {
+    author: id.author,
+    label: id.label,
+    proves: @version_of(id.name),
+    premises: Set.of(premises).map(name => @version_of(name)),
+  }
+}
+
+fn Draft.version_of(self, name: Str) -> Version {
+  statement = merged(@statements.get(name) else fail Refusal.unknown_result(name))
+  wording = statement.wording() else fail Refusal.disputed_result(name)
+  Version { name, wording }
+}
+
+fn Draft.forms_of(self, id: ProofId) -> List<Proof> {
+  forms = distinct_forms(@proofs.get(id) else fail Refusal.unknown_proof(id))
+  if forms.is_empty() { fail Refusal.unknown_proof(id) }
+  forms
+}
+
+fn distinct_forms(revisions: Register<List<Proof>>) -> List<Proof> {
+  var forms = List<Proof>()
+  for entry in revisions.entries {
+    for form in entry.value { forms.push_unique(form) }
+  }
+
+  forms
+}
+
+fn merged(declarations: Register<Declaration>) -> Statement {
+  require declarations.entries.size > 0
+
+  // No coauthor's words are hidden, and nothing is assumed that one of them wants proved.
+  claim every entry in declarations.entries {
+    match result {
+      :assumed(wording) => entry.value.wording == wording and entry.value.is_assumed
+      :stated(wording) => entry.value.wording == wording
+      :disputed(rivals) =>
+        rivals.has(Rival { author: entry.id.author, wording: entry.value.wording })
+    }
+  }
+
+  entries = declarations.entries
+  wording = entries[0].value.wording
+  if entries.any(entry => entry.value.wording != wording) {
+    return :disputed(entries.map(entry => Rival {
+      author: entry.id.author,
+      wording: entry.value.wording,
+    }))
+  }
+
+  if entries.all(entry => entry.value.is_assumed) { :assumed(wording) } else { :stated(wording) }
+}
