@@ -1,12 +1,5 @@
 import ./progress { Progress }
-
-fn state(name: Str, wording: Str) -> Request {
-  :declare(name, Declaration { wording, is_assumed: false })
-}
-
-fn assume(name: Str, wording: Str) -> Request {
-  :declare(name, Declaration { wording, is_assumed: true })
-}
+import ./samples { assume, state }
 
 const direct = ProofId { name: "lemma", author: "eve", label: "direct" }
 

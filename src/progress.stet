@@ -10,6 +10,10 @@ pub fn Progress.count(self, author: Str) -> Size { @counts.get(author) else 0 }
 
 pub fn Progress.covers(self, id: EditId) -> Bool { id.index < @count(id.author) }
 
+pub fn Progress.includes(self, other: Progress) -> Bool {
+  other.counts.all((author, count) => count <= @count(author))
+}
+
 // Who made an edit, and all that their laptop had at the time.
 pub data Stamp { author: Text, seen: Progress }
 

@@ -1,5 +1,14 @@
-// Papers for tests, and a slow model of what follows in them, written from the spec's words.
+// Samples for tests, and a slow model of what follows in a paper, written from the spec's words.
+import ./draft { Declaration, Request }
 import ./paper { Paper, Proof, Rival, Statement, Version }
+
+pub fn state(name: Str, wording: Str) -> Request {
+  :declare(name, Declaration { wording, is_assumed: false })
+}
+
+pub fn assume(name: Str, wording: Str) -> Request {
+  :declare(name, Declaration { wording, is_assumed: true })
+}
 
 fn original(name: Str) -> Version { Version { name, wording: "old" } }
 

@@ -1,0 +1,89 @@
+// The rules that each laptop follows. They know nothing of how messages travel.
+//
+// A laptop keeps telling its peers what it has, and a peer that has more replies with some of it.
+// Nobody remembers anything about a peer, so a lost, late or repeated message needs no handling,
+// and nor does a peer that has forgotten edits in a crash.
+import ./draft { Draft, Edit, Request }
+import ./history { History }
+import ./paper { Paper }
+import ./progress { Progress, Stamp }
+
+const edits_per_message = 32
+
+pub type Message = summary(Progress) | edits(List<Edit>)
+
+// Only `disk` outlives a crash.
+pub type Laptop {
+  pub readonly name: Text,
+  pub readonly disk: List<Edit>,
+  pub readonly history: History,
+  draft: Draft,
+}
+  claim @disk.size <= @history.edits.size and identical(@disk, @history.edits[..@disk.size])
+
+pub fn Laptop.boot(name: Str, take disk: List<Edit> = []) -> Laptop {
+  claim identical(result.history.edits, old disk)
+
+  var history = History(), draft = Draft()
+  for at, made in disk {
+    invariant identical(history.edits, disk[..at])
+
+    if not history.add(made) { panic("a disk holds its edits in the order they were added") }
+    draft.apply(made)
+  }
+
+  Laptop { name, disk, history, draft }
+}
+
+// The edit is saved before anyone can hear of it. Otherwise a crash could make this laptop give its
+// number to a different edit, and the peers would never agree again.
+pub fn Laptop.write(edit self, request: Request) {
+  claim if succeeds {
+    identical(@disk, @history.edits) and @disk.size == old @history.edits.size + 1
+  }
+
+  claim if fails { identical(self, old self) }
+  claim starts_with(@history.edits, old @history.edits)
+
+  change = @draft.change_for(@name, request)
+  made = Edit { stamp: Stamp { author: @name, seen: @history.progress }, change }
+  @accept(made)
+  @save()
+}
+
+pub fn Laptop.summary(self) -> Message { :summary(@history.progress) }
+
+// Returns the reply, if there is one. Edits that arrive stay in memory until the next save, since
+// their authors still have them.
+pub fn Laptop.receive(edit self, message: Message) -> Message? {
+  claim starts_with(@history.edits, old @history.edits) and identical(@disk, old @disk)
+
+  match message {
+    :summary(peer) => {
+      missing = @history.missing_from(peer, edits_per_message)
+      if missing.is_empty() { none } else { :edits(missing) }
+    }
+    :edits(edits) => {
+      for made in edits { @accept(made) }
+      none
+    }
+  }
+}
+
+pub fn Laptop.save(edit self) {
+  claim identical(@disk, @history.edits) and identical(@history, old @history)
+
+  @disk.extend(@history.edits[@disk.size..])
+}
+
+pub fn Laptop.is_saved(self) -> Bool { @disk.size == @history.edits.size }
+
+pub fn Laptop.paper(self) -> Paper { @draft.paper() }
+
+fn Laptop.accept(edit self, made: Edit) {
+  if @history.add(made) { @draft.apply(made) }
+}
+
+pub spec fn starts_with(edits: [Edit], earlier: [Edit]) -> Bool {
+  earlier.size <= edits.size and identical(edits[..earlier.size], earlier)
+}
