@@ -1,0 +1,76 @@
+// A simulated network that loses, repeats, delays and reorders messages. Its seed decides which.
+import random
+
+// Some messages have to get through, or waiting for laptops to agree would never end. To stop them
+// all, split the network.
+pub type LossPercent = Int where 0 <= it <= 99
+pub type Percent = Int where 0 <= it <= 100
+
+// A message takes one tick, and up to `delay` more.
+pub data Faults { loss: LossPercent = 20, repeat: Percent = 10, delay: Size = 3 }
+
+pub data Packet<T> { sender: Text, receiver: Text, message: T }
+
+pub data Tally { sent: Int = 0, lost: Int = 0, repeated: Int = 0 }
+
+// `in_flight` is by the tick of arrival. Laptops that aren't in `sides` are on one side together.
+pub type Network<T> {
+  pub faults: Faults,
+  pub readonly now: Int,
+  pub readonly tally: Tally,
+  rng: random.Rng,
+  in_flight: Map<Int, List<Packet<T>>>,
+  sides: Map<Text, Int>,
+}
+
+pub fn Network.new() -> Network<T> {
+  Network {
+    faults: Faults {},
+    now: 0,
+    tally: Tally {},
+    rng: random.new(0),
+    in_flight: Map(),
+    sides: Map(),
+  }
+}
+
+pub fn Network.seed(edit self, seed: Int) { @rng = random.new(seed) }
+
+// Replaces any earlier split, so no groups means a whole network.
+pub fn Network.split(edit self, groups: [List<Text>]) {
+  @sides.clear()
+  for side, group in groups {
+    for name in group { @sides[name] = side }
+  }
+}
+
+pub fn Network.connects(self, one: Str, other: Str) -> Bool { @sides.get(one) == @sides.get(other) }
+
+pub fn Network.send<T: Copy + Owned>(edit self, packet: Packet<T>) {
+  if not @connects(packet.sender, packet.receiver) { return }
+  @tally.sent += 1
+  if @rng.below(100) < @faults.loss {
+    @tally.lost += 1
+    return
+  }
+
+  @schedule(packet)
+  if @rng.below(100) < @faults.repeat {
+    @tally.repeated += 1
+    @schedule(packet)
+  }
+}
+
+// Moves on one tick, and returns what arrives. A split also stops what was already on its way.
+pub fn Network.tick(edit self) -> List<Packet<T>> {
+  @now += 1
+  var arrivals = @in_flight.swap_remove(@now) else []
+  arrivals.retain(packet => @connects(packet.sender, packet.receiver))
+  @rng.shuffle(edit arrivals)
+  arrivals
+}
+
+fn Network.schedule<T: Copy + Owned>(edit self, packet: Packet<T>) {
+  arrival = @now + 1 + @rng.between(0, @faults.delay)
+  @in_flight.get_or_insert(arrival, []).push(packet)
+}
