@@ -1,0 +1,131 @@
+// The language that drives a simulation, which has one command on each line. README.md lists them.
+import ./draft { Declaration, ProofId, Request }
+import ./network { Faults, LossPercent, Percent }
+
+pub type Command =
+  | laptops(List<Text>)
+  | write(author: Text, Request)
+  | show(Text)
+  | crash(Text)
+  | restart(Text)
+  | split(List<List<Text>>)
+  | faults(Faults)
+  | seed(Int)
+  | tick(Size)
+  | sync
+
+pub table SyntaxError | message: Str {
+  not_utf8            | "the line isn't UTF-8"
+  command             | "expected `AUTHOR: EDIT`, `laptops LAPTOP...`, `show LAPTOP`, `crash LAPTOP`, `restart LAPTOP`, `split`, `heal`, `network`, `seed N`, `tick N` or `sync`"
+  request             | "expected `assume`, `state`, `prove`, `recheck` or `retract` after the author"
+  declaration         | "expected `NAME: WORDING` after `assume` or `state`"
+  new_proof           | "expected `prove NAME by LABEL`, and then perhaps `from NAME, ...`"
+  old_proof           | "expected `NAME by LABEL` or `NAME by AUTHOR/LABEL`"
+  bad_name            | "a name is one word with no / | or comma, which doesn't start with # or end with :"
+  split               | "expected `split LAPTOP... | LAPTOP...`, with no laptop named twice"
+  faults              | "expected `network loss PERCENT repeat PERCENT delay TICKS`, with a loss below 100"
+  number              | "expected a whole number from 0 to 2^56"
+}
+
+// Returns none for a blank line or a comment.
+pub fn parse(bytes: [u8]) -> Command? {
+  line = (bytes.utf8() else fail SyntaxError.not_utf8).trim()
+  if line.is_empty() or line.starts_with("#") { return none }
+  (first, rest) = first_word(line)
+  if first.strip_suffix(":") is some(author) { return :write(name(author), request(author, rest)) }
+
+  match line.words().list() {
+    ["laptops", _, ..] => :laptops(names(rest))
+    ["show", laptop] => :show(name(laptop))
+    ["crash", laptop] => :crash(name(laptop))
+    ["restart", laptop] => :restart(name(laptop))
+    ["split", ..] => :split(groups(rest))
+    ["heal"] => :split([])
+    ["network", ..] => :faults(faults(rest))
+    ["seed", seed] => :seed(number(seed))
+    ["tick", count] => :tick(number(count))
+    ["sync"] => :sync
+    else => fail SyntaxError.command
+  }
+}
+
+fn request(author: Str, text: Str) -> Request {
+  (verb, rest) = first_word(text)
+  match verb {
+    "assume" => declaration(rest, is_assumed: true)
+    "state" => declaration(rest, is_assumed: false)
+    "prove" => new_proof(rest)
+    "recheck" => :recheck(proof_id(author, rest))
+    "retract" => :retract(proof_id(author, rest))
+    else => fail SyntaxError.request
+  }
+}
+
+// The separator has a space, so that a name can have a colon in it, as in lem:zorn.
+fn declaration(text: Str, is_assumed: Bool) -> Request {
+  (subject, some(wording)) = text.cut_text(": ") else fail SyntaxError.declaration
+  :declare(name(subject.trim()), Declaration { wording: wording.trim(), is_assumed })
+}
+
+fn new_proof(text: Str) -> Request {
+  words = text.words().list()
+  match words {
+    [subject, "by", label] => :write_proof(name(subject), name(label), [])
+    [subject, "by", label, "from", _, ..] =>
+      :write_proof(name(subject), name(label), names(words[4..].join(" ")))
+    else => fail SyntaxError.new_proof
+  }
+}
+
+fn proof_id(default_author: Str, text: Str) -> ProofId {
+  [subject, "by", source] = text.words().list() else fail SyntaxError.old_proof
+  (author, label) = match source.cut('/') {
+    (owner, some(theirs)) => (owner, theirs)
+    (own, none) => (default_author, own)
+  }
+
+  ProofId { name: name(subject), author: name(author), label: name(label) }
+}
+
+fn groups(text: Str) -> List<List<Text>> {
+  if text.split('|').any(side => side.is_blank()) { fail SyntaxError.split }
+  sides = text.split('|').map(side => names(side))
+  everyone = sides.flat_map(side => side)
+  if Set.of(everyone).size < everyone.size { fail SyntaxError.split }
+  sides
+}
+
+fn faults(text: Str) -> Faults {
+  ["loss", loss, "repeat", repeat, "delay", delay] =
+    text.words().list() else fail SyntaxError.faults
+  Faults {
+    loss: LossPercent.of(number(loss)) else fail SyntaxError.faults,
+    repeat: Percent.of(number(repeat)) else fail SyntaxError.faults,
+    delay: number(delay),
+  }
+}
+
+// One or more names, with spaces or commas between them.
+fn names(text: Str) -> List<Text> {
+  found = text.replace(",", " ").words().map(word => name(word))
+  if found.is_empty() { fail SyntaxError.bad_name }
+  found
+}
+
+fn name(word: Str) -> Text {
+  has_separator = word.bytes.any(byte => byte.is_space() or byte is '/' | '|' | ',')
+  if word.is_empty() or has_separator or word.starts_with("#") or word.ends_with(":") {
+    fail SyntaxError.bad_name
+  }
+
+  word
+}
+
+fn number(word: Str) -> Size {
+  Size.of(word.to_int() else fail SyntaxError.number) else fail SyntaxError.number
+}
+
+fn first_word(text: Str) -> (Str, Str) {
+  end = text.bytes.find_where(byte => byte.is_space()) else text.size
+  (text[..end], text[end..].trim_start())
+}

@@ -1,0 +1,48 @@
+import ./samples { assume, state }
+
+expect parse("  ") is none
+expect parse(" # ann: state x: y") is none
+expect parse("laptops ann, bob cat") == :laptops(["ann", "bob", "cat"])
+expect parse("split ann|bob cat") == :split([["ann"], ["bob", "cat"]])
+expect parse("heal") == :split([])
+expect parse("\ttick  12 ") == :tick(12)
+
+expect parse("network loss 99 repeat 100 delay 0")
+  == :faults(Faults { loss: 99, repeat: 100, delay: 0 })
+
+test "a wording is the rest of its line, whatever that holds" {
+  expect parse("ann: assume ax:1:   f: ℕ → ℕ has #fixed | 2 ")
+    == :write("ann", assume("ax:1", "f: ℕ → ℕ has #fixed | 2"))
+  expect parse("sync: state Erdős: by from") == :write("sync", state("Erdős", "by from"))
+}
+
+test "a proof is the author's own unless another is named" {
+  expect parse("ann: prove a by p") == :write("ann", :write_proof("a", "p", []))
+  expect parse("ann: prove a by p from b, c") == :write("ann", :write_proof("a", "p", ["b", "c"]))
+  id = ProofId { name: "a", author: "ann", label: "p" }
+  expect parse("ann: recheck a by p") == :write("ann", :recheck(id))
+  expect parse("bob: retract a by ann/p") == :write("bob", :retract(id))
+}
+
+test "each mistake gets its own message" {
+  expect parse([0xff]) fails :not_utf8
+  expect parse(each("dance", "show", "show ann bob", "laptops", "sync now")) fails :command
+  expect parse(each("ann:", "ann: guess a")) fails :request
+  expect parse(each("ann: state a", "ann: assume a: ")) fails :declaration
+  expect parse(each("ann: prove a from b", "ann: prove a by p from")) fails :new_proof
+  expect parse("ann: recheck a") fails :old_proof
+  expect parse(
+    each("ann: state a b: c", "ann: prove a by p from ,", "ann: prove a by bob/p", "laptops #1")
+  ) fails :bad_name
+  expect parse(each("split", "split ann |", "split ann | ann")) fails :split
+  expect parse(
+    each("network loss 5", "network loss 100 repeat 0 delay 0", "network loss 0 repeat 101 delay 0")
+  ) fails :faults
+  expect parse(each("tick -1", "seed x", "tick 99999999999999999999")) fails :number
+}
+
+test "no line causes a panic" (rest: Text) {
+  start =
+    each("", "ann: ", "ann: state ", "ann: prove a by p from ", "ann: retract a by ", "split ")
+  _ = parse("{start}{rest}") catch SyntaxError(_) { none }
+}
