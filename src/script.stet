@@ -14,16 +14,19 @@ pub type Command =
   | tick(Size)
   | sync
 
+const commands_expected = "expected `AUTHOR: EDIT`, `laptops LAPTOP...`, `show LAPTOP`, "
+  + "`crash LAPTOP`, `restart LAPTOP`, `split`, `heal`, `network`, `seed N`, `tick N` or `sync`"
+
 pub table SyntaxError | message: Str {
   not_utf8            | "the line isn't UTF-8"
-  command             | "expected `AUTHOR: EDIT`, `laptops LAPTOP...`, `show LAPTOP`, `crash LAPTOP`, `restart LAPTOP`, `split`, `heal`, `network`, `seed N`, `tick N` or `sync`"
+  command             | commands_expected
   request             | "expected `assume`, `state`, `prove`, `recheck` or `retract` after the author"
   declaration         | "expected `NAME: WORDING` after `assume` or `state`"
   new_proof           | "expected `prove NAME by LABEL`, and then perhaps `from NAME, ...`"
   old_proof           | "expected `NAME by LABEL` or `NAME by AUTHOR/LABEL`"
-  bad_name            | "a name is one word with no / | or comma, which doesn't start with # or end with :"
+  bad_name            | "a name is one word, with no /, |, comma, leading # or final :"
   split               | "expected `split LAPTOP... | LAPTOP...`, with no laptop named twice"
-  faults              | "expected `network loss PERCENT repeat PERCENT delay TICKS`, with a loss below 100"
+  faults              | "expected `network loss 0-99 repeat 0-100 delay TICKS`"
   number              | "expected a whole number from 0 to 2^56"
 }
 

@@ -35,7 +35,7 @@ pub fn World.crash(edit self, name: Str) { @machines[name] = :crashed(@laptop(na
 pub fn World.restart(edit self, name: Str) {
   machine = @machines.get(name) else fail LaptopError.unknown(name)
   :crashed(disk) = machine else fail LaptopError.is_up(name)
-  @machines[name] = :running(Laptop.boot(name, disk))
+  @machines[name] = :running(Laptop.boot(name, copy disk))
 }
 
 pub fn World.split(edit self, groups: [List<Text>]) {

@@ -1,0 +1,74 @@
+// Carries out a script's commands on a world.
+import ./draft { Refusal }
+import ./report
+import ./review { Review }
+import ./script { Command, SyntaxError }
+import ./world { LaptopError, World }
+
+pub type Session { world: World }
+
+pub data Mistake { message: Text }
+
+pub fn Session.new() -> Session { Session { world: World() } }
+
+// Returns what the line prints. A line with a mistake ends the script.
+pub fn Session.run_line(edit self, line: [u8]) -> Text {
+  {
+    command = script.parse(line) else return ""
+    @run(command)
+  } catch e {
+    message: Text = match e {
+      SyntaxError(error) => error.message
+      LaptopError(error) => laptop_message(error)
+      Refusal(refusal) => refusal_message(refusal)
+    }
+
+    fail Mistake { message }
+  }
+}
+
+fn Session.run(edit self, command: Command) -> Text {
+  match command {
+    :laptops(names) => for name in names { @world.join(name) }
+    :write(author, request) => @world.write(author, request)
+    :show(name) => return @show(name)
+    :crash(name) => @world.crash(name)
+    :restart(name) => @world.restart(name)
+    :split(groups) => @world.split(groups)
+    :faults(faults) => @world.network.faults = faults
+    :seed(seed) => @world.network.seed(seed)
+    :tick(count) => for _ in 0..count { @world.tick() }
+    :sync => return @sync()
+  }
+
+  ""
+}
+
+fn Session.sync(edit self) -> Text {
+  @world.sync()
+  tally = @world.network.tally
+  "Synced at tick {@world.network.now}. "
+    + "Messages so far: {tally.sent} sent, {tally.lost} lost, {tally.repeated} repeated.\n\n"
+}
+
+fn Session.show(self, name: Str) -> Text {
+  paper = @world.paper(name)
+  "== {name}'s laptop ==\n{report.render(paper, Review.of(paper))}\n"
+}
+
+fn laptop_message(error: LaptopError) -> Text {
+  match error {
+    :unknown(name) => "no `laptops` line has named {name}"
+    :name_taken(name) => "{name} already has a laptop"
+    :is_down(name) => "{name}'s laptop has crashed, and hasn't been restarted"
+    :is_up(name) => "{name}'s laptop is already running"
+  }
+}
+
+fn refusal_message(refusal: Refusal) -> Text {
+  match refusal {
+    :unknown_result(name) => "this laptop has no statement of {name}"
+    :disputed_result(name) => "{name} is disputed, so state it again first"
+    :unknown_proof(id) => "this laptop has no proof of {id.name} by {id.author}/{id.label}"
+  }
+}
