@@ -106,16 +106,16 @@ fn stale_proofs(paper: Paper, review: Review) -> List<Text> {
   for position, verdict in review.verdicts {
     :stale(outdated) = verdict else continue
     lines.push(title(paper.proofs[position]))
-    for version in outdated { lines.push("    {what_changed(paper, version)}") }
+    for version in outdated { lines.append(what_changed(paper, version)) }
   }
 
   lines
 }
 
-fn what_changed(paper: Paper, version: Version) -> Text {
+fn what_changed(paper: Paper, version: Version) -> List<Text> {
   statement = paper.statements.get(version.name) else panic("a proof came before its statement")
-  now = if statement.wording() is some(wording) { "\"{wording}\"" } else { "disputed" }
-  "{version.name} was \"{version.wording}\" and is now {now}"
+  now = if statement.wording() is some(wording) { "now: {wording}" } else { "is now disputed" }
+  ["    {version.name} was: {version.wording}", "    {version.name} {now}"]
 }
 
 fn waiting_proofs(paper: Paper, review: Review) -> List<Text> {

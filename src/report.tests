@@ -43,8 +43,10 @@ test "a stale proof shows the old and the new words" {
           bob wrote: y
     Proofs needing another look:
       lemma by ann/p0
-          lemma was "old" and is now disputed
-          axiom was "old" and is now "new"
+          lemma was: old
+          lemma is now disputed
+          axiom was: old
+          axiom now: new
     """
 }
 
