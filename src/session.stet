@@ -1,15 +1,17 @@
 // Carries out a script's commands on a world.
+import ./chains
 import ./draft { Refusal }
 import ./report
 import ./review { Review }
 import ./script { Command, SyntaxError }
 import ./world { LaptopError, World }
 
-pub type Session { world: World }
+// `last_shown` has the results that were established when each laptop was last shown.
+pub type Session { world: World, last_shown: Map<Text, Set<Text>> }
 
 pub data Mistake { message: Text }
 
-pub fn Session.new() -> Session { Session { world: World() } }
+pub fn Session.new() -> Session { Session { world: World(), last_shown: Map() } }
 
 // Returns what the line prints. A line with a mistake ends the script.
 pub fn Session.run_line(edit self, line: [u8]) -> Text {
@@ -51,9 +53,20 @@ fn Session.sync(edit self) -> Text {
     + "Messages so far: {tally.sent} sent, {tally.lost} lost, {tally.repeated} repeated.\n\n"
 }
 
-fn Session.show(self, name: Str) -> Text {
+fn Session.show(edit self, name: Str) -> Text {
   paper = @world.paper(name)
-  "== {name}'s laptop ==\n{report.render(paper, Review.of(paper))}\n"
+  review = Review.of(paper)
+  var output = "== {name}'s laptop ==\n{report.render(paper, review)}"
+
+  established = chains.names(review.reading_order)
+  if @last_shown.put(name, established) is some(earlier) {
+    withdrawn = earlier.difference(established).keys()
+    if not withdrawn.is_empty() {
+      output += "Checkmarks withdrawn since last shown: {withdrawn.join(", ")}\n"
+    }
+  }
+
+  output + "\n"
 }
 
 fn laptop_message(error: LaptopError) -> Text {

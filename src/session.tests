@@ -83,6 +83,16 @@ test "a proof revised in two ways while apart keeps both forms" {
   expect not session.play("ann: prove theorem by p from lemma; show ann").contains("from axiom")
 }
 
+test "each author is told once of the checkmarks that were withdrawn" {
+  var session = start(0)
+  _ = session.play("ann: prove lemma by p from axiom; ann: prove theorem by p from lemma; sync")
+  _ = session.play("show ann; show bob; bob: state lemma: stronger; sync")
+  for laptop in ["ann", "bob"] {
+    expect session.play("show {laptop}").ends_with("withdrawn since last shown: lemma, theorem\n\n")
+    expect not session.play("show {laptop}").contains("withdrawn")
+  }
+}
+
 fn mistake_in(commands: Str) -> Text? {
   var session = start(0)
   _ = session.play(commands) catch e { return e.message }
