@@ -2,11 +2,13 @@ import cli
 import io
 import printf
 import system
+import ./improvise
 import ./session { Mistake, Session }
 
 // Simulates coauthors' laptops as they merge a paper's results and proofs.
 type Command =
   | run(script: cli.FileOrDash?)  // carry out a script, or standard input
+  | improvise(improvise.Options)  // print a script of random edits, splits and crashes
 
 Command is cli.Cli
 
@@ -25,6 +27,7 @@ fn run(script: cli.FileOrDash?) {
 fn main() -> u8 {
   command = cli.read<Command>("lemmas") catch e { return cli.report(e) }
   match command {
+    :improvise(options) => for line in improvise.script(options) { Console.print(line) }
     :run(script) => run(script) catch e {
       return match e {
         Mistake(mistake) => io.report(1, "lemmas: {system.unquoted_line(mistake.message)}")

@@ -38,3 +38,12 @@ test "a reader that goes away ends the tool with 141" with scenarios {
     expect process.wait_for_exit(1m) == 141
   })
 }
+
+test "an improvised script can be run" with scenarios {
+  with_tool(() => {
+    script = run_command("improvise --seed 3 --laptops 2").stdout
+    played = run_command("run", input: script)
+    expect played.exit_code == 0 and played.stdout.count("'s laptop ==") == 2
+    expect run_command("improvise --laptops 0").exit_code == 2
+  })
+}

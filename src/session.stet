@@ -7,7 +7,7 @@ import ./script { Command, SyntaxError }
 import ./world { LaptopError, World }
 
 // `last_shown` has the results that were established when each laptop was last shown.
-pub type Session { world: World, last_shown: Map<Text, Set<Text>> }
+pub type Session { pub readonly world: World, last_shown: Map<Text, Set<Text>> }
 
 pub data Mistake { message: Text }
 
