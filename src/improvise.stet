@@ -4,13 +4,13 @@ import random
 import ./paper { Paper, Proof }
 import ./session { Session }
 
-pub type Positive = Size where it >= 1
+pub type Positive = Int where it >= 1
 
 pub data Options {
-  seed: Size = 0,  // the same seed gives the same script
-  laptops: Positive = 3,
+  seed: Size = 0,         // the same seed gives the same script
+  laptops: Positive = 3,  // how many coauthors there are
   results: Positive = 8,  // how many results the authors choose among
-  steps: Size = 60,
+  steps: Size = 60,       // how many edits, waits and mishaps to make up
 }
 
 pub Options is cli.Cli
