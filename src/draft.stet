@@ -22,7 +22,12 @@ pub type Request =
 // it in different ways while apart.
 pub type Change = set_statement(name: Text, Declaration) | set_proof(ProofId, forms: List<Proof>)
 
-pub data Edit { stamp: Stamp, change: Change }
+// The parts are frozen so that an edit is cheap to copy, to disks and into messages.
+pub data Edit { stamp: Frozen<Stamp>, change: Frozen<Change> }
+
+pub fn Edit.new(take stamp: Stamp, take change: Change) -> Edit {
+  Edit { stamp: Frozen.of(stamp), change: Frozen.of(change) }
+}
 
 pub type Refusal = unknown_result(Text) | disputed_result(Text) | unknown_proof(ProofId)
 

@@ -15,17 +15,14 @@ fn shared_start() -> Draft {
   ]
   for index, request in requests {
     stamp = Stamp { author: "eve", seen: after_eve(index) }
-    draft.apply(Edit { stamp, change: draft.change_for("eve", request) })
+    draft.apply(Edit(stamp, draft.change_for("eve", request)))
   }
 
   draft
 }
 
 fn edit_of(author: Str, request: Request) -> Edit {
-  Edit {
-    stamp: Stamp { author, seen: after_eve(3) },
-    change: shared_start().change_for(author, request),
-  }
+  Edit(Stamp { author, seen: after_eve(3) }, shared_start().change_for(author, request))
 }
 
 // Merges what Ann and Bob did while apart, and checks that the order doesn't matter.

@@ -46,7 +46,7 @@ pub fn Laptop.write(edit self, request: Request) {
   claim starts_with(@history.edits, old @history.edits)
 
   change = @draft.change_for(@name, request)
-  made = Edit { stamp: Stamp { author: @name, seen: @history.progress }, change }
+  made = Edit(Stamp { author: @name, seen: @history.progress }, change)
   @accept(made)
   @save()
 }
