@@ -1,0 +1,39 @@
+#!/bin/sh
+# Runs papers far larger than real ones through the built program, $PROGRAM.
+set -eu
+
+# Prints a script with results r1 to r$1, each proved from the one before. r1 is proved from $2.
+chain() {
+  awk -v last="$1" -v start="$2" 'BEGIN {
+    print "laptops ann bob"
+    print "ann: assume axiom: A"
+    for (i = 1; i <= last; i++) print "ann: state r" i ": Statement " i
+    print "ann: prove r1 by forward from " start
+    for (i = 2; i <= last; i++) print "ann: prove r" i " by forward from r" (i - 1)
+  }'
+}
+
+# Runs the script on standard input, and saves in the file out what Bob sees after a crash.
+show_bob() {
+  { cat; printf 'sync\ncrash bob\nrestart bob\nshow bob\n'; } | "$PROGRAM" run > out
+}
+
+expect_lines() {
+  found=$(grep -cF -- "$2" out || true)
+  [ "$found" = "$1" ] || { echo "expected $1 lines with '$2', but got $found"; exit 1; }
+}
+
+chain 100000 axiom | show_bob
+expect_lines 100001 '✓'
+
+chain 100000 r100000 | show_bob
+expect_lines 1 '✓'
+expect_lines 100000 'leads back'
+
+# The slowest shape: established results that all lead to each other.
+{
+  chain 1000 axiom
+  awk 'BEGIN { for (i = 1; i < 1000; i++) print "ann: prove r" i " by backward from r" (i + 1) }'
+} | show_bob
+expect_lines 1001 '✓'
+expect_lines 999 'by ann/backward uses'
