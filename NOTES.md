@@ -12,3 +12,15 @@
 4. Every proof that doesn't count is listed, with the true reason.
 5. Laptops that have the same edits show the same paper, whatever order those came in. Laptops that can reach each other end up with the same edits.
 6. Once my laptop has taken my edit, no crash or network fault loses it, and nobody overwrites it without having seen it.
+
+## Other rules
+- If one coauthor assumes a statement while another, apart, states the same words as needing proof, it needs proof.
+- A reworded assumption keeps its own checkmark. The proofs that used it need another look.
+- A disputed statement can't be proved, used in a new proof or rechecked against.
+- A retraction doesn't remove a recheck or a rewrite of that proof that it hadn't seen.
+- A proof that was revised in different ways while apart keeps each form under its one name. A later recheck, retraction or rewrite covers them all.
+- A proof listed as "also by" doesn't rest on its own result, but may use one that comes later in the reading order.
+- Statements can't be deleted or renamed. Names and wordings are compared byte for byte.
+- A laptop saves its author's edits at once, and those from peers every five ticks. A crash loses the unsaved ones until a peer sends them again.
+- `show` ends with the checkmarks withdrawn since that laptop was last shown.
+- The disks are simulated, so nothing is kept from one run to the next.
