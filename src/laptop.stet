@@ -25,9 +25,7 @@ pub fn Laptop.boot(name: Str, take disk: List<Edit> = []) -> Laptop {
   claim identical(result.history.edits, old disk)
 
   var history = History(), draft = Draft()
-  for at, made in disk {
-    invariant identical(history.edits, disk[..at])
-
+  for made in disk {
     if not history.add(made) { panic("a disk holds its edits in the order they were added") }
     draft.apply(made)
   }

@@ -35,6 +35,7 @@ pub fn after_writes<T: Copy + Equal + Owned>(writes: [(Stamp, T)]) -> Register<T
 
   var register = Register<T>()
   for at, (stamp, value) in writes {
+    // A new write survives at first, because no earlier write can have seen it.
     invariant every entry: Entry<T> { register.entries.has(entry) == survives(entry, writes[..at]) }
 
     register.write(stamp, value)

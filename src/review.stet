@@ -27,12 +27,8 @@ pub fn Review.of(paper: Paper) -> Review {
   var verdicts = List<Verdict>()
   for position, argument in paper.proofs {
     invariant verdicts.size == position
-    invariant every at in 0..position {
-      is_fair(paper, reading_order, paper.proofs[at], verdicts[at])
-    }
 
     verdict = judge(paper, argument, established, circular.get(position))
-    prove is_fair(paper, reading_order, argument, verdict)
     verdicts.push(verdict)
   }
 

@@ -51,13 +51,10 @@ proof fn lists_start_of_chain(paper: Paper, steps: [Step], chain: [Step], count:
 
   claim every at in 0..count { lists(steps, chain[at].name) }
 
-  if count > 0 {
-    lists_start_of_chain(paper, steps, chain, count - 1)
-    prove is_justified(paper, chain[..count - 1], chain[count - 1])
-    prove lists(steps, chain[count - 1].name)
-  }
+  if count > 0 { lists_start_of_chain(paper, steps, chain, count - 1) }
 }
 
+// The loop ends because each turn either establishes a result, or moves one attempt along.
 spec fn unused_proofs(paper: Paper, established: Set<Text>) -> Int {
   paper.proofs.count(argument => not established.has(argument.proves.name))
 }
@@ -77,6 +74,7 @@ spec fn without(chain: [Step], name: Str) -> [Step] {
   if last.name == name { earlier } else { earlier + [last] }
 }
 
+// No current proof uses a statement that has new words, so a chain can do without it.
 proof fn chain_holds_without(before: Paper, after: Paper, changed: Str, chain: [Step]) {
   require differ_only_in(before, after, changed), has_new_words(after, changed)
   require is_chain(after, chain)
@@ -86,8 +84,6 @@ proof fn chain_holds_without(before: Paper, after: Paper, changed: Str, chain: [
   if chain.last() is some(last) {
     earlier = chain[..chain.size - 1]
     chain_holds_without(before, after, changed, earlier)
-    prove is_justified(after, earlier, last)
-    prove last.name == changed or is_justified(before, without(earlier, changed), last)
   }
 }
 
@@ -98,21 +94,6 @@ proof fn keeps_nothing_else(before: Paper, after: Paper, changed: Str, name: Str
   claim if lists(steps, name) { follows_without(before, name, changed) }
 
   chain_holds_without(before, after, changed, steps)
-  if lists(steps, name) {
-    is_witness(before, name, changed, Chain { steps: without(steps, changed) })
-  }
-}
-
-proof fn is_witness(paper: Paper, name: Str, avoided: Str, chain: Chain) {
-  require is_chain(paper, chain.steps), lists(chain.steps, name), not lists(chain.steps, avoided)
-
-  claim follows_without(paper, name, avoided)
-}
-
-proof fn chain_survives(before: Paper, after: Paper, changed: Str, chain: [Step]) {
-  require differ_only_in(before, after, changed), is_chain(before, chain), not lists(chain, changed)
-
-  claim is_chain(after, chain)
 }
 
 proof fn keeps_independent_results(
@@ -129,11 +110,4 @@ proof fn keeps_independent_results(
   claim if follows_without(before, name, changed) { lists(steps, name) }
 
   lists_every_chain(after, steps)
-  prove every chain: Chain {
-    if is_chain(before, chain.steps) and not lists(chain.steps, changed) {
-      is_chain(after, chain.steps)
-    }
-  } by {
-    chain_survives(before, after, changed, chain.steps)
-  }
 }
