@@ -1,7 +1,9 @@
 import random
-import ./draft { ProofId }
+import ./draft { ProofId, Refusal }
+import ./ledger { Ledger, id_of }
 import ./network { Faults }
-import ./samples { state }
+import ./review { Review }
+import ./samples { assume, follows, state }
 
 type Author = ann | bob | cat
 
@@ -127,4 +129,167 @@ test "the same holds in long sessions" {
       List.filled_by(200, _ => (Author.all[rng.below(3)], kinds[rng.below(kinds.size)])),
     )
   }
+}
+
+// The sessions below make every kind of request. They have few names, wordings and labels, so that
+// authors rewrite proofs and go back to old words.
+type Name = a | b | c
+type Wording = first | second
+type Label = p | q
+
+type Turn =
+  | assume(Name, Wording)
+  | state(Name, Wording)
+  | write_proof(Name, Label, premises: List<Name>)
+  | recheck(choice: u8)
+  | retract(choice: u8)
+  | toggle_power
+  | leave
+  | heal
+  | tick
+
+// `met` names the situations that came up, to show that the sessions reach the hard ones.
+data Trial { world: World, ledger: Ledger, down: Set<Text> = Set(), met: Set<Text> = Set() }
+
+// Which of the ledger's acts have reached this laptop. That's all that the model is told.
+fn Trial.known(self, name: Str) -> Set<Int> {
+  ids = @world.laptop(name).history.edits.map(made => made.stamp.id())
+  Set.of(ids.map(id => @ledger.acts_of(id.author)[id.index]))
+}
+
+// A choice past the end of the paper names a proof that may be retracted, or may never have
+// existed.
+fn chosen_proof(paper: Paper, choice: u8) -> ProofId {
+  form = paper.proofs.get(Int(choice) % (paper.proofs.size + 1))
+    else return ProofId { name: "a", author: "ann", label: "p" }
+  id_of(form)
+}
+
+fn Trial.request(edit self, author: Str, request: Request) {
+  before = @world.paper(author)
+  had = @known(author)
+  @ledger.record(author, had, request) catch refusal {
+    expect @world.write(author, request) fails Refusal(given) and given == refusal
+    @met.add("a refusal")
+    return
+  }
+
+  @world.write(author, request)
+  after = @world.paper(author)
+  if request is :declare(name, _) {
+    if before.statements.keys().any(other => {
+      other != name and not follows(before, other) and follows(after, other)
+    }) {
+      @met.add("a proof that returns")
+    }
+  } else if before.proofs.size == after.proofs.size and before.proofs != after.proofs {
+    @met.add(if request is :recheck(_) { "a recheck for new words" } else { "a rewrite" })
+  }
+}
+
+fn Trial.play(edit self, author: Str, turn: Turn) {
+  if @down.has(author) and turn is not (:toggle_power | :leave | :heal | :tick) { return }
+  match turn {
+    :assume(name, wording) => @request(author, assume(name.name, wording.name))
+    :state(name, wording) => @request(author, state(name.name, wording.name))
+    :write_proof(name, label, premises) =>
+      @request(author, :write_proof(name.name, label.name, premises.map(other => copy other.name)))
+    :recheck(choice) => @request(author, :recheck(chosen_proof(@world.paper(author), choice)))
+    :retract(choice) => @request(author, :retract(chosen_proof(@world.paper(author), choice)))
+    :toggle_power => if @down.add(author) {
+      @world.crash(author)
+    } else {
+      @down.swap_remove(author)
+      @world.restart(author)
+    }
+    :leave => @world.split([[author]])
+    :heal => @world.split([])
+    :tick => for _ in 0..3 { @world.tick() }
+  }
+}
+
+fn Trial.check(edit self, name: Str) {
+  known = @known(name)
+  expect known.has_all(Set.of(@ledger.acts_of(name))) and @ledger.is_whole(known)
+
+  // Texts are compared, since `==` ignores the order of the statements.
+  paper = @world.paper(name)
+  expect "{paper}" == "{@ledger.paper(known)}"
+  review = Review.of(paper)
+  expect review.reading_order.map(step => copy step.name).sorted()
+    == paper.statements.keys().filter(other => follows(paper, other))
+
+  if review.verdicts.any(verdict => verdict is :circular(_)) { @met.add("a circle") }
+  if paper.statements.any((_, statement) => statement is :disputed(_)) { @met.add("a dispute") }
+  if Set.of(paper.proofs.map(id_of)).size < paper.proofs.size { @met.add("a proof in two forms") }
+}
+
+// Returns the situations that came up.
+fn check_against_ledger(seed: Int, turns: [(Author, Turn)]) -> Set<Text> {
+  var trial = Trial { world: three_laptops(), ledger: Ledger() }
+  trial.world.network.seed(seed)
+  trial.request("ann", assume("a", "first"))
+  trial.request("bob", state("b", "first"))
+  trial.world.sync()
+  for (author, turn) in turns {
+    trial.play(author.name, turn)
+    if not trial.down.has(author.name) { trial.check(author.name) }
+  }
+
+  for name in trial.down { trial.world.restart(name) }
+  trial.world.split([])
+  trial.world.sync()
+  for author in Author.all {
+    expect trial.known(author.name) == trial.ledger.everything()
+    trial.check(author.name)
+  }
+
+  trial.met
+}
+
+test "after each turn, a laptop shows just what the ledger says of the edits that it has" (
+  seed: Int,
+  turns: List<(Author, Turn)>,
+) {
+  _ = check_against_ledger(seed, turns)
+}
+
+fn random_turn(edit rng: random.Rng) -> Turn {
+  name = Name.all[rng.below(3)]
+  wording = Wording.all[rng.below(2)]
+  match rng.below(20) {
+    0 | 1 => :assume(name, wording)
+    2 | 3 => :state(name, wording)
+    4..=8 => :write_proof(
+      name,
+      Label.all[rng.below(2)],
+      List.filled_by(rng.below(4), _ => Name.all[rng.below(3)]),
+    )
+    9..=11 => :recheck(u8(rng.below(256)))
+    12 => :retract(u8(rng.below(256)))
+    13 => :toggle_power
+    14 => :leave
+    15 => :heal
+    else => :tick
+  }
+}
+
+test "long sessions match the ledger too, and reach each hard case" {
+  set_time_limit(120s)
+  var met = Set<Text>()
+  for seed in 0..40 {
+    var rng = random.new(seed)
+    turns = List.filled_by(100, _ => (Author.all[rng.below(3)], random_turn(edit rng)))
+    met.add_all(check_against_ledger(seed, turns))
+  }
+
+  expect met.keys().sorted() == [
+    "a circle",
+    "a dispute",
+    "a proof in two forms",
+    "a proof that returns",
+    "a recheck for new words",
+    "a refusal",
+    "a rewrite",
+  ]
 }

@@ -1,0 +1,113 @@
+// A slow model of merging, written from NOTES.md. It lists all that any coauthor has done, with
+// what their laptop had at the time, and has no version vectors or registers.
+import ./draft { Declaration, ProofId, Refusal, Request }
+import ./paper { Paper, Proof, Rival, Statement, Version }
+
+type Subject = statement(Text) | argument(ProofId)
+
+// An act is known by its position in the ledger.
+data Act {
+  author: Text,
+  had: Set<Int>,
+  subject: Subject,
+  declared: Declaration? = none,
+  forms: List<Proof> = [],
+}
+
+pub type Ledger { acts: List<Act> }
+
+pub fn Ledger.new() -> Ledger { Ledger { acts: [] } }
+
+pub fn Ledger.everything(self) -> Set<Int> { Set.of(List.filled_by(@acts.size, at => at)) }
+
+pub fn Ledger.acts_of(self, author: Str) -> List<Int> {
+  @everything().filter(at => @acts[at].author == author).keys()
+}
+
+// Whether these acts include all that their authors had.
+pub fn Ledger.is_whole(self, known: Set<Int>) -> Bool {
+  known.all(at => known.has_all(@acts[at].had))
+}
+
+// Records the request of an author whose laptop has these acts, or says why it has to be refused.
+pub fn Ledger.record(edit self, author: Str, had: Set<Int>, request: Request) {
+  screen = @paper(had)
+  act = match request {
+    :declare(name, declared) => Act { author, had, subject: :statement(name), declared }
+    :write_proof(name, label, premises) => {
+      id = ProofId { name, author, label }
+      Act { author, had, subject: :argument(id), forms: [as_worded(screen, id, premises)] }
+    }
+    :recheck(id) => {
+      forms = shown_forms(screen, id).map(form => {
+        as_worded(screen, id, form.premises.map(premise => copy premise.name))
+      })
+
+      Act { author, had, subject: :argument(id), forms }
+    }
+    :retract(id) => {
+      _ = shown_forms(screen, id)
+      Act { author, had, subject: :argument(id) }
+    }
+  }
+
+  @acts.push(act)
+}
+
+// What a laptop that has these acts should show.
+pub fn Ledger.paper(self, known: Set<Int>) -> Paper {
+  standing = known.keys()
+    .filter(at => {
+      not known.any(other => @acts[other].had.has(at) and @acts[other].subject == @acts[at].subject)
+    })
+    .map(at => copy @acts[at])
+    .sorted_by(act => copy act.author)
+
+  var declarations = Map<Text, List<(Text, Declaration)>>(), paper = Paper {}
+  for act in standing {
+    if act.subject is :statement(name) and act.declared is some(declared) {
+      declarations.get_or_insert(name, []).push((act.author, declared))
+    }
+
+    for form in act.forms { paper.proofs.push_unique(form) }
+  }
+
+  for name in declarations.keys().sorted() { paper.statements[name] = settle(declarations[name]) }
+  paper.proofs.sort_by(form => id_of(form))
+  paper
+}
+
+pub fn id_of(form: Proof) -> ProofId {
+  ProofId { name: form.proves.name, author: form.author, label: form.label }
+}
+
+fn settle(declarations: [(Text, Declaration)]) -> Statement {
+  [wording] = Set.of(declarations.map(((_, declared)) => copy declared.wording)).keys()
+    else return :disputed(declarations.map(((author, declared)) => Rival {
+      author,
+      wording: declared.wording,
+    }))
+
+  needs_proof = declarations.any(((_, declared)) => not declared.is_assumed)
+  if needs_proof { :stated(wording) } else { :assumed(wording) }
+}
+
+fn shown_forms(screen: Paper, id: ProofId) -> List<Proof> {
+  forms = screen.proofs.filter(form => id_of(form) == id)
+  if forms.is_empty() { fail Refusal.unknown_proof(id) }
+  forms
+}
+
+fn as_worded(screen: Paper, id: ProofId, names: [Text]) -> Proof {
+  proves = shown_version(screen, id.name)
+  var premises = List<Version>()
+  for name in names { premises.push_unique(shown_version(screen, name)) }
+  Proof { author: id.author, label: id.label, proves, premises }
+}
+
+fn shown_version(screen: Paper, name: Str) -> Version {
+  match screen.statements.get(name) else fail Refusal.unknown_result(name) {
+    :assumed(wording) | :stated(wording) => Version { name, wording }
+    :disputed(_) => fail Refusal.disputed_result(name)
+  }
+}
