@@ -2,7 +2,7 @@
 // becomes.
 import ./paper { Paper, Proof, Rival, Statement, Version }
 import ./progress { Stamp }
-import ./register { Register }
+import ./register { Entry, Register }
 
 pub data Declaration { wording: Text, is_assumed: Bool }
 
@@ -104,15 +104,7 @@ fn distinct_forms(revisions: Register<List<Proof>>) -> List<Proof> {
 fn merged(declarations: Register<Declaration>) -> Statement {
   require declarations.entries.size > 0
 
-  // No coauthor's words are hidden, and nothing is assumed that one of them wants proved.
-  claim every entry in declarations.entries {
-    match result {
-      :assumed(wording) => entry.value.wording == wording and entry.value.is_assumed
-      :stated(wording) => entry.value.wording == wording
-      :disputed(rivals) =>
-        rivals.has(Rival { author: entry.id.author, wording: entry.value.wording })
-    }
-  }
+  claim is_merge_of(result, declarations.entries)
 
   entries = declarations.entries
   wording = entries[0].value.wording
@@ -124,4 +116,23 @@ fn merged(declarations: Register<Declaration>) -> Statement {
   }
 
   if entries.all(entry => entry.value.is_assumed) { :assumed(wording) } else { :stated(wording) }
+}
+
+// A statement is disputed exactly when the wordings differ, and then shows each author's words and
+// no others. It's assumed exactly when they agree and nobody wants it proved.
+pub spec fn is_merge_of(statement: Statement, entries: [Entry<Declaration>]) -> Bool {
+  match statement {
+    :assumed(wording) => every entry in entries {
+      entry.value.wording == wording and entry.value.is_assumed
+    }
+    :stated(wording) => (every entry in entries { entry.value.wording == wording })
+      and any entry in entries { not entry.value.is_assumed }
+    :disputed(rivals) => rivals.size == entries.size
+      and (every at, rival in rivals {
+        rival.author == entries[at].id.author and rival.wording == entries[at].value.wording
+      })
+      and any one in entries {
+        any other in entries { one.value.wording != other.value.wording }
+      }
+  }
 }
