@@ -2,7 +2,7 @@
 // becomes.
 import ./paper { Paper, Proof, Rival, Statement, Version }
 import ./progress { Stamp }
-import ./register { Entry, Register }
+import ./register { Entry, Register, has_seen, is_entry_of }
 
 pub data Declaration { wording: Text, is_assumed: Bool }
 
@@ -34,12 +34,36 @@ pub type Refusal = unknown_result(Text) | disputed_result(Text) | unknown_proof(
 pub type Draft {
   statements: Map<Text, Register<Declaration>>,
   proofs: Map<ProofId, Register<List<Proof>>>,
+  pub readonly applied: ProofOnly<List<Edit>>,
 }
+  // A draft holds just the values that no edit has replaced, whatever order the edits came in.
+  claim every name: Text {
+    every entry: Entry<Declaration> {
+      (@statements.get(name) is some(held) and held.entries.has(entry))
+        == declaration_stands(@applied, name, entry)
+    }
+  }
+  claim every id: ProofId {
+    every entry: Entry<List<Proof>> {
+      (@proofs.get(id) is some(held) and held.entries.has(entry))
+        == revision_stands(@applied, id, entry)
+    }
+  }
+  claim every _, held in @statements { held.entries.size > 0 }
+  claim every _, held in @proofs { held.entries.size > 0 }
 
-pub fn Draft.new() -> Draft { Draft { statements: Map(), proofs: Map() } }
+pub fn Draft.new() -> Draft {
+  claim result.applied.is_empty()
+
+  Draft { statements: Map(), proofs: Map(), applied: proof_only([]) }
+}
 
 // Every edit that this one had seen must have been applied already.
 pub fn Draft.apply(edit self, made: Edit) {
+  proved require can_follow(@applied, made)
+  claim identical(@applied, old @applied + [made])
+
+  @applied = proof_only(@applied + [made])
   match made.change {
     :set_statement(name, declaration) =>
       @statements.get_or_insert(name, Register()).write(made.stamp, declaration)
@@ -135,4 +159,40 @@ pub spec fn is_merge_of(statement: Statement, entries: [Entry<Declaration>]) -> 
         any other in entries { one.value.wording != other.value.wording }
       }
   }
+}
+
+// None of these edits had seen `made`, and it had seen those of its own author.
+pub spec fn can_follow(edits: [Edit], made: Edit) -> Bool {
+  every earlier in edits {
+    not has_seen(earlier.stamp, made.stamp.id())
+      and if earlier.stamp.author == made.stamp.author { has_seen(made.stamp, earlier.stamp.id()) }
+  }
+}
+
+// One of the edits made this declaration, and none that declared the same name had seen it.
+pub spec fn declaration_stands(edits: [Edit], name: Str, entry: Entry<Declaration>) -> Bool {
+  (any made in edits {
+    made.change is :set_statement(subject, declaration)
+      and subject == name
+      and is_entry_of(entry, made.stamp, declaration)
+  })
+    and every made in edits {
+      if made.change is :set_statement(subject, _) and subject == name {
+        not has_seen(made.stamp, entry.id)
+      }
+    }
+}
+
+// The same, for an edit that wrote, rechecked or retracted a proof.
+pub spec fn revision_stands(edits: [Edit], id: ProofId, entry: Entry<List<Proof>>) -> Bool {
+  (any made in edits {
+    made.change is :set_proof(subject, forms)
+      and subject == id
+      and is_entry_of(entry, made.stamp, forms)
+  })
+    and every made in edits {
+      if made.change is :set_proof(subject, _) and subject == id {
+        not has_seen(made.stamp, entry.id)
+      }
+    }
 }

@@ -20,12 +20,15 @@ pub type Laptop {
   draft: Draft,
 }
   claim @disk.size <= @history.edits.size and identical(@disk, @history.edits[..@disk.size])
+  claim identical(@draft.applied, @history.edits)
 
 pub fn Laptop.boot(name: Str, take disk: List<Edit> = []) -> Laptop {
   claim identical(result.history.edits, old disk)
 
   var history = History(), draft = Draft()
-  for made in disk {
+  for at, made in disk {
+    invariant identical(history.edits, disk[..at]) and identical(draft.applied, disk[..at])
+
     if not history.add(made) { panic("a disk holds its edits in the order they were added") }
     draft.apply(made)
   }
