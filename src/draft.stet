@@ -4,6 +4,8 @@ import ./paper { Paper, Proof, Rival, Statement, Version }
 import ./progress { Stamp }
 import ./register { Entry, Register, has_seen, is_entry_of }
 
+part proofs/draft
+
 pub data Declaration { wording: Text, is_assumed: Bool }
 
 // The author is part of a proof's name, so coauthors who choose the same label don't collide.
@@ -49,6 +51,11 @@ pub type Draft {
         == revision_stands(@applied, id, entry)
     }
   }
+  claim every name: Text {
+    @statements.has(name) == any made in @applied {
+      made.change is :set_statement(subject, _) and subject == name
+    }
+  }
   claim every _, held in @statements { held.entries.size > 0 }
   claim every _, held in @proofs { held.entries.size > 0 }
 
@@ -88,10 +95,20 @@ pub fn Draft.change_for(self, author: Str, request: Request) -> Change {
 
 // Everything is sorted by name, so that the order in which edits arrived leaves no trace.
 pub fn Draft.paper(self) -> Paper {
-  Paper {
+  claim shows(result, @applied)
+  claim is_view(self, result)
+
+  ids = @proofs.keys().sorted()
+  paper = Paper {
     statements: Map.of(@statements.keys().sorted(), name => (copy name, merged(@statements[name]))),
-    proofs: @proofs.keys().sorted().flat_map(id => distinct_forms(@proofs[id])),
+    proofs: ids.flat_map(id => distinct_forms(@proofs[id])),
   }
+
+  prove paper.proofs == ids.flat_map(id => forms_under(self, id))
+  proof listing_has_every_form(self, ids)
+  prove every form: Proof { paper.proofs.has(form) == holds_form(self, form) }
+  proof view_shows_edits(self, paper)
+  paper
 }
 
 // A proof of the current version of its result, from the current versions of its premises.
@@ -117,9 +134,18 @@ fn Draft.forms_of(self, id: ProofId) -> List<Proof> {
 }
 
 fn distinct_forms(revisions: Register<List<Proof>>) -> List<Proof> {
+  claim result == distinct(revisions.entries.flat_map(entry => entry.value))
+
   var forms = List<Proof>()
-  for entry in revisions.entries {
-    for form in entry.value { forms.push_unique(form) }
+  for at, entry in revisions.entries {
+    invariant forms == distinct(revisions.entries[..at].flat_map(other => other.value))
+
+    spec earlier = revisions.entries[..at].flat_map(other => other.value)
+    for count, form in entry.value {
+      invariant forms == distinct(earlier + entry.value[..count])
+
+      forms.push_unique(form)
+    }
   }
 
   forms
@@ -193,6 +219,30 @@ pub spec fn revision_stands(edits: [Edit], id: ProofId, entry: Entry<List<Proof>
     and every made in edits {
       if made.change is :set_proof(subject, _) and subject == id {
         not has_seen(made.stamp, entry.id)
+      }
+    }
+}
+
+// The paper has each statement that was ever declared, as merged from the declarations that stand,
+// and has just the proofs that stand, whether or not they're suspended.
+pub spec fn shows(paper: Paper, edits: [Edit]) -> Bool {
+  (every name: Text {
+    paper.statements.has(name) == any made in edits {
+      made.change is :set_statement(subject, _) and subject == name
+    }
+  })
+    and (every name, statement in paper.statements {
+      any entries: List<Entry<Declaration>> {
+        entries.size > 0 and is_merge_of(statement, entries) and every entry: Entry<Declaration> {
+          entries.has(entry) == declaration_stands(edits, name, entry)
+        }
+      }
+    })
+    and every form: Proof {
+      paper.proofs.has(form) == any id: ProofId {
+        any entry: Entry<List<Proof>> {
+          revision_stands(edits, id, entry) and entry.value.has(form)
+        }
       }
     }
 }

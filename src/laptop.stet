@@ -79,7 +79,11 @@ pub fn Laptop.save(edit self) {
 
 pub fn Laptop.is_saved(self) -> Bool { @disk.size == @history.edits.size }
 
-pub fn Laptop.paper(self) -> Paper { @draft.paper() }
+pub fn Laptop.paper(self) -> Paper {
+  claim draft.shows(result, @history.edits)
+
+  @draft.paper()
+}
 
 fn Laptop.accept(edit self, made: Edit) {
   if @history.add(made) { @draft.apply(made) }
