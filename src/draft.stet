@@ -96,7 +96,7 @@ pub fn Draft.change_for(self, author: Str, request: Request) -> Change {
 // Everything is sorted by name, so that the order in which edits arrived leaves no trace.
 pub fn Draft.paper(self) -> Paper {
   claim shows(result, @applied)
-  claim is_view(self, result)
+  claim is_view(self, result) and is_sorted_view(self, result)
 
   ids = @proofs.keys().sorted()
   paper = Paper {
@@ -104,11 +104,25 @@ pub fn Draft.paper(self) -> Paper {
     proofs: ids.flat_map(id => distinct_forms(@proofs[id])),
   }
 
+  prove is_sorted_ids(self, ids)
   prove paper.proofs == ids.flat_map(id => forms_under(self, id))
   proof listing_has_every_form(self, ids)
   prove every form: Proof { paper.proofs.has(form) == holds_form(self, form) }
   proof view_shows_edits(self, paper)
   paper
+}
+
+// Drafts of the same edits give the same paper, down to the order of its statements and proofs.
+pub proof fn same_edits_same_paper(one: Draft, other: Draft) {
+  require is_among(one.applied, other.applied), is_among(other.applied, one.applied)
+
+  claim if one.paper() returns first and other.paper() returns second { identical(first, second) }
+
+  if one.paper() returns first and other.paper() returns second {
+    registers_agree(one, other)
+    statements_agree(one, other, first, second)
+    proofs_agree(one, other, first, second)
+  }
 }
 
 // A proof of the current version of its result, from the current versions of its premises.
@@ -245,4 +259,10 @@ pub spec fn shows(paper: Paper, edits: [Edit]) -> Bool {
         }
       }
     }
+}
+
+pub spec fn is_among(edits: [Edit], others: [Edit]) -> Bool {
+  every made in edits {
+    any other in others { identical(made, other) }
+  }
 }

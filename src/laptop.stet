@@ -85,6 +85,16 @@ pub fn Laptop.paper(self) -> Paper {
   @draft.paper()
 }
 
+// Laptops that have the same edits show the same paper, whatever order those came in.
+pub proof fn same_edits_same_paper(one: Laptop, other: Laptop) {
+  require draft.is_among(one.history.edits, other.history.edits)
+  require draft.is_among(other.history.edits, one.history.edits)
+
+  claim if one.paper() returns first and other.paper() returns second { identical(first, second) }
+
+  draft.same_edits_same_paper(one.draft, other.draft)
+}
+
 fn Laptop.accept(edit self, made: Edit) {
   if @history.add(made) { @draft.apply(made) }
 }

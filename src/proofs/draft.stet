@@ -47,3 +47,88 @@ proof fn listing_has_every_form(draft: Draft, ids: [ProofId]) {
       == any id in ids { forms_under(draft, id).has(form) }
   }
 }
+
+spec fn is_ascending<T: Exact + Ordered>(items: [T]) -> Bool {
+  items.strictly_sorted((one, other) => one < other)
+}
+
+spec fn is_sorted_ids(draft: Draft, ids: [ProofId]) -> Bool {
+  is_ascending(ids) and every id: ProofId { ids.has(id) == draft.proofs.has(id) }
+}
+
+spec fn is_sorted_view(draft: Draft, paper: Paper) -> Bool {
+  is_ascending(paper.statements.keys()) and any ids: List<ProofId> {
+    is_sorted_ids(draft, ids) and paper.proofs == ids.flat_map(id => forms_under(draft, id))
+  }
+}
+
+spec fn has_same_registers(one: Draft, other: Draft) -> Bool {
+  (every name: Text {
+    identical(one.statements.get(name), other.statements.get(name))
+  }) and every id: ProofId { identical(one.proofs.get(id), other.proofs.get(id)) }
+}
+
+proof fn registers_agree(one: Draft, other: Draft) {
+  require is_among(one.applied, other.applied), is_among(other.applied, one.applied)
+
+  claim has_same_registers(one, other)
+
+  prove every name: Text {
+    identical(one.statements.get(name), other.statements.get(name))
+  } by {
+    prove every entry: Entry<Declaration> {
+      declaration_stands(one.applied, name, entry) == declaration_stands(other.applied, name, entry)
+    }
+
+    if one.statements.get(name) is some(first) and other.statements.get(name) is some(second) {
+      same_members_sorted(first.entries, second.entries, (a, b) => a.id.author < b.id.author)
+    }
+  }
+
+  prove every id: ProofId { identical(one.proofs.get(id), other.proofs.get(id)) } by {
+    prove every entry: Entry<List<Proof>> {
+      revision_stands(one.applied, id, entry) == revision_stands(other.applied, id, entry)
+    }
+
+    if one.proofs.get(id) is some(first) and other.proofs.get(id) is some(second) {
+      same_members_sorted(first.entries, second.entries, (a, b) => a.id.author < b.id.author)
+    }
+  }
+}
+
+proof fn merges_agree(one: Statement, other: Statement, entries: [Entry<Declaration>]) {
+  require entries.size > 0, is_merge_of(one, entries), is_merge_of(other, entries)
+
+  claim identical(one, other)
+}
+
+proof fn statements_agree(one: Draft, other: Draft, first: Paper, second: Paper) {
+  require has_same_registers(one, other), is_view(one, first), is_view(other, second)
+  require is_sorted_view(one, first), is_sorted_view(other, second)
+
+  claim identical(first.statements, second.statements)
+
+  maps_go_by_entries()
+  same_members_sorted(first.statements.keys(), second.statements.keys(), (a, b) => a < b)
+  prove every name, statement in first.statements {
+    identical(second.statements[name], statement)
+  } by {
+    merges_agree(second.statements[name], statement, one.statements[name].entries)
+  }
+}
+
+proof fn proofs_agree(one: Draft, other: Draft, first: Paper, second: Paper) {
+  require has_same_registers(one, other), is_sorted_view(one, first), is_sorted_view(other, second)
+
+  claim first.proofs == second.proofs
+
+  prove every ids: List<ProofId> {
+    every others: List<ProofId> {
+      if is_sorted_ids(one, ids) and is_sorted_ids(other, others) {
+        ids.flat_map(id => forms_under(one, id)) == others.flat_map(id => forms_under(other, id))
+      }
+    }
+  } by {
+    same_members_sorted(ids, others, (a, b) => a < b)
+  }
+}
