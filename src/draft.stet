@@ -1,10 +1,11 @@
 // The merged state of a paper: what each edit does to it, and which edit an author's request
 // becomes.
+import ./chains { is_up_to_date, reads_as }
 import ./paper { Paper, Proof, Rival, Statement, Version }
 import ./progress { Stamp }
 import ./register { Entry, Register, has_seen, is_entry_of }
 
-part proofs/draft
+part specs/merging, specs/requests, proofs/draft
 
 pub data Declaration { wording: Text, is_assumed: Bool }
 
@@ -25,9 +26,12 @@ pub type Request =
 pub type Change = set_statement(name: Text, Declaration) | set_proof(ProofId, forms: List<Proof>)
 
 // The parts are frozen so that an edit is cheap to copy, to disks and into messages.
-pub data Edit { stamp: Frozen<Stamp>, change: Frozen<Change> }
+pub type Edit { pub readonly stamp: Frozen<Stamp>, pub readonly change: Frozen<Change> }
+  claim is_well_named(@change)
 
 pub fn Edit.new(take stamp: Stamp, take change: Change) -> Edit {
+  proved require is_well_named(change)
+
   Edit { stamp: Frozen.of(stamp), change: Frozen.of(change) }
 }
 
@@ -79,13 +83,28 @@ pub fn Draft.apply(edit self, made: Edit) {
 }
 
 pub fn Draft.change_for(self, author: Str, request: Request) -> Change {
+  claim if succeeds { is_well_named(result) }
+  claim if @paper() returns screen {
+    succeeds == is_allowed(screen, request)
+      and if succeeds { carries_out(screen, author, request, result) }
+  }
+
+  prove every screen: Paper {
+    if is_view(self, screen) { matches_screen(self, screen) }
+  } by {
+    view_matches(self, screen)
+  }
+
   match request {
     :declare(name, declaration) => :set_statement(name, declaration)
     :write_proof(name, label, premises) => {
       id = ProofId { name, author, label }
       :set_proof(id, [@pinned(id, premises)])
     }
-    :recheck(id) => :set_proof(id, @forms_of(id).map(form => @pinned(id, form.premise_names())))
+    :recheck(id) => {
+      proof recheck_matches(self, id)
+      :set_proof(id, @rechecked(id))
+    }
     :retract(id) => {
       _ = @forms_of(id)
       :set_proof(id, [])
@@ -125,8 +144,18 @@ pub proof fn same_edits_same_paper(one: Draft, other: Draft) {
   }
 }
 
+fn Draft.rechecked(self, id: ProofId) -> List<Proof> {
+  claim succeeds == can_recheck(self, id)
+  claim if succeeds { is_rechecked(self, id, result) }
+
+  @forms_of(id).map(form => @pinned(id, form.premise_names()))
+}
+
 // A proof of the current version of its result, from the current versions of its premises.
 fn Draft.pinned(self, id: ProofId, premises: [Text]) -> Proof {
+  claim succeeds == (is_worded(self, id.name) and every name in premises { is_worded(self, name) })
+  claim if succeeds { is_pinned(self, result, id, premises) }
+
   Proof {
     author: id.author,
     label: id.label,
@@ -136,12 +165,18 @@ fn Draft.pinned(self, id: ProofId, premises: [Text]) -> Proof {
 }
 
 fn Draft.version_of(self, name: Str) -> Version {
+  claim succeeds == is_worded(self, name)
+  claim if succeeds { result.name == name and is_held(self, result) }
+
   statement = merged(@statements.get(name) else fail Refusal.unknown_result(name))
   wording = statement.wording() else fail Refusal.disputed_result(name)
   Version { name, wording }
 }
 
 fn Draft.forms_of(self, id: ProofId) -> List<Proof> {
+  claim succeeds == (forms_under(self, id).size > 0)
+  claim if succeeds { result == forms_under(self, id) }
+
   forms = distinct_forms(@proofs.get(id) else fail Refusal.unknown_proof(id))
   if forms.is_empty() { fail Refusal.unknown_proof(id) }
   forms
@@ -180,89 +215,4 @@ fn merged(declarations: Register<Declaration>) -> Statement {
   }
 
   if entries.all(entry => entry.value.is_assumed) { :assumed(wording) } else { :stated(wording) }
-}
-
-// A statement is disputed exactly when the wordings differ, and then shows each author's words and
-// no others. It's assumed exactly when they agree and nobody wants it proved.
-pub spec fn is_merge_of(statement: Statement, entries: [Entry<Declaration>]) -> Bool {
-  match statement {
-    :assumed(wording) => every entry in entries {
-      entry.value.wording == wording and entry.value.is_assumed
-    }
-    :stated(wording) => (every entry in entries { entry.value.wording == wording })
-      and any entry in entries { not entry.value.is_assumed }
-    :disputed(rivals) => rivals.size == entries.size
-      and (every at, rival in rivals {
-        rival.author == entries[at].id.author and rival.wording == entries[at].value.wording
-      })
-      and any one in entries {
-        any other in entries { one.value.wording != other.value.wording }
-      }
-  }
-}
-
-// None of these edits had seen `made`, and it had seen those of its own author.
-pub spec fn can_follow(edits: [Edit], made: Edit) -> Bool {
-  every earlier in edits {
-    not has_seen(earlier.stamp, made.stamp.id())
-      and if earlier.stamp.author == made.stamp.author { has_seen(made.stamp, earlier.stamp.id()) }
-  }
-}
-
-// One of the edits made this declaration, and none that declared the same name had seen it.
-pub spec fn declaration_stands(edits: [Edit], name: Str, entry: Entry<Declaration>) -> Bool {
-  (any made in edits {
-    made.change is :set_statement(subject, declaration)
-      and subject == name
-      and is_entry_of(entry, made.stamp, declaration)
-  })
-    and every made in edits {
-      if made.change is :set_statement(subject, _) and subject == name {
-        not has_seen(made.stamp, entry.id)
-      }
-    }
-}
-
-// The same, for an edit that wrote, rechecked or retracted a proof.
-pub spec fn revision_stands(edits: [Edit], id: ProofId, entry: Entry<List<Proof>>) -> Bool {
-  (any made in edits {
-    made.change is :set_proof(subject, forms)
-      and subject == id
-      and is_entry_of(entry, made.stamp, forms)
-  })
-    and every made in edits {
-      if made.change is :set_proof(subject, _) and subject == id {
-        not has_seen(made.stamp, entry.id)
-      }
-    }
-}
-
-// The paper has each statement that was ever declared, as merged from the declarations that stand,
-// and has just the proofs that stand, whether or not they're suspended.
-pub spec fn shows(paper: Paper, edits: [Edit]) -> Bool {
-  (every name: Text {
-    paper.statements.has(name) == any made in edits {
-      made.change is :set_statement(subject, _) and subject == name
-    }
-  })
-    and (every name, statement in paper.statements {
-      any entries: List<Entry<Declaration>> {
-        entries.size > 0 and is_merge_of(statement, entries) and every entry: Entry<Declaration> {
-          entries.has(entry) == declaration_stands(edits, name, entry)
-        }
-      }
-    })
-    and every form: Proof {
-      paper.proofs.has(form) == any id: ProofId {
-        any entry: Entry<List<Proof>> {
-          revision_stands(edits, id, entry) and entry.value.has(form)
-        }
-      }
-    }
-}
-
-pub spec fn is_among(edits: [Edit], others: [Edit]) -> Bool {
-  every made in edits {
-    any other in others { identical(made, other) }
-  }
 }

@@ -43,6 +43,14 @@ pub fn Laptop.write(edit self, request: Request) {
     identical(@disk, @history.edits) and @disk.size == old @history.edits.size + 1
   }
 
+  // The edit does what was asked, with the wordings that this laptop showed.
+  claim if (old self).paper() returns screen {
+    succeeds == draft.is_allowed(screen, request)
+      and if succeeds {
+        draft.carries_out(screen, @name, request, @disk[@disk.size - 1].change)
+      }
+  }
+
   claim if fails { identical(self, old self) }
   claim starts_with(@history.edits, old @history.edits)
 

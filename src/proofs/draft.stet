@@ -132,3 +132,77 @@ proof fn proofs_agree(one: Draft, other: Draft, first: Paper, second: Paper) {
     same_members_sorted(ids, others, (a, b) => a < b)
   }
 }
+
+spec fn is_held(draft: Draft, version: Version) -> Bool {
+  draft.statements.get(version.name) is some(held)
+    and every entry in held.entries { entry.value.wording == version.wording }
+}
+
+spec fn is_worded(draft: Draft, name: Str) -> Bool {
+  draft.statements.get(name) is some(held)
+    and every entry in held.entries { entry.value.wording == held.entries[0].value.wording }
+}
+
+spec fn can_pin(draft: Draft, id: ProofId, form: Proof) -> Bool {
+  is_worded(draft, id.name) and every premise in form.premises { is_worded(draft, premise.name) }
+}
+
+spec fn is_pinned(draft: Draft, form: Proof, id: ProofId, names: [Text]) -> Bool {
+  is_named(form, id)
+    and uses_just(form, names)
+    and is_held(draft, form.proves)
+    and every premise in form.premises { is_held(draft, premise) }
+}
+
+// What a request looks up in the draft is what its author sees in the paper.
+spec fn matches_screen(draft: Draft, screen: Paper) -> Bool {
+  (every name: Text { is_worded(draft, name) == has_wording(screen, name) })
+    and (every version: Version {
+      if is_held(draft, version) { reads_as(screen, version) }
+    })
+    and every id: ProofId {
+      every form: Proof {
+        forms_under(draft, id).has(form) == (screen.proofs.has(form) and is_named(form, id))
+      }
+    }
+}
+
+proof fn view_matches(draft: Draft, screen: Paper) {
+  require is_view(draft, screen)
+
+  claim matches_screen(draft, screen)
+
+  prove every id, held in draft.proofs {
+    every entry in held.entries {
+      every form in entry.value { is_named(form, id) }
+    }
+  }
+}
+
+spec fn can_recheck(draft: Draft, id: ProofId) -> Bool {
+  opaque
+  forms_under(draft, id).size > 0
+    and every form in forms_under(draft, id) { can_pin(draft, id, form) }
+}
+
+spec fn is_rechecked(draft: Draft, id: ProofId, forms: [Proof]) -> Bool {
+  opaque
+  before = forms_under(draft, id)
+  forms.size == before.size and every at, form in forms {
+    is_pinned(draft, form, id, before[at].premises.map(premise => premise.name))
+  }
+}
+
+proof fn recheck_matches(draft: Draft, id: ProofId) {
+  claim every screen: Paper {
+    if matches_screen(draft, screen) { can_recheck(draft, id) == is_allowed(screen, :recheck(id)) }
+  }
+
+  claim every screen: Paper {
+    every forms: List<Proof> {
+      if matches_screen(draft, screen) and is_rechecked(draft, id, forms) {
+        rechecks(screen, id, forms)
+      }
+    }
+  }
+}

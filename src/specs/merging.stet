@@ -1,0 +1,87 @@
+// What the claims mean by merging edits into a paper.
+part of draft
+
+// A statement is disputed exactly when the wordings differ, and then shows each author's words and
+// no others. It's assumed exactly when they agree and nobody wants it proved.
+pub spec fn is_merge_of(statement: Statement, entries: [Entry<Declaration>]) -> Bool {
+  match statement {
+    :assumed(wording) => every entry in entries {
+      entry.value.wording == wording and entry.value.is_assumed
+    }
+    :stated(wording) => (every entry in entries { entry.value.wording == wording })
+      and any entry in entries { not entry.value.is_assumed }
+    :disputed(rivals) => rivals.size == entries.size
+      and (every at, rival in rivals {
+        rival.author == entries[at].id.author and rival.wording == entries[at].value.wording
+      })
+      and any one in entries {
+        any other in entries { one.value.wording != other.value.wording }
+      }
+  }
+}
+
+// None of these edits had seen `made`, and it had seen those of its own author.
+pub spec fn can_follow(edits: [Edit], made: Edit) -> Bool {
+  every earlier in edits {
+    not has_seen(earlier.stamp, made.stamp.id())
+      and if earlier.stamp.author == made.stamp.author { has_seen(made.stamp, earlier.stamp.id()) }
+  }
+}
+
+// One of the edits made this declaration, and none that declared the same name had seen it.
+pub spec fn declaration_stands(edits: [Edit], name: Str, entry: Entry<Declaration>) -> Bool {
+  (any made in edits {
+    made.change is :set_statement(subject, declaration)
+      and subject == name
+      and is_entry_of(entry, made.stamp, declaration)
+  })
+    and every made in edits {
+      if made.change is :set_statement(subject, _) and subject == name {
+        not has_seen(made.stamp, entry.id)
+      }
+    }
+}
+
+// The same, for an edit that wrote, rechecked or retracted a proof.
+pub spec fn revision_stands(edits: [Edit], id: ProofId, entry: Entry<List<Proof>>) -> Bool {
+  (any made in edits {
+    made.change is :set_proof(subject, forms)
+      and subject == id
+      and is_entry_of(entry, made.stamp, forms)
+  })
+    and every made in edits {
+      if made.change is :set_proof(subject, _) and subject == id {
+        not has_seen(made.stamp, entry.id)
+      }
+    }
+}
+
+// The paper has each statement that was ever declared, as merged from the declarations that stand,
+// and has just the proofs that stand, whether or not they're suspended.
+pub spec fn shows(paper: Paper, edits: [Edit]) -> Bool {
+  (every name: Text {
+    paper.statements.has(name) == any made in edits {
+      made.change is :set_statement(subject, _) and subject == name
+    }
+  })
+    and (every name, statement in paper.statements {
+      any entries: List<Entry<Declaration>> {
+        entries.size > 0 and is_merge_of(statement, entries) and every entry: Entry<Declaration> {
+          entries.has(entry) == declaration_stands(edits, name, entry)
+        }
+      }
+    })
+    and every form: Proof {
+      paper.proofs.has(form) == any id: ProofId {
+        any entry: Entry<List<Proof>> {
+          revision_stands(edits, id, entry) and entry.value.has(form)
+        }
+      }
+    }
+}
+
+pub spec fn is_among(edits: [Edit], others: [Edit]) -> Bool {
+  every made in edits {
+    any other in others { identical(made, other) }
+  }
+}

@@ -1,0 +1,78 @@
+// What the claims mean by carrying out a request. `screen` is the paper that its author sees.
+part of draft
+
+// A change to one proof can't bring in a form of another.
+pub spec fn is_well_named(change: Change) -> Bool {
+  if change is :set_proof(id, forms) {
+    every form in forms { is_named(form, id) }
+  }
+}
+
+pub spec fn is_named(form: Proof, id: ProofId) -> Bool {
+  form.proves.name == id.name and form.author == id.author and form.label == id.label
+}
+
+// A request is refused only for naming a proof that isn't on the author's screen, or a result that
+// is missing or disputed there.
+pub spec fn is_allowed(screen: Paper, request: Request) -> Bool {
+  match request {
+    :declare(_, _) => true
+    :write_proof(name, _, premises) => has_wording(screen, name)
+      and every premise in premises { has_wording(screen, premise) }
+    :recheck(id) => has_wording(screen, id.name)
+      and (any form in screen.proofs { is_named(form, id) })
+      and every form in screen.proofs {
+        if is_named(form, id) {
+          every premise in form.premises { has_wording(screen, premise.name) }
+        }
+      }
+    :retract(id) => any form in screen.proofs { is_named(form, id) }
+  }
+}
+
+pub spec fn has_wording(screen: Paper, name: Str) -> Bool {
+  screen.statements.get(name) is some(:assumed(_) | :stated(_))
+}
+
+// The change does what was asked. A new or rechecked proof is tied to the wordings on its author's
+// screen, for its result and for every premise, and no premise is dropped or added.
+pub spec fn carries_out(screen: Paper, author: Str, request: Request, change: Change) -> Bool {
+  match request {
+    :declare(name, declaration) => change == :set_statement(name, declaration)
+    :write_proof(name, label, premises) => change is :set_proof(id, [form])
+      and id.name == name
+      and id.author == author
+      and id.label == label
+      and is_named(form, id)
+      and uses_just(form, premises)
+      and is_up_to_date(screen, form)
+    :recheck(id) =>
+      change is :set_proof(subject, forms) and subject == id and rechecks(screen, id, forms)
+    :retract(id) => change is :set_proof(subject, []) and subject == id
+  }
+}
+
+// Each form of the proof is brought up to date, and none is lost or made up.
+pub spec fn rechecks(screen: Paper, id: ProofId, forms: [Proof]) -> Bool {
+  opaque
+  (every form in forms {
+    is_up_to_date(screen, form) and any shown in screen.proofs { renews(form, shown, id) }
+  })
+    and every shown in screen.proofs {
+      if is_named(shown, id) {
+        any form in forms { renews(form, shown, id) }
+      }
+    }
+}
+
+pub spec fn renews(form: Proof, shown: Proof, id: ProofId) -> Bool {
+  is_named(form, id)
+    and is_named(shown, id)
+    and uses_just(form, shown.premises.map(premise => premise.name))
+}
+
+pub spec fn uses_just(form: Proof, names: [Text]) -> Bool {
+  (every premise in form.premises { names.has(premise.name) }) and every name in names {
+    any premise in form.premises { premise.name == name }
+  }
+}
