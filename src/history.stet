@@ -1,6 +1,6 @@
 // The edits that one laptop has, in an order in which they can be applied.
 import ./draft { Edit }
-import ./progress { Progress }
+import ./progress { EditId, Progress }
 
 // `positions` says where each author's edits are in `edits`.
 pub type History {
@@ -19,6 +19,16 @@ pub type History {
   claim every made in @edits {
     @progress.covers(made.stamp.id()) and @progress.includes(made.stamp.seen)
   }
+  // The summary that goes to peers and into stamps names just the edits that are here.
+  claim every id: EditId { has_counted(@progress, id) == has_id(@edits, id) }
+  claim every author: Text {
+    (@positions.get(author)?.size else 0) == @progress.count(author)
+  }
+  claim every author, positions in @positions {
+    every index, position in positions {
+      @edits.get(position) is some(made) and made.stamp.id() == EditId { author, index }
+    }
+  }
 
 pub fn History.new() -> History {
   History { edits: [], progress: Progress {}, positions: Map() }
@@ -29,9 +39,11 @@ pub fn History.new() -> History {
 pub fn History.add(edit self, made: Edit) -> Bool {
   claim result
     == ((old @progress).includes(made.stamp.seen) and not (old @progress).covers(made.stamp.id()))
+  claim result == is_ready_for(old @progress, made)
   claim identical(@edits, if result { old @edits + [made] } else { old @edits })
 
   id = made.stamp.id()
+  proof includes_means(@progress, made.stamp.seen)
   if @progress.covers(id) or not @progress.includes(made.stamp.seen) { return false }
   @positions.get_or_insert(id.author, []).push(@edits.size)
   @edits.push(made)
@@ -41,12 +53,78 @@ pub fn History.add(edit self, made: Edit) -> Bool {
 
 // The first `limit` edits that a peer lacks, in an order in which it can add them all.
 pub fn History.missing_from(self, peer: Progress, limit: Size) -> List<Edit> {
+  claim every made in result {
+    is_in(@edits, made) and not has_counted(peer, made.stamp.id())
+  }
+
+  // A peer that lacks anything is offered an edit that it can take at once.
+  claim if limit > 0 and any made in @edits { not has_counted(peer, made.stamp.id()) } {
+    result.size > 0 and is_ready_for(peer, result[0])
+  }
+
   var missing = List<Size>()
   for author, positions in @positions {
+    invariant every position in missing {
+      position < @edits.size and not has_counted(peer, @edits[position].stamp.id())
+    }
+
+    invariant every other, places in @positions {
+      if not _rest.has(other) and limit > 0 and peer.count(other) < places.size {
+        missing.has(places[peer.count(other)])
+      }
+    }
+
     count = peer.count(author)
     if count < positions.size { missing.extend(positions[count..].first_items(limit)) }
   }
 
   missing.sort()
+  prove every position in missing {
+    position < @edits.size and not has_counted(peer, @edits[position].stamp.id())
+  }
+
+  prove if limit > 0 {
+    every position, made in @edits {
+      if not has_counted(peer, made.stamp.id()) { missing.size > 0 and missing[0] <= position }
+    }
+  }
+
+  proof if limit > 0 and missing.size > 0 { first_gap_is_ready(self, peer, missing[0]) }
   missing.first_items(limit).map(position => copy @edits[position])
+}
+
+pub spec fn has_counted(progress: Progress, id: EditId) -> Bool {
+  progress.counts.get(id.author) is some(count) and id.index < count
+}
+
+pub spec fn has_id(edits: [Edit], id: EditId) -> Bool {
+  any made in edits { made.stamp.id() == id }
+}
+
+pub spec fn is_in(edits: [Edit], made: Edit) -> Bool {
+  any other in edits { identical(other, made) }
+}
+
+// The peer lacks this edit, and has all that its author had seen.
+pub spec fn is_ready_for(peer: Progress, made: Edit) -> Bool {
+  not has_counted(peer, made.stamp.id()) and every id: EditId {
+    if has_counted(made.stamp.seen, id) { has_counted(peer, id) }
+  }
+}
+
+proof fn first_gap_is_ready(history: History, peer: Progress, first: Int) {
+  require 0 <= first < history.edits.size, not has_counted(peer, history.edits[first].stamp.id())
+  require every at in 0..first { has_counted(peer, history.edits[at].stamp.id()) }
+
+  claim is_ready_for(peer, history.edits[first])
+}
+
+proof fn includes_means(progress: Progress, other: Progress) {
+  claim progress.includes(other) == every id: EditId {
+    if has_counted(other, id) { has_counted(progress, id) }
+  }
+
+  prove every author, count in other.counts {
+    if count > 0 { has_counted(other, EditId { author, index: count - 1 }) }
+  }
 }

@@ -4,9 +4,10 @@
 // Nobody remembers anything about a peer, so a lost, late or repeated message needs no handling,
 // and nor does a peer that has forgotten edits in a crash.
 import ./draft { Draft, Edit, Request }
-import ./history { History }
+import ./history { History, has_counted, has_id, is_in, is_ready_for }
 import ./paper { Paper }
-import ./progress { Progress, Stamp }
+import ./progress { EditId, Progress, Stamp }
+import ./register { has_seen }
 
 const edits_per_message = 32
 
@@ -51,6 +52,12 @@ pub fn Laptop.write(edit self, request: Request) {
       }
   }
 
+  // It counts as having seen just what this laptop had, so it overwrites nothing else.
+  claim if succeeds and @disk.last() is some(made) {
+    made.stamp.author == @name
+      and every id: EditId { has_seen(made.stamp, id) == has_id(old @history.edits, id) }
+  }
+
   claim if fails { identical(self, old self) }
   claim starts_with(@history.edits, old @history.edits)
 
@@ -60,12 +67,32 @@ pub fn Laptop.write(edit self, request: Request) {
   @save()
 }
 
-pub fn Laptop.summary(self) -> Message { :summary(@history.progress) }
+pub fn Laptop.summary(self) -> Message {
+  claim result is :summary(progress) and identical(progress, @history.progress)
+
+  :summary(@history.progress)
+}
 
 // Returns the reply, if there is one. Edits that arrive stay in memory until the next save, since
 // their authors still have them.
 pub fn Laptop.receive(edit self, message: Message) -> Message? {
   claim starts_with(@history.edits, old @history.edits) and identical(@disk, old @disk)
+
+  // A peer that lacks anything is offered an edit that it can take, and such an edit is taken.
+  claim if message is :summary(peer)
+      and any made in @history.edits { not has_counted(peer, made.stamp.id()) } {
+    result is some(:edits([first, ..])) and is_ready_for(peer, first)
+  }
+
+  claim if message is :edits([first, ..]) and is_ready_for(old @history.progress, first) {
+    is_in(@history.edits, first)
+  }
+
+  // No edit is made up, here or in the reply.
+  claim every made in @history.edits { is_in(old @history.edits, made) or carries(message, made) }
+  claim if result is some(:edits(offered)) {
+    every made in offered { is_in(@history.edits, made) }
+  }
 
   match message {
     :summary(peer) => {
@@ -73,7 +100,20 @@ pub fn Laptop.receive(edit self, message: Message) -> Message? {
       if missing.is_empty() { none } else { :edits(missing) }
     }
     :edits(edits) => {
-      for made in edits { @accept(made) }
+      for at, made in edits {
+        invariant starts_with(@history.edits, old @history.edits) and identical(@disk, old @disk)
+        invariant at > 0 or identical(@history, old @history)
+        invariant if at > 0 and is_ready_for(old @history.progress, edits[0]) {
+          is_in(@history.edits, edits[0])
+        }
+
+        invariant every held in @history.edits {
+          is_in(old @history.edits, held) or is_in(edits, held)
+        }
+
+        @accept(made)
+      }
+
       none
     }
   }
@@ -109,4 +149,8 @@ fn Laptop.accept(edit self, made: Edit) {
 
 pub spec fn starts_with(edits: [Edit], earlier: [Edit]) -> Bool {
   earlier.size <= edits.size and identical(edits[..earlier.size], earlier)
+}
+
+pub spec fn carries(message: Message, made: Edit) -> Bool {
+  message is :edits(edits) and is_in(edits, made)
 }
