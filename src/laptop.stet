@@ -90,6 +90,7 @@ pub fn Laptop.receive(edit self, message: Message) -> Message? {
 
   // No edit is made up, here or in the reply.
   claim every made in @history.edits { is_in(old @history.edits, made) or carries(message, made) }
+  claim @name == old @name
   claim if result is some(:edits(offered)) {
     every made in offered { is_in(@history.edits, made) }
   }

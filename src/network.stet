@@ -47,6 +47,10 @@ pub fn Network.split(edit self, groups: [List<Text>]) {
 pub fn Network.connects(self, one: Str, other: Str) -> Bool { @sides.get(one) == @sides.get(other) }
 
 pub fn Network.send<T: Copy + Owned>(edit self, packet: Packet<T>) {
+  claim every other: Packet<T> {
+    if @holds(other) { (old self).holds(other) or identical(other, packet) }
+  }
+
   if not @connects(packet.sender, packet.receiver) { return }
   @tally.sent += 1
   if @rng.below(100) < @faults.loss {
@@ -63,6 +67,12 @@ pub fn Network.send<T: Copy + Owned>(edit self, packet: Packet<T>) {
 
 // Moves on one tick, and returns what arrives. A split also stops what was already on its way.
 pub fn Network.tick(edit self) -> List<Packet<T>> {
+  // Nothing arrives that wasn't sent.
+  claim every packet in result { (old self).holds(packet) }
+  claim every packet: Packet<T> {
+    if @holds(packet) { (old self).holds(packet) }
+  }
+
   @now += 1
   var arrivals = @in_flight.swap_remove(@now) else []
   arrivals.retain(packet => @connects(packet.sender, packet.receiver))
@@ -71,6 +81,16 @@ pub fn Network.tick(edit self) -> List<Packet<T>> {
 }
 
 fn Network.schedule<T: Copy + Owned>(edit self, packet: Packet<T>) {
+  claim every other: Packet<T> {
+    if @holds(other) { (old self).holds(other) or identical(other, packet) }
+  }
+
   arrival = @now + 1 + @rng.between(0, @faults.delay)
   @in_flight.get_or_insert(arrival, []).push(packet)
+}
+
+pub spec fn Network.holds(self, packet: Packet<T>) -> Bool {
+  any _, packets in @in_flight {
+    any other in packets { identical(other, packet) }
+  }
 }

@@ -37,8 +37,8 @@ fn Session.run(edit self, command: Command) -> Text {
     :crash(name) => @world.crash(name)
     :restart(name) => @world.restart(name)
     :split(groups) => @world.split(groups)
-    :faults(faults) => @world.network.faults = faults
-    :seed(seed) => @world.network.seed(seed)
+    :faults(faults) => @world.set_faults(faults)
+    :seed(seed) => @world.seed(seed)
     :tick(count) => for _ in 0..count { @world.tick() }
     :sync => return @sync()
   }

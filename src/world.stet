@@ -1,8 +1,11 @@
 // Laptops on a simulated network, which can crash and restart.
 import ./draft { Edit, Request }
-import ./laptop { Laptop, Message }
-import ./network { Network, Packet }
+import ./history { has_counted, is_in }
+import ./laptop { Laptop, Message, starts_with }
+import ./network { Faults, Network, Packet }
 import ./paper { Paper }
+
+part proofs/world
 
 const ticks_between_saves = 5
 
@@ -10,9 +13,23 @@ type Machine = running(Laptop) | crashed(disk: List<Edit>)
 
 pub type LaptopError = unknown(Text) | name_taken(Text) | is_down(Text) | is_up(Text)
 
-pub type World { machines: Map<Text, Machine>, pub network: Network<Message> }
+pub type World { machines: Map<Text, Machine>, pub readonly network: Network<Message> }
+  claim every name, machine in @machines { is_sound(name, machine) }
+  // Every edit, on any laptop or in any message, is on its author's disk.
+  claim every _, machine in @machines {
+    every made in edits_of(machine) { is_safe(@machines, made) }
+  }
+  claim every packet: Packet<Message> {
+    if @network.holds(packet) { is_safe_message(@machines, packet.message) }
+  }
+  // Nothing, not even a crash, takes an edit off a disk.
+  claim every method { keeps_disks(old @machines, @machines) }
 
 pub fn World.new() -> World { World { machines: Map(), network: Network() } }
+
+pub fn World.seed(edit self, seed: Int) { @network.seed(seed) }
+
+pub fn World.set_faults(edit self, faults: Faults) { @network.faults = faults }
 
 pub fn World.join(edit self, name: Str) {
   if @machines.has(name) { fail LaptopError.name_taken(name) }
@@ -20,6 +37,14 @@ pub fn World.join(edit self, name: Str) {
 }
 
 pub fn World.write(edit self, author: Str, request: Request) {
+  // The author's disk gains this edit, and all that the laptop had.
+  claim if succeeds {
+    (old @machines).get(author) is some(was)
+      and @machines.get(author) is some(now)
+      and starts_with(disk_of(now), edits_of(was))
+      and disk_of(now).size == edits_of(was).size + 1
+  }
+
   edit machine = @machines.get(author) else fail LaptopError.unknown(author)
   if edit machine is :running(laptop) {
     laptop.write(request)
@@ -28,7 +53,13 @@ pub fn World.write(edit self, author: Str, request: Request) {
   }
 }
 
-pub fn World.paper(self, name: Str) -> Paper { @laptop(name).paper() }
+pub fn World.paper(self, name: Str) -> Paper {
+  claim if succeeds {
+    @machines.get(name) is some(machine) and draft.shows(result, edits_of(machine))
+  }
+
+  @laptop(name).paper()
+}
 
 pub fn World.crash(edit self, name: Str) { @machines[name] = :crashed(@laptop(name).disk) }
 
@@ -58,7 +89,14 @@ pub fn World.tick(edit self) {
     }
   }
 
-  for packet in @network.tick() { @deliver(packet) }
+  arrivals = @network.tick()
+  for packet in arrivals {
+    invariant keeps_disks(old @machines, @machines)
+    invariant every other in arrivals { is_safe_message(@machines, other.message) }
+
+    @deliver(packet)
+  }
+
   if @network.now % ticks_between_saves == 0 {
     for _, edit machine in @machines {
       if edit machine is :running(laptop) { laptop.save() }
@@ -68,14 +106,39 @@ pub fn World.tick(edit self) {
 
 // Ticks until the running laptops have saved all that they can get from each other.
 pub fn World.sync(edit self) {
+  // If this ends, running laptops that can reach each other have the same edits.
+  claim every name, machine in @machines {
+    every peer_name, other in @machines {
+      if machine is :running(laptop)
+          and other is :running(peer)
+          and @network.connects(name, peer_name) {
+        draft.is_among(laptop.history.edits, peer.history.edits)
+          and identical(laptop.disk, laptop.history.edits)
+      }
+    }
+  }
+
   while not @is_synced() { @tick() }
+  proof same_progress_same_edits(self)
 }
 
 fn World.is_synced(self) -> Bool {
+  claim if result {
+    every name, machine in @machines { matches_peers(self, name, machine) }
+  }
+
   for name, machine in @machines {
+    invariant every done, earlier in @machines {
+      _rest.has(done) or matches_peers(self, done, earlier)
+    }
+
     :running(laptop) = machine else continue
     if not laptop.is_saved() { return false }
     for peer_name, other in @machines {
+      invariant every done, earlier in @machines {
+        _rest.has(done) or matches_peer(self, name, laptop, done, earlier)
+      }
+
       :running(peer) = other else continue
       if @network.connects(name, peer_name) and peer.history.progress != laptop.history.progress {
         return false
@@ -87,6 +150,8 @@ fn World.is_synced(self) -> Bool {
 }
 
 fn World.deliver(edit self, packet: Packet<Message>) {
+  proved require is_safe_message(@machines, packet.message)
+
   if edit @machines[packet.receiver] is :running(laptop) {
     reply = laptop.receive(packet.message) else return
     @network.send(Packet { sender: packet.receiver, receiver: packet.sender, message: reply })
@@ -97,4 +162,44 @@ fn World.laptop(self, name: Str) -> read Laptop {
   machine = @machines.get(name) else fail LaptopError.unknown(name)
   :running(laptop) = machine else fail LaptopError.is_down(name)
   laptop
+}
+
+spec fn disk_of(machine: Machine) -> [Edit] {
+  match machine {
+    :running(laptop) => laptop.disk
+    :crashed(disk) => disk
+  }
+}
+
+spec fn edits_of(machine: Machine) -> [Edit] {
+  match machine {
+    :running(laptop) => laptop.history.edits
+    :crashed(disk) => disk
+  }
+}
+
+// A laptop writes under its own name, and no two edits on a disk have one id.
+spec fn is_sound(name: Str, machine: Machine) -> Bool {
+  match machine {
+    :running(laptop) => laptop.name == name
+    :crashed(disk) => every later in 0..disk.size {
+      every earlier in 0..later { disk[earlier].stamp.id() != disk[later].stamp.id() }
+    }
+  }
+}
+
+spec fn is_safe(machines: Map<Text, Machine>, made: Edit) -> Bool {
+  machines.get(made.stamp.author) is some(home) and is_in(disk_of(home), made)
+}
+
+spec fn is_safe_message(machines: Map<Text, Machine>, message: Message) -> Bool {
+  if message is :edits(edits) {
+    every made in edits { is_safe(machines, made) }
+  }
+}
+
+spec fn keeps_disks(before: Map<Text, Machine>, after: Map<Text, Machine>) -> Bool {
+  every name, machine in before {
+    after.get(name) is some(now) and starts_with(disk_of(now), disk_of(machine))
+  }
 }

@@ -15,7 +15,7 @@ fn three_laptops() -> World {
 
 test "a crash loses news that wasn't saved, and it comes again" {
   var world = three_laptops()
-  world.network.faults = Faults { loss: 0, repeat: 0, delay: 0 }
+  world.set_faults(Faults { loss: 0, repeat: 0, delay: 0 })
   world.write("ann", state("lemma", "L"))
   for _ in 0..2 { world.tick() }
   expect world.paper("bob") == world.paper("ann")
@@ -32,7 +32,7 @@ test "a crash loses news that wasn't saved, and it comes again" {
 
 test "an edit is passed on while its author is down, on the worst network" {
   var world = three_laptops()
-  world.network.faults = Faults { loss: 99, repeat: 100, delay: 50 }
+  world.set_faults(Faults { loss: 99, repeat: 100, delay: 50 })
   world.split([["cat"]])
   world.write("ann", state("lemma", "L"))
   world.sync()
@@ -96,7 +96,7 @@ fn play(edit world: World, edit model: Model, author: Str, move: Move) {
 
 fn check_session(seed: Int, moves: [(Author, Move)]) {
   var world = three_laptops(), model = Model {}
-  world.network.seed(seed)
+  world.seed(seed)
   for (author, move) in moves { play(edit world, edit model, author.name, move) }
   for name in model.down { world.restart(name) }
   world.split([])
@@ -227,7 +227,7 @@ fn Trial.check(edit self, name: Str) {
 // Returns the situations that came up.
 fn check_against_ledger(seed: Int, turns: [(Author, Turn)]) -> Set<Text> {
   var trial = Trial { world: three_laptops(), ledger: Ledger() }
-  trial.world.network.seed(seed)
+  trial.world.seed(seed)
   trial.request("ann", assume("a", "first"))
   trial.request("bob", state("b", "first"))
   trial.world.sync()
