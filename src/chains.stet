@@ -128,6 +128,74 @@ pub proof fn rewording_unsettles_exactly(before: Paper, after: Paper, changed: S
   }
 }
 
+// Whatever a statement is changed to, even words that it had before or the same words with or
+// without `assume`:
+pub proof fn any_change_unsettles_exactly(before: Paper, after: Paper, changed: Str, name: Str) {
+  require differ_only_in(before, after, changed)
+
+  // A result that didn't need it keeps its checkmark.
+  claim if reading_order(after) returns steps and follows_without(before, name, changed) {
+    lists(steps, name)
+  }
+
+  // It has a checkmark itself exactly if it's now assumed, or if a proof of its present words uses
+  // only results that didn't need it.
+  claim if reading_order(after) returns steps {
+    lists(steps, changed)
+      == (is_assumed(after, changed) or any argument in after.proofs {
+        argument.proves.name == changed
+          and is_up_to_date(after, argument)
+          and every premise in argument.premises { follows_without(before, premise.name, changed) }
+      })
+  }
+
+  // If it has none, neither has any result that needed it.
+  claim if reading_order(after) returns steps and not lists(steps, changed) {
+    lists(steps, name) == follows_without(before, name, changed)
+  }
+
+  if reading_order(after) returns steps {
+    same_without_changed(before, after, changed)
+    established_means(after, steps, changed)
+  }
+}
+
+// While a statement has a checkmark, only its words matter to other results. So going back to old
+// words brings back all that they supported, and so does proving what used to be assumed.
+pub proof fn same_words_support_the_same(before: Paper, after: Paper, changed: Version, name: Str) {
+  require differ_only_in(before, after, changed.name)
+  require reads_as(before, changed), reads_as(after, changed)
+
+  claim if reading_order(before) returns earlier and reading_order(after) returns steps {
+    if lists(earlier, changed.name) and lists(steps, changed.name) {
+      lists(steps, name) == lists(earlier, name)
+    }
+  }
+
+  if reading_order(before) returns earlier and reading_order(after) returns steps {
+    if lists(earlier, changed.name) and lists(steps, changed.name) {
+      keeps_start_of_chain(before, after, changed, earlier, steps, earlier.size)
+      keeps_start_of_chain(after, before, changed, steps, earlier, steps.size)
+    }
+  }
+}
+
+pub spec fn is_assumed(paper: Paper, name: Str) -> Bool {
+  paper.statements.get(name) is some(:assumed(_))
+}
+
+// A proof that counts: it's current, and nothing that it uses needs the result that it proves.
+pub spec fn is_valid(paper: Paper, argument: Proof) -> Bool {
+  is_up_to_date(paper, argument) and every premise in argument.premises {
+    follows_without(paper, premise.name, argument.proves.name)
+  }
+}
+
+// What `reading_order` claims of its result.
+pub spec fn is_full_chain(paper: Paper, steps: [Step]) -> Bool {
+  is_chain(paper, steps) and has_assumptions(paper, steps) and is_closed(paper, steps)
+}
+
 pub spec fn follows_without(paper: Paper, name: Str, avoided: Str) -> Bool {
   any chain: Chain {
     is_chain(paper, chain.steps) and lists(chain.steps, name) and not lists(chain.steps, avoided)

@@ -29,6 +29,16 @@ test "a reworded assumption stands, but supports no old proof" {
   expect order(paper) == "axiom"
 }
 
+test "an assumption that's restated as needing proof keeps its checkmark only by a sound proof" {
+  var paper = paper_of("axiom choice", ["zorn choice", "choice zorn", "lemma axiom"])
+  paper.statements["choice"] = :stated("old")
+  expect order(paper) == "axiom lemma"
+
+  paper = paper_of("axiom choice", ["zorn choice", "choice axiom"])
+  paper.statements["choice"] = :stated("old")
+  expect order(paper) == "axiom choice zorn"
+}
+
 test "lists, once each, the results that a backward search can justify" (sketch: Sketch) {
   paper = sketch.paper()
   expect reading_order(paper).map(step => step.name).sorted()

@@ -111,3 +111,73 @@ proof fn keeps_independent_results(
 
   lists_every_chain(after, steps)
 }
+
+proof fn same_without_changed(before: Paper, after: Paper, changed: Str) {
+  require differ_only_in(before, after, changed)
+
+  claim every name: Text {
+    follows_without(before, name, changed) == follows_without(after, name, changed)
+  }
+
+  prove every chain: Chain {
+    if not lists(chain.steps, changed) {
+      is_chain(before, chain.steps) == is_chain(after, chain.steps)
+    }
+  }
+}
+
+// What comes before a result's first step follows without that result.
+pub proof fn earlier_follows_without(paper: Paper, steps: [Step], count: Int, avoided: Str) {
+  require is_chain(paper, steps), 0 <= count <= steps.size, not lists(steps[..count], avoided)
+
+  claim every name: Text {
+    if lists(steps[..count], name) { follows_without(paper, name, avoided) }
+  }
+
+  spec start = Chain { steps: steps[..count] }
+  prove is_chain(paper, start.steps)
+}
+
+pub proof fn established_means(paper: Paper, steps: [Step], goal: Str) {
+  require is_full_chain(paper, steps)
+
+  claim lists(steps, goal)
+    == (is_assumed(paper, goal) or any argument in paper.proofs {
+      argument.proves.name == goal and is_valid(paper, argument)
+    })
+
+  claim every name: Text {
+    if follows_without(paper, name, goal) { lists(steps, name) }
+  }
+
+  claim if not lists(steps, goal) {
+    every name: Text {
+      if lists(steps, name) { follows_without(paper, name, goal) }
+    }
+  }
+
+  lists_every_chain(paper, steps)
+  spec first = steps.find_where(step => step.name == goal) else steps.size
+  earlier_follows_without(paper, steps, first, goal)
+}
+
+proof fn keeps_start_of_chain(
+  before: Paper,
+  after: Paper,
+  changed: Version,
+  chain: [Step],
+  steps: [Step],
+  count: Int,
+) {
+  require differ_only_in(before, after, changed.name),
+    reads_as(before, changed),
+    reads_as(after, changed)
+  require is_chain(before, chain), is_full_chain(after, steps), lists(steps, changed.name)
+  require 0 <= count <= chain.size
+
+  claim every at in 0..count { lists(steps, chain[at].name) }
+
+  if count > 0 {
+    keeps_start_of_chain(before, after, changed, chain, steps, count - 1)
+  }
+}
