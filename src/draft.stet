@@ -1,6 +1,6 @@
 // The merged state of a paper: what each edit does to it, and which edit an author's request
 // becomes.
-import ./chains { is_up_to_date, reads_as }
+import ./chains { differ_only_in, is_up_to_date, reads_as }
 import ./paper { Paper, Proof, Rival, Statement, Version }
 import ./progress { Stamp }
 import ./register { Entry, Register, has_seen, is_entry_of }
@@ -74,11 +74,23 @@ pub fn Draft.apply(edit self, made: Edit) {
   proved require can_follow(@applied, made)
   claim identical(@applied, old @applied + [made])
 
+  // A declaration, from any author, leaves every proof and every other statement as it was.
+  claim if made.change is :set_statement(name, _)
+      and (old self).paper() returns before
+      and @paper() returns after {
+    differ_only_in(before, after, name)
+  }
+
+  spec earlier = self
   @applied = proof_only(@applied + [made])
   match made.change {
     :set_statement(name, declaration) =>
       @statements.get_or_insert(name, Register()).write(made.stamp, declaration)
     :set_proof(id, forms) => @proofs.get_or_insert(id, Register()).write(made.stamp, forms)
+  }
+
+  proof if made.change is :set_statement(name, _) {
+    only_one_statement_differs(earlier, self, name)
   }
 }
 

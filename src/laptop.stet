@@ -58,6 +58,11 @@ pub fn Laptop.write(edit self, request: Request) {
       and every id: EditId { has_seen(made.stamp, id) == has_id(old @history.edits, id) }
   }
 
+  // An author's own declaration takes effect at once, and ends any dispute.
+  claim if request is :declare(name, declaration) and @paper() returns after {
+    draft.is_declared(after, name, declaration)
+  }
+
   claim if fails { identical(self, old self) }
   claim starts_with(@history.edits, old @history.edits)
 
@@ -65,6 +70,9 @@ pub fn Laptop.write(edit self, request: Request) {
   made = Edit(Stamp { author: @name, seen: @history.progress }, change)
   @accept(made)
   @save()
+  proof if request is :declare(name, declaration) {
+    draft.last_word_stands(@draft, name, declaration)
+  }
 }
 
 pub fn Laptop.summary(self) -> Message {

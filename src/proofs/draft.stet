@@ -118,7 +118,8 @@ proof fn statements_agree(one: Draft, other: Draft, first: Paper, second: Paper)
 }
 
 proof fn proofs_agree(one: Draft, other: Draft, first: Paper, second: Paper) {
-  require has_same_registers(one, other), is_sorted_view(one, first), is_sorted_view(other, second)
+  require every id: ProofId { identical(one.proofs.get(id), other.proofs.get(id)) }
+  require is_sorted_view(one, first), is_sorted_view(other, second)
 
   claim first.proofs == second.proofs
 
@@ -205,4 +206,41 @@ proof fn recheck_matches(draft: Draft, id: ProofId) {
       }
     }
   }
+}
+
+proof fn only_one_statement_differs(one: Draft, other: Draft, changed: Str) {
+  require identical(one.proofs, other.proofs)
+  require every name: Text {
+    name == changed or identical(one.statements.get(name), other.statements.get(name))
+  }
+
+  claim if one.paper() returns before and other.paper() returns after {
+    differ_only_in(before, after, changed)
+  }
+
+  if one.paper() returns before and other.paper() returns after {
+    proofs_agree(one, other, before, after)
+    prove every name, statement in before.statements {
+      name == changed or after.statements[name] == statement
+    } by {
+      if name != changed {
+        merges_agree(after.statements[name], statement, one.statements[name].entries)
+      }
+    }
+  }
+}
+
+// A declaration that has seen all the other edits is the only one that stands.
+pub proof fn last_word_stands(draft: Draft, name: Str, declaration: Declaration) {
+  require draft.applied.last() is some(made)
+    and made.change is :set_statement(subject, declared)
+    and subject == name
+    and declared == declaration
+    and every earlier in draft.applied[..draft.applied.size - 1] {
+      has_seen(made.stamp, earlier.stamp.id())
+    }
+
+  claim if draft.paper() returns paper { is_declared(paper, name, declaration) }
+
+  prove every entry in draft.statements[name].entries { entry.value == declaration }
 }

@@ -85,3 +85,12 @@ pub spec fn is_among(edits: [Edit], others: [Edit]) -> Bool {
     any other in others { identical(made, other) }
   }
 }
+
+pub spec fn is_declared(paper: Paper, name: Str, declaration: Declaration) -> Bool {
+  statement = paper.statements.get(name) else return false
+  match statement {
+    :assumed(wording) => wording == declaration.wording and declaration.is_assumed
+    :stated(wording) => wording == declaration.wording and not declaration.is_assumed
+    :disputed(_) => false
+  }
+}
