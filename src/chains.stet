@@ -19,6 +19,10 @@ pub spec fn is_up_to_date(paper: Paper, argument: Proof) -> Bool {
     and every premise in argument.premises { reads_as(paper, premise) }
 }
 
+pub spec fn has_premise(argument: Proof, name: Str) -> Bool {
+  any premise in argument.premises { premise.name == name }
+}
+
 pub spec fn lists(steps: [Step], name: Str) -> Bool {
   any step in steps { step.name == name }
 }
@@ -39,6 +43,12 @@ pub spec data Chain { steps: List<Step> }
 // Each step rests only on earlier ones, so a chain has no circle.
 pub spec fn is_chain(paper: Paper, steps: [Step]) -> Bool {
   every at in 0..steps.size { is_justified(paper, steps[..at], steps[at]) }
+}
+
+pub spec fn has_no_repeats(steps: [Step]) -> Bool {
+  every later in 0..steps.size {
+    every earlier in 0..later { steps[earlier].name != steps[later].name }
+  }
 }
 
 pub spec fn has_assumptions(paper: Paper, steps: [Step]) -> Bool {
@@ -75,6 +85,7 @@ pub fn reading_order(paper: Paper) -> List<Step> {
 
   // A current proof counts whenever all that it uses is established.
   claim has_assumptions(paper, result) and is_closed(paper, result)
+  claim has_no_repeats(result)
   claim terminates
 
   var steps = assumptions(paper)
@@ -83,7 +94,7 @@ pub fn reading_order(paper: Paper) -> List<Step> {
   var waiting = Map<Text, List<Attempt>>()
   while ready.pop() is some(attempt) {
     invariant is_chain(paper, steps)
-    invariant has_assumptions(paper, steps)
+    invariant has_assumptions(paper, steps) and has_no_repeats(steps)
     invariant every name: Text { established.has(name) == lists(steps, name) }
     invariant every other in ready { is_accurate(paper, established, other) }
     invariant every _, others in waiting {
@@ -225,7 +236,7 @@ pub fn names(steps: [Step]) -> Set<Text> {
 }
 
 fn assumptions(paper: Paper) -> List<Step> {
-  claim has_assumptions(paper, result)
+  claim has_assumptions(paper, result) and has_no_repeats(result)
   claim every step in result { step.basis is :assumption and is_justified(paper, [], step) }
 
   var steps = List<Step>()

@@ -41,9 +41,25 @@ pub spec fn is_fair(paper: Paper, steps: [Step], argument: Proof, verdict: Verdi
   is_supported = every premise in argument.premises { chains.lists(steps, premise.name) }
   match verdict {
     :valid => is_current and is_supported and chains.lists(steps, argument.proves.name)
-    :stale(_) => not is_current
+    :stale(outdated) => not is_current and are_outdated(paper, argument, outdated)
     :circular(_) => is_current
-    :waiting(_) => is_current and not is_supported
+    :waiting(lacking) => is_current and not is_supported and are_lacking(steps, argument, lacking)
+  }
+}
+
+// Just the wordings that the proof was written for, and that have changed since.
+pub spec fn are_outdated(paper: Paper, argument: Proof, versions: [Version]) -> Bool {
+  every version: Version {
+    versions.has(version)
+      == ((version == argument.proves or argument.premises.has(version))
+        and not chains.reads_as(paper, version))
+  }
+}
+
+// Just the results that the proof uses, and that aren't established.
+pub spec fn are_lacking(steps: [Step], argument: Proof, names: [Text]) -> Bool {
+  every name: Text {
+    names.has(name) == (chains.has_premise(argument, name) and not chains.lists(steps, name))
   }
 }
 
@@ -58,6 +74,13 @@ fn judge(
     (result is :valid) == every premise in argument.premises { established.has(premise.name) }
   }
 
+  claim if result is :stale(outdated) { are_outdated(paper, argument, outdated) }
+  claim if result is :waiting(lacking) {
+    every name: Text {
+      lacking.has(name) == (chains.has_premise(argument, name) and not established.has(name))
+    }
+  }
+
   if not paper.is_current(argument) { return :stale(outdated_versions(paper, argument)) }
   if circularity is some(found) { return :circular(found) }
   lacking = argument.premise_names().filter(name => not established.has(name))
@@ -65,6 +88,8 @@ fn judge(
 }
 
 fn outdated_versions(paper: Paper, argument: Proof) -> List<Version> {
+  claim are_outdated(paper, argument, result)
+
   var versions = argument.premises.filter(premise => premise != argument.proves)
   versions.insert(0, argument.proves)
   versions.filter(version => not paper.has_version(version))
