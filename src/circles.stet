@@ -1,22 +1,19 @@
 // Finds the circular proofs. A current proof is circular if one of its premises isn't established
 // without the result that it proves, and leads back to that result through others that aren't
 // either.
-import graph
 import ./chains { Step }
 import ./paper { Paper }
+import ./tangles { Tangle }
 
 // What makes one proof circular. The proofs of one circular argument have the same `circle`, which
 // is the name of a result in it.
 pub data Circularity { circle: Text, leading_back: List<Text> }
 
-// Results that all lead to each other, with the positions of their current proofs.
-data Tangle { members: Set<Text> = Set(), proofs: List<Size> = [] }
-
 // The keys are the positions of the circular proofs. `steps` is the paper's reading order.
 pub fn find(paper: Paper, steps: [Step]) -> Map<Size, Circularity> {
   var found = Map<Size, Circularity>()
   established = chains.names(steps)
-  for tangle in tangles(paper, leaving_out: established) {
+  for tangle in tangles.find(paper, leaving_out: established) {
     circle = tangle.members.key_at(0)
     for position in tangle.proofs {
       note_if_circular(edit found, paper, position, tangle, circle)
@@ -27,7 +24,7 @@ pub fn find(paper: Paper, steps: [Step]) -> Map<Size, Circularity> {
   // without that result. Only its own tangle matters, which keeps each of these searches small.
   var ranks = Map<Text, Int>()
   for rank, step in steps { ranks[step.name] = rank }
-  for tangle in tangles(paper, leaving_out: Set()) {
+  for tangle in tangles.find(paper, leaving_out: Set()) {
     section = excerpt(paper, tangle, established)
     for name, suspects in forward_references(paper, tangle, ranks) {
       dependents = tangle_resting_on(section, name) else continue
@@ -49,35 +46,6 @@ fn note_if_circular(
 ) {
   leading_back = paper.proofs[position].premise_names().filter(name => tangle.members.has(name))
   if not leading_back.is_empty() { found[position] = Circularity { circle, leading_back } }
-}
-
-// The strongly connected components of the graph in which a result points to what its current
-// proofs use, apart from those that have no circle.
-fn tangles(paper: Paper, leaving_out: Set<Text>) -> List<Tangle> {
-  var proofs_of = Map<Text, List<Size>>()
-  for position, argument in paper.proofs {
-    if not leaving_out.has(argument.proves.name) and paper.is_current(argument) {
-      proofs_of.get_or_insert(argument.proves.name, []).push(position)
-    }
-  }
-
-  dependencies = graph.Graph.filled_by(proofs_of.size, (edges, node) => {
-    for position in proofs_of.value_at(node) {
-      for premise in paper.proofs[position].premises {
-        if proofs_of.position(premise.name) is some(target) { edges.add(target) }
-      }
-    }
-  })
-
-  var by_component = Map<Int, Tangle>()
-  for node, cycle in dependencies.cycles() {
-    component = cycle else continue
-    edit tangle = by_component.get_or_insert(component, Tangle {})
-    tangle.members.add(proofs_of.key_at(node))
-    tangle.proofs.extend(proofs_of.value_at(node))
-  }
-
-  by_component.values()
 }
 
 // For each established result in the tangle, its proofs that use a member which doesn't come
@@ -124,7 +92,7 @@ fn tangle_resting_on(paper: Paper, name: Str) -> Tangle? {
   var rest = copy paper
   rest.statements.swap_remove(name)
   independent = chains.names(chains.reading_order(rest))
-  for tangle in tangles(paper, leaving_out: independent) {
+  for tangle in tangles.find(paper, leaving_out: independent) {
     if tangle.members.has(name) { return tangle }
   }
 
