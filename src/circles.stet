@@ -1,9 +1,13 @@
 // Finds the circular proofs. A current proof is circular if one of its premises isn't established
 // without the result that it proves, and leads back to that result through others that aren't
 // either.
-import ./chains { Step }
-import ./paper { Paper }
-import ./tangles { Tangle }
+import ./chains {
+  Chain, Step, follows_without, has_premise, is_chain, is_full_chain, is_up_to_date, lists,
+}
+import ./paper { Paper, Proof, Version }
+import ./tangles { Route, Tangle, is_route, is_tangle, leads_to, leans_on }
+
+part proofs/circles
 
 // What makes one proof circular. The proofs of one circular argument have the same `circle`, which
 // is the name of a result in it.
@@ -11,41 +15,128 @@ pub data Circularity { circle: Text, leading_back: List<Text> }
 
 // The keys are the positions of the circular proofs. `steps` is the paper's reading order.
 pub fn find(paper: Paper, steps: [Step]) -> Map<Size, Circularity> {
+  proved require is_full_chain(paper, steps), chains.has_no_repeats(steps)
+  claim are_right(paper, result)
+  claim every position in 0..paper.proofs.size { is_noted(paper, result, position) }
+
   var found = Map<Size, Circularity>()
   established = chains.names(steps)
-  for tangle in tangles.find(paper, leaving_out: established) {
-    circle = tangle.members.key_at(0)
-    for position in tangle.proofs {
-      note_if_circular(edit found, paper, position, tangle, circle)
-    }
-  }
+  note_unestablished(edit found, paper, steps, established)
 
   // An established result can have a circular proof beside its sound one. To tell, see what stands
   // without that result. Only its own tangle matters, which keeps each of these searches small.
   var ranks = Map<Text, Int>()
-  for rank, step in steps { ranks[step.name] = rank }
-  for tangle in tangles.find(paper, leaving_out: Set()) {
-    section = excerpt(paper, tangle, established)
-    for name, suspects in forward_references(paper, tangle, ranks) {
-      dependents = tangle_resting_on(section, name) else continue
-      for position in suspects {
-        note_if_circular(edit found, paper, position, dependents, name)
-      }
-    }
+  for rank, step in steps {
+    invariant are_ranks(steps[..rank], ranks)
+
+    ranks[step.name] = rank
   }
 
+  spec earlier = found
+  nothing = Set<Text>()
+  groups = tangles.find(paper, leaving_out: nothing)
+  for at, tangle in groups {
+    invariant are_right(paper, found) and keeps(earlier, found)
+    invariant every done in groups[..at] {
+      every position in done.proofs {
+        if is_for_listed(paper, steps, position) { is_noted(paper, found, position) }
+      }
+    }
+
+    note_established(edit found, paper, steps, tangle, established, ranks, proof_only(nothing))
+  }
+
+  proof circles_are_in_tangles(paper, nothing)
   found
 }
 
-fn note_if_circular(
+// Doing without a result that isn't established loses nothing, so one search does for all of those.
+fn note_unestablished(
   edit found: Map<Size, Circularity>,
   paper: Paper,
-  position: Size,
+  _steps: [Step],
+  established: Set<Text>,
+) {
+  proved require is_full_chain(paper, _steps),
+    are_names(_steps, established),
+    are_right(paper, found)
+  claim are_right(paper, found)
+  claim every position in 0..paper.proofs.size {
+    is_for_listed(paper, _steps, position) or is_noted(paper, found, position)
+  }
+
+  groups = tangles.find(paper, leaving_out: established)
+  for at, tangle in groups {
+    invariant are_right(paper, found)
+    invariant every done in groups[..at] {
+      every position in done.proofs { is_noted(paper, found, position) }
+    }
+
+    proof unestablished_tangle_tells(paper, _steps, established, tangle)
+    note_circular(edit found, paper, tangle.proofs, tangle, tangle.members.key_at(0))
+  }
+
+  proof unestablished_circles_are_in_tangles(paper, _steps, established)
+}
+
+fn note_established(
+  edit found: Map<Size, Circularity>,
+  paper: Paper,
+  _steps: [Step],
+  tangle: Tangle,
+  established: Set<Text>,
+  ranks: Map<Text, Int>,
+  _nothing: ProofOnly<Set<Text>>,
+) {
+  proved require is_setting(paper, _steps, established, _nothing, tangle)
+  proved require chains.has_no_repeats(_steps), are_ranks(_steps, ranks), are_right(paper, found)
+  claim are_right(paper, found) and keeps(old found, found)
+  claim every position in tangle.proofs {
+    if is_for_listed(paper, _steps, position) { is_noted(paper, found, position) }
+  }
+
+  section = excerpt(paper, tangle, established)
+  by_result = forward_references(paper, tangle, ranks)
+  for name, suspects in by_result {
+    invariant are_right(paper, found) and keeps(old found, found)
+    invariant every done, positions in by_result {
+      _rest.has(done) or every position in positions { is_noted(paper, found, position) }
+    }
+
+    resting = tangle_resting_on(section, name)
+    proof section_tells(paper, _steps, established, _nothing, tangle, section, name)
+    dependents = resting else continue
+    note_circular(edit found, paper, suspects, dependents, name)
+  }
+
+  proof only_suspects_are_circular(paper, _steps, established, _nothing, tangle, ranks)
+}
+
+// Notes those of these proofs that use one of the tangle's members.
+fn note_circular(
+  edit found: Map<Size, Circularity>,
+  paper: Paper,
+  positions: [Size],
   tangle: Tangle,
   circle: Str,
 ) {
-  leading_back = paper.proofs[position].premise_names().filter(name => tangle.members.has(name))
-  if not leading_back.is_empty() { found[position] = Circularity { circle, leading_back } }
+  proved require are_right(paper, found),
+    every position in positions { tells(paper, tangle, position) }
+  claim are_right(paper, found) and keeps(old found, found)
+  claim every position in positions { is_noted(paper, found, position) }
+
+  for at, position in positions {
+    invariant are_right(paper, found) and keeps(old found, found)
+    invariant every done in positions[..at] { is_noted(paper, found, done) }
+
+    leading_back = paper.proofs[position].premise_names().filter(name => tangle.members.has(name))
+    prove every name: Text {
+      leading_back.has(name)
+        == (has_premise(paper.proofs[position], name) and tangle.members.has(name))
+    }
+
+    if not leading_back.is_empty() { found[position] = Circularity { circle, leading_back } }
+  }
 }
 
 // For each established result in the tangle, its proofs that use a member which doesn't come
@@ -55,6 +146,20 @@ fn forward_references(
   tangle: Tangle,
   ranks: Map<Text, Int>,
 ) -> Map<Text, List<Size>> {
+  proved require every position in tangle.proofs { position < paper.proofs.size }
+  claim every name, positions in result {
+    tangle.proofs.any(position => paper.proofs[position].proves.name == name)
+      and every position in positions {
+        tangle.proofs.has(position) and paper.proofs[position].proves.name == name
+      }
+  }
+
+  claim every position in tangle.proofs {
+    if is_suspect(tangle, ranks, paper.proofs[position]) {
+      result.get(paper.proofs[position].proves.name) is some(positions) and positions.has(position)
+    }
+  }
+
   suspects = tangle.proofs.filter(position => {
     argument = paper.proofs[position]
     rank = ranks.get(argument.proves.name) else return false
@@ -70,11 +175,41 @@ fn forward_references(
 // The tangle as a paper of its own, which assumes the established results that it uses from
 // outside.
 fn excerpt(paper: Paper, tangle: Tangle, established: Set<Text>) -> Paper {
+  proved require every position in tangle.proofs {
+    paper.proofs.get(position) is some(argument) and is_up_to_date(paper, argument)
+  }
+
+  claim is_excerpt(paper, tangle, established, result)
+
   var section = Paper {}
-  for name in tangle.members { section.statements[name] = paper.statements[name] }
-  for position in tangle.proofs {
+  for name in tangle.members {
+    invariant section.proofs.is_empty()
+    invariant every other, statement in section.statements {
+      tangle.members.has(other) and paper.statements.get(other) == statement
+    }
+
+    invariant every other in tangle.members { _rest.has(other) or section.statements.has(other) }
+
+    section.statements[name] = paper.statements[name]
+  }
+
+  for at, position in tangle.proofs {
+    invariant has_statements(paper, tangle, established, section)
+    invariant section.proofs.size == at and has_proofs(paper, tangle, section)
+    invariant every argument in section.proofs {
+      every premise in argument.premises { section.statements.has(premise.name) }
+    }
+
     section.proofs.push(paper.proofs[position])
-    for premise in paper.proofs[position].premises {
+    spec earlier = section
+    for count, premise in paper.proofs[position].premises {
+      invariant has_statements(paper, tangle, established, section)
+        and section.proofs == earlier.proofs
+      invariant every name, _ in earlier.statements { section.statements.has(name) }
+      invariant every done in paper.proofs[position].premises[..count] {
+        section.statements.has(done.name)
+      }
+
       if tangle.members.has(premise.name) { continue }
       section.statements[premise.name] = if established.has(premise.name) {
         :assumed(premise.wording)
@@ -89,12 +224,61 @@ fn excerpt(paper: Paper, tangle: Tangle, established: Set<Text>) -> Paper {
 
 // The tangle that `name` is in, among the results that aren't established without it.
 fn tangle_resting_on(paper: Paper, name: Str) -> Tangle? {
+  claim every premise: Text {
+    if leans_on(paper, name, premise) {
+      (result is some(tangle) and tangle.members.has(premise)) == leads_back(paper, premise, name)
+    }
+  }
+
   var rest = copy paper
   rest.statements.swap_remove(name)
-  independent = chains.names(chains.reading_order(rest))
+  order = chains.reading_order(rest)
+  independent = chains.names(order)
+  proof removal_leaves_independent(paper, rest, order, name)
+  proof leading_back_avoids(paper, independent, name)
   for tangle in tangles.find(paper, leaving_out: independent) {
-    if tangle.members.has(name) { return tangle }
+    if tangle.members.has(name) {
+      proof members_lead_back(paper, independent, tangle, name)
+      return tangle
+    }
   }
 
   none
+}
+
+// Following current proofs from `name` leads to `goal`, and only through results that aren't
+// established without `goal`.
+pub spec fn leads_back(paper: Paper, name: Str, goal: Str) -> Bool {
+  opaque
+  any route: Route {
+    is_route(paper, route.names, name, goal)
+      and every other in route.names { not follows_without(paper, other, goal) }
+  }
+}
+
+pub spec fn is_circular(paper: Paper, argument: Proof) -> Bool {
+  is_up_to_date(paper, argument)
+    and any premise in argument.premises { leads_back(paper, premise.name, argument.proves.name) }
+}
+
+// Just the premises that lead back to the proof's own result.
+pub spec fn are_leading_back(paper: Paper, argument: Proof, names: [Text]) -> Bool {
+  every name: Text {
+    names.has(name)
+      == (has_premise(argument, name) and leads_back(paper, name, argument.proves.name))
+  }
+}
+
+pub spec fn are_right(paper: Paper, found: Map<Size, Circularity>) -> Bool {
+  every position, circularity in found {
+    paper.proofs.get(position) is some(argument)
+      and is_circular(paper, argument)
+      and are_leading_back(paper, argument, circularity.leading_back)
+  }
+}
+
+pub spec fn is_noted(paper: Paper, found: Map<Size, Circularity>, position: Size) -> Bool {
+  if paper.proofs.get(position) is some(argument) and is_circular(paper, argument) {
+    found.has(position)
+  }
 }

@@ -31,7 +31,7 @@ spec fn is_tracked(
     }
 }
 
-proof fn lists_every_chain(paper: Paper, steps: [Step]) {
+pub proof fn lists_every_chain(paper: Paper, steps: [Step]) {
   require has_assumptions(paper, steps), is_closed(paper, steps)
 
   claim every chain: Chain {
@@ -112,7 +112,7 @@ proof fn keeps_independent_results(
   lists_every_chain(after, steps)
 }
 
-proof fn same_without_changed(before: Paper, after: Paper, changed: Str) {
+pub proof fn same_without_changed(before: Paper, after: Paper, changed: Str) {
   require differ_only_in(before, after, changed)
 
   claim every name: Text {
@@ -180,4 +180,85 @@ proof fn keeps_start_of_chain(
   if count > 0 {
     keeps_start_of_chain(before, after, changed, chain, steps, count - 1)
   }
+}
+
+// Chains that avoid a result can be joined, to make one that has all of a proof's premises.
+proof fn premises_share_a_chain(paper: Paper, premises: [Version], avoided: Str) {
+  require every premise in premises { follows_without(paper, premise.name, avoided) }
+
+  claim any chain: Chain {
+    avoids(paper, chain.steps, avoided)
+      and every premise in premises { lists(chain.steps, premise.name) }
+  }
+
+  if premises.last() is some(last) {
+    earlier = premises[..premises.size - 1]
+    premises_share_a_chain(paper, earlier, avoided)
+    prove every first: Chain {
+      every second: Chain {
+        if avoids(paper, first.steps, avoided)
+            and avoids(paper, second.steps, avoided)
+            and lists(second.steps, last.name)
+            and every premise in earlier { lists(first.steps, premise.name) } {
+          any chain: Chain {
+            avoids(paper, chain.steps, avoided)
+              and every premise in premises { lists(chain.steps, premise.name) }
+          }
+        }
+      }
+    } by {
+      chains_join(paper, first.steps, second.steps)
+      spec joined = Chain { steps: first.steps + second.steps }
+      prove avoids(paper, joined.steps, avoided)
+      prove every premise in premises { lists(joined.steps, premise.name) }
+    }
+  } else {
+    spec empty = Chain { steps: [] }
+    prove avoids(paper, empty.steps, avoided)
+  }
+}
+
+spec fn avoids(paper: Paper, steps: [Step], avoided: Str) -> Bool {
+  is_chain(paper, steps) and not lists(steps, avoided)
+}
+
+proof fn chains_join(paper: Paper, first: [Step], second: [Step]) {
+  require is_chain(paper, first), is_chain(paper, second)
+
+  claim is_chain(paper, first + second)
+
+  if second.size > 0 { chains_join(paper, first, second[..second.size - 1]) }
+}
+
+pub proof fn proof_follows_without(paper: Paper, position: Size, avoided: Str) {
+  require paper.proofs.get(position) is some(argument)
+    and is_up_to_date(paper, argument)
+    and argument.proves.name != avoided
+    and every premise in argument.premises { follows_without(paper, premise.name, avoided) }
+
+  claim follows_without(paper, paper.proofs[position].proves.name, avoided)
+
+  argument = paper.proofs[position]
+  premises_share_a_chain(paper, argument.premises, avoided)
+  prove every chain: Chain {
+    if avoids(paper, chain.steps, avoided)
+        and every premise in argument.premises { lists(chain.steps, premise.name) } {
+      follows_without(paper, argument.proves.name, avoided)
+    }
+  } by {
+    spec longer = Chain {
+      steps: chain.steps + [Step { name: argument.proves.name, basis: :proved_by(position) }],
+    }
+
+    prove avoids(paper, longer.steps, avoided) and lists(longer.steps, argument.proves.name)
+  }
+}
+
+pub proof fn assumption_follows_without(paper: Paper, name: Text, avoided: Str) {
+  require is_assumed(paper, name), name != avoided
+
+  claim follows_without(paper, name, avoided)
+
+  spec chain = Chain { steps: [Step { name, basis: :assumption }] }
+  prove avoids(paper, chain.steps, avoided) and lists(chain.steps, name)
 }

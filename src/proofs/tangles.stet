@@ -205,3 +205,25 @@ proof fn components_are_tangles(
     }
   }
 }
+
+// A route from one of a member's premises back to it stays in the tangle.
+pub proof fn circle_stays_inside(
+  paper: Paper,
+  leaving_out: Set<Text>,
+  tangle: Tangle,
+  member: Text,
+  names: [Text],
+) {
+  require is_tangle(paper, leaving_out, tangle), tangle.members.has(member), names.size > 0
+  require leans_on(paper, member, names[0]), is_route(paper, names, names[0], member)
+  require every name in names { not leaving_out.has(name) }
+
+  claim every at in 0..names.size { tangle.members.has(names[at]) } by {
+    spec there = Route { names: [member] + names[..at + 1] }
+    spec back = Route { names: names[at..] }
+    prove is_route(paper, there.names, member, names[at])
+      and is_route(paper, back.names, names[at], member)
+    prove leads_to(paper, leaving_out, member, names[at])
+      and leads_to(paper, leaving_out, names[at], member)
+  }
+}
