@@ -21,29 +21,65 @@ pub fn Review.of(paper: Paper) -> Review {
     is_fair(paper, result.reading_order, argument, result.verdicts[position])
   }
 
+  // A proof is never called valid if it needs its own result, and never suspended if it's current
+  // and can do without it. Every checkmark is for an assumption, or has a proof that's called
+  // valid.
+  claim every position, argument in paper.proofs {
+    (result.verdicts[position] is :valid) == chains.is_valid(paper, argument)
+  }
+
+  claim every name: Text {
+    chains.lists(result.reading_order, name)
+      == (chains.is_assumed(paper, name) or any position, argument in paper.proofs {
+        argument.proves.name == name and result.verdicts[position] is :valid
+      })
+  }
+
   reading_order = chains.reading_order(paper)
   established = chains.names(reading_order)
   circular = circles.find(paper, reading_order)
   var verdicts = List<Verdict>()
   for position, argument in paper.proofs {
     invariant verdicts.size == position
+    invariant every done, verdict in verdicts {
+      is_fair(paper, reading_order, paper.proofs[done], verdict)
+    }
 
     verdict = judge(paper, argument, established, circular.get(position))
     verdicts.push(verdict)
   }
 
+  prove every position, argument in paper.proofs {
+    (verdicts[position] is :valid) == chains.is_valid(paper, argument)
+  } by {
+    circles.valid_means(paper, reading_order, argument)
+  }
+
+  prove every name: Text {
+    chains.lists(reading_order, name)
+      == (chains.is_assumed(paper, name) or any argument in paper.proofs {
+        argument.proves.name == name and chains.is_valid(paper, argument)
+      })
+  } by {
+    chains.established_means(paper, reading_order, name)
+  }
+
   Review { reading_order, verdicts }
 }
 
-// Which proofs are circular is left to the tests.
+// At most one kind of verdict is fair to a proof, so this says exactly which it gets.
 pub spec fn is_fair(paper: Paper, steps: [Step], argument: Proof, verdict: Verdict) -> Bool {
   is_current = chains.is_up_to_date(paper, argument)
   is_supported = every premise in argument.premises { chains.lists(steps, premise.name) }
+  is_circular = circles.is_circular(paper, argument)
   match verdict {
-    :valid => is_current and is_supported and chains.lists(steps, argument.proves.name)
+    :valid =>
+      is_current and is_supported and not is_circular and chains.lists(steps, argument.proves.name)
     :stale(outdated) => not is_current and are_outdated(paper, argument, outdated)
-    :circular(_) => is_current
-    :waiting(lacking) => is_current and not is_supported and are_lacking(steps, argument, lacking)
+    :circular(found) =>
+      is_circular and circles.are_leading_back(paper, argument, found.leading_back)
+    :waiting(lacking) =>
+      is_current and not is_supported and not is_circular and are_lacking(steps, argument, lacking)
   }
 }
 
@@ -70,6 +106,9 @@ fn judge(
   circularity: read Circularity?,
 ) -> Verdict {
   claim (result is :stale(_)) == not chains.is_up_to_date(paper, argument)
+  claim (result is :circular(_))
+    == (chains.is_up_to_date(paper, argument) and circularity is not none)
+  claim if result is :circular(found) { circularity == found }
   claim if result is :valid | :waiting(_) {
     (result is :valid) == every premise in argument.premises { established.has(premise.name) }
   }

@@ -71,6 +71,29 @@ fn model_verdicts(paper: Paper) -> Text {
   paper.proofs.map(argument => model_verdict(paper, argument)).join(", ")
 }
 
+// Two circular proofs make one argument if each one's result leads back to the other's. An
+// established result's circular proofs are an argument by themselves.
+fn check_grouping(paper: Paper) {
+  var circles_of = List<(Text, Text)>()
+  for position, verdict in Review.of(paper).verdicts {
+    if verdict is :circular(found) {
+      circles_of.push((paper.proofs[position].proves.name, found.circle))
+    }
+  }
+
+  for (one, first) in circles_of {
+    for (other, second) in circles_of {
+      var there = Set<Text>(), back = Set<Text>()
+      expect (first == second)
+        == (one == other
+          or (not follows(paper, one)
+            and not follows(paper, other)
+            and leads_back(paper, one, other, edit there)
+            and leads_back(paper, other, one, edit back)))
+    }
+  }
+}
+
 test "the verdicts match a slow model's" (sketch: Sketch) {
   expect verdicts(sketch.paper()) == model_verdicts(sketch.paper())
 }
@@ -84,5 +107,6 @@ test "the verdicts match it on sparse papers, which have several tangles" {
 
     paper = paper_of("r0", lines.map(line => line[..]))
     expect verdicts(paper) == model_verdicts(paper)
+    check_grouping(paper)
   }
 }

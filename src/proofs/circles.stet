@@ -112,7 +112,7 @@ proof fn removal_leaves_independent(paper: Paper, rest: Paper, order: [Step], go
 }
 
 // A result that's established, but not without `goal`, leads back to it.
-pub proof fn dependents_lead_back(paper: Paper, steps: [Step], goal: Text) {
+proof fn dependents_lead_back(paper: Paper, steps: [Step], goal: Text) {
   require is_chain(paper, steps)
 
   claim every step in steps {
@@ -525,4 +525,16 @@ proof fn same_routes(
   } by {
     tangles.circle_stays_inside(paper, nothing, tangle, goal, route.names)
   }
+}
+
+pub proof fn valid_means(paper: Paper, steps: [Step], argument: Proof) {
+  require is_full_chain(paper, steps)
+
+  claim chains.is_valid(paper, argument)
+    == (is_up_to_date(paper, argument)
+      and not is_circular(paper, argument)
+      and every premise in argument.premises { lists(steps, premise.name) })
+
+  dependents_lead_back(paper, steps, argument.proves.name)
+  chains.established_means(paper, steps, argument.proves.name)
 }
