@@ -1,5 +1,5 @@
 import ./paper { Rival }
-import ./samples { Sketch, paper_of }
+import ./samples { Sketch, follows, paper_of }
 
 fn report(paper: Paper) -> Text { render(paper, Review.of(paper)).trim_end() }
 
@@ -55,5 +55,82 @@ test "every proof is listed exactly once" (sketch: Sketch) {
   text = report(paper)
   for argument in paper.proofs {
     expect text.words().filter(word => word == "ann/{argument.label}").size == 1
+  }
+}
+
+// The lines under each heading, without their indentation.
+fn sections(text: Str) -> Map<Text, List<Text>> {
+  var found = Map<Text, List<Text>>(), heading = ""
+  for line in text.lines() {
+    if line.starts_with(" ") {
+      found.get_or_insert(heading, []).push(line.trim())
+    } else {
+      heading = line
+    }
+  }
+
+  found
+}
+
+fn marked(lines: [Text], mark: Str) -> List<Text> {
+  lines.filter_map(line => line.strip_prefix(mark)).map(line => copy line.cut(':').0.cut(' ').0)
+}
+
+test "checkmarks are printed for just what follows, each after what its proof uses" (
+  sketch: Sketch,
+) {
+  paper = sketch.paper()
+  printed = sections(report(paper))
+  lines = printed.get("Established, in reading order:") else []
+  names = paper.statements.keys()
+  expect marked(lines, "✓ ").sorted() == names.filter(name => follows(paper, name)).sorted()
+  expect marked(printed.get("Not established:") else [], "? ")
+    == names.filter(name => not follows(paper, name))
+
+  for at, line in lines {
+    citation = line.strip_prefix("by ") else continue
+    premises = citation.cut_text(" from ").1 else continue
+    for premise in premises.split_text(", ") { expect marked(lines[..at - 1], "✓ ").has(premise) }
+  }
+}
+
+test "a proof is printed under its verdict's heading, with the results that it names" (
+  sketch: Sketch,
+) {
+  paper = sketch.paper()
+  printed = sections(report(paper))
+  for position, verdict in Review.of(paper).verdicts {
+    argument = paper.proofs[position]
+    goal = argument.proves.name
+    source = "by ann/{argument.label}"
+    match verdict {
+      :valid => {
+        lines = printed["Established, in reading order:"]
+        at = lines.find_where(line => line.contains("{source} from ")) else panic("it isn't there")
+        expect lines[at].ends_with(" from {argument.premise_names().join(", ")}")
+        expect marked(lines[..at], "✓ ").last() == goal
+      }
+      :stale(outdated) => {
+        lines = printed["Proofs needing another look:"]
+        at = lines.find("{goal} {source}") else panic("it isn't there")
+        for index, version in outdated {
+          expect lines[at + 1 + 2 * index] == "{version.name} was: old"
+        }
+      }
+      :circular(found) => {
+        way_back = if found.leading_back.has(goal) {
+          "{goal} itself"
+        } else {
+          "{found.leading_back.join(", ")}, which"
+        }
+
+        expect printed["Circular arguments:"].any(
+          line => line.contains("{goal} {source} uses {way_back}")
+        )
+      }
+      :waiting(lacking) => expect printed["Proofs waiting for support:"].has(
+        "{goal} {source} waits for {lacking.join(", ")}"
+      )
+    }
   }
 }
