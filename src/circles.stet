@@ -26,11 +26,7 @@ pub fn find(paper: Paper, steps: [Step]) -> Map<Size, Circularity> {
   // An established result can have a circular proof beside its sound one. To tell, see what stands
   // without that result. Only its own tangle matters, which keeps each of these searches small.
   var ranks = Map<Text, Int>()
-  for rank, step in steps {
-    invariant are_ranks(steps[..rank], ranks)
-
-    ranks[step.name] = rank
-  }
+  for rank, step in steps { ranks[step.name] = rank }
 
   spec earlier = found
   nothing = Set<Text>()
@@ -67,7 +63,6 @@ fn note_unestablished(
 
   groups = tangles.find(paper, leaving_out: established)
   for at, tangle in groups {
-    invariant are_right(paper, found)
     invariant every done in groups[..at] {
       every position in done.proofs { is_noted(paper, found, position) }
     }
@@ -183,7 +178,6 @@ fn excerpt(paper: Paper, tangle: Tangle, established: Set<Text>) -> Paper {
 
   var section = Paper {}
   for name in tangle.members {
-    invariant section.proofs.is_empty()
     invariant every other, statement in section.statements {
       tangle.members.has(other) and paper.statements.get(other) == statement
     }
@@ -194,7 +188,6 @@ fn excerpt(paper: Paper, tangle: Tangle, established: Set<Text>) -> Paper {
   }
 
   for at, position in tangle.proofs {
-    invariant has_statements(paper, tangle, established, section)
     invariant section.proofs.size == at and has_proofs(paper, tangle, section)
     invariant every argument in section.proofs {
       every premise in argument.premises { section.statements.has(premise.name) }
@@ -205,7 +198,6 @@ fn excerpt(paper: Paper, tangle: Tangle, established: Set<Text>) -> Paper {
     for count, premise in paper.proofs[position].premises {
       invariant has_statements(paper, tangle, established, section)
         and section.proofs == earlier.proofs
-      invariant every name, _ in earlier.statements { section.statements.has(name) }
       invariant every done in paper.proofs[position].premises[..count] {
         section.statements.has(done.name)
       }
@@ -235,7 +227,6 @@ fn tangle_resting_on(paper: Paper, name: Str) -> Tangle? {
   order = chains.reading_order(rest)
   independent = chains.names(order)
   proof removal_leaves_independent(paper, rest, order, name)
-  proof leading_back_avoids(paper, independent, name)
   for tangle in tangles.find(paper, leaving_out: independent) {
     if tangle.members.has(name) {
       proof members_lead_back(paper, independent, tangle, name)

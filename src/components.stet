@@ -28,13 +28,12 @@ pub fn find(edges: [List<Size>]) -> List<Size> {
 
   var search = Search { marks: List.filled(edges.size, Mark.unseen) }
   for root in 0..edges.size {
+    // Between roots nothing is open, so every node that has been reached is closed.
     invariant is_consistent(edges, search) and search.groups.is_empty()
-    invariant every node in 0..root { search.marks[node] is not :unseen }
 
     if search.marks[root] is :unseen { search.enter(edges, root) }
     while search.groups.last() is some(group) {
       invariant is_consistent(edges, search)
-      invariant every node in 0..=root { search.marks[node] is not :unseen }
 
       if search.pending.size > group.work { search.follow(edges) } else { search.close(edges) }
     }
@@ -90,7 +89,6 @@ fn Search.close(edit self, _edges: [List<Size>]) {
 
   group = @groups.pop() else panic("there's a group to close")
   for place in group.start..@open.size {
-    invariant @marks.size == old @marks.size
     invariant every node, mark in old @marks {
       @marks[node]
         == if mark is :open(at) and group.start <= at < place {

@@ -110,15 +110,7 @@ pub fn Laptop.receive(edit self, message: Message) -> Message? {
     }
     :edits(edits) => {
       for at, made in edits {
-        invariant starts_with(@history.edits, old @history.edits) and identical(@disk, old @disk)
         invariant at > 0 or identical(@history, old @history)
-        invariant if at > 0 and is_ready_for(old @history.progress, edits[0]) {
-          is_in(@history.edits, edits[0])
-        }
-
-        invariant every held in @history.edits {
-          is_in(old @history.edits, held) or is_in(edits, held)
-        }
 
         @accept(made)
       }

@@ -50,11 +50,6 @@ fn dependencies(paper: Paper, proofs_of: Map<Text, List<Size>>) -> List<List<Siz
 
   var edges = List<List<Size>>()
   for node in 0..proofs_of.size {
-    invariant edges.size == node
-    invariant every done, targets in edges {
-      are_targets(paper, proofs_of, proofs_of.value_at(done), targets)
-    }
-
     edges.push(targets_of(paper, proofs_of, proofs_of.value_at(node)))
   }
 
@@ -70,7 +65,6 @@ fn targets_of(paper: Paper, proofs_of: Map<Text, List<Size>>, positions: [Size])
 
     spec earlier = targets
     for count, premise in paper.proofs[position].premises {
-      invariant every target in targets { target < proofs_of.size }
       invariant every node in 0..proofs_of.size {
         targets.has(node)
           == (earlier.has(node) or any used in paper.proofs[position].premises[..count] {

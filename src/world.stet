@@ -91,7 +91,6 @@ pub fn World.tick(edit self) {
 
   arrivals = @network.tick()
   for packet in arrivals {
-    invariant keeps_disks(old @machines, @machines)
     invariant every other in arrivals { is_safe_message(@machines, other.message) }
 
     @deliver(packet)

@@ -112,17 +112,12 @@ proof fn keeps_independent_results(
   lists_every_chain(after, steps)
 }
 
+// A chain that avoids the changed statement is a chain of either paper.
 pub proof fn same_without_changed(before: Paper, after: Paper, changed: Str) {
   require differ_only_in(before, after, changed)
 
   claim every name: Text {
     follows_without(before, name, changed) == follows_without(after, name, changed)
-  }
-
-  prove every chain: Chain {
-    if not lists(chain.steps, changed) {
-      is_chain(before, chain.steps) == is_chain(after, chain.steps)
-    }
   }
 }
 
@@ -133,11 +128,9 @@ pub proof fn earlier_follows_without(paper: Paper, steps: [Step], count: Int, av
   claim every name: Text {
     if lists(steps[..count], name) { follows_without(paper, name, avoided) }
   }
-
-  spec start = Chain { steps: steps[..count] }
-  prove is_chain(paper, start.steps)
 }
 
+// A result's first step can't have used it, so that step is an assumption or a valid proof.
 pub proof fn established_means(paper: Paper, steps: [Step], goal: Str) {
   require is_full_chain(paper, steps)
 

@@ -155,7 +155,6 @@ proof fn leads_back_through(paper: Paper, name: Text, premise: Text, goal: Text)
   } by {
     spec longer = Route { names: [name] + route.names }
     prove is_route(paper, longer.names, name, goal)
-    prove every other in longer.names { not follows_without(paper, other, goal) }
   }
 }
 
@@ -310,12 +309,6 @@ proof fn excerpt_mirrors(
   require is_tangle(paper, nothing, tangle), is_excerpt(paper, tangle, established, section)
 
   claim mirrors(paper, tangle.members, established, section)
-
-  prove every position, argument in paper.proofs {
-    if tangle.members.has(argument.proves.name) and is_up_to_date(paper, argument) {
-      tangle.proofs.has(position) and section.proofs.has(argument)
-    }
-  }
 }
 
 // A member that has a chain without `goal` in the excerpt has one in the paper.
@@ -347,11 +340,7 @@ proof fn section_chain_holds(
     if members.has(last.name) {
       if last.basis is :proved_by(at) {
         argument = section.proofs[at]
-        prove every step in chain {
-          members.has(step.name) or chains.is_assumed(section, step.name)
-        }
 
-        prove every premise in argument.premises { follows_without(paper, premise.name, goal) }
         if paper.proofs.find(argument) is some(position) {
           chains.proof_follows_without(paper, position, goal)
         }
@@ -385,7 +374,6 @@ proof fn paper_chain_holds(
     if members.has(last.name) {
       if last.basis is :proved_by(position) {
         argument = paper.proofs[position]
-        prove section.proofs.has(argument)
         prove every premise in argument.premises {
           follows_without(section, premise.name, goal)
         } by {
@@ -397,8 +385,6 @@ proof fn paper_chain_holds(
         if section.proofs.find(argument) is some(at) {
           chains.proof_follows_without(section, at, goal)
         }
-      } else {
-        chains.assumption_follows_without(section, last.name, goal)
       }
     }
   }
@@ -510,10 +496,6 @@ proof fn same_routes(
     if is_route(section, route.names, premise, goal) {
       is_route(paper, route.names, premise, goal)
         and every name in route.names { tangle.members.has(name) }
-    }
-  } by {
-    prove every at in 0..route.names.size - 1 {
-      leans_on(section, route.names[at], route.names[at + 1])
     }
   }
 

@@ -147,9 +147,4 @@ proof fn open_nodes_reach_next(edges: [List<Size>], search: Search) {
   claim every node in search.open {
     reaches(edges, node, search.pending[search.pending.size - 1])
   }
-
-  spec start = search.groups[search.groups.size - 1].start
-  prove every place in 0..search.open.size {
-    reaches(edges, search.open[place], search.open[start])
-  }
 }

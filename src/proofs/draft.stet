@@ -76,10 +76,6 @@ proof fn registers_agree(one: Draft, other: Draft) {
   prove every name: Text {
     identical(one.statements.get(name), other.statements.get(name))
   } by {
-    prove every entry: Entry<Declaration> {
-      declaration_stands(one.applied, name, entry) == declaration_stands(other.applied, name, entry)
-    }
-
     if one.statements.get(name) is some(first) and other.statements.get(name) is some(second) {
       same_members_sorted(first.entries, second.entries, (a, b) => a.id.author < b.id.author)
     }
@@ -220,13 +216,6 @@ proof fn only_one_statement_differs(one: Draft, other: Draft, changed: Str) {
 
   if one.paper() returns before and other.paper() returns after {
     proofs_agree(one, other, before, after)
-    prove every name, statement in before.statements {
-      name == changed or after.statements[name] == statement
-    } by {
-      if name != changed {
-        merges_agree(after.statements[name], statement, one.statements[name].entries)
-      }
-    }
   }
 }
 

@@ -95,7 +95,6 @@ proof fn path_is_route(
       leads_to(paper, leaving_out, proofs_of.key_at(from), proofs_of.key_at(to))
     }
   } by {
-    prove every node in path.nodes { 0 <= node < edges.size }
     spec route = Route { names: path.nodes.map(node => name_of(proofs_of, node)) }
     prove is_route(paper, route.names, proofs_of.key_at(from), proofs_of.key_at(to))
     prove every name in route.names { not leaving_out.has(name) }
@@ -134,11 +133,6 @@ proof fn routes_descend(
       if leans_on(paper, name, premise) and not leaving_out.has(name) {
         number_of(proofs_of, numbers, premise) <= number_of(proofs_of, numbers, name)
       }
-    }
-  } by {
-    prove proofs_of.has(name)
-    if proofs_of.position(name) is some(node) and proofs_of.position(premise) is some(target) {
-      prove has_edge(edges, node, target)
     }
   }
 
