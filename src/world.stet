@@ -45,6 +45,16 @@ pub fn World.write(edit self, author: Str, request: Request) {
       and disk_of(now).size == edits_of(was).size + 1
   }
 
+  // A running laptop refuses only what its paper rules out, and otherwise saves what was asked.
+  claim if (old @machines).get(author) is some(:running(laptop)) and laptop.paper() returns screen {
+    succeeds == draft.is_allowed(screen, request)
+      and if succeeds {
+        @machines.get(author) is some(now)
+          and disk_of(now).last() is some(made)
+          and draft.carries_out(screen, author, request, made.change)
+      }
+  }
+
   edit machine = @machines.get(author) else fail LaptopError.unknown(author)
   if edit machine is :running(laptop) {
     laptop.write(request)
