@@ -16,6 +16,7 @@
 ## Other rules
 - If one coauthor assumes a statement while another, apart, states the same words as needing proof, it needs proof.
 - A reworded assumption keeps its own checkmark. The proofs that used it need another look.
+- Restating an assumption in the same words as needing proof makes no proof stale. It and the results that need it keep their checkmarks only if it has a valid proof.
 - A disputed statement can't be proved, used in a new proof or rechecked against.
 - A retraction doesn't remove a recheck or a rewrite of that proof that it hadn't seen.
 - A proof that was revised in different ways while apart keeps each form under its one name. A later recheck, retraction or rewrite covers them all.

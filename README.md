@@ -61,27 +61,57 @@ A script has a command on each line. Blank lines, and those that start with `#`,
 A mistake in the script stops it, with the line's number and exit code 1. The code is 2 for a bad option or a file that can't be read.
 
 ## How it works
-On each tick a laptop tells its peers which edits it has, and they reply with some that it lacks (src/laptop.stet). It takes an edit only after all that the edit's author had seen (src/history.stet), and an edit replaces only what its author had seen (src/register.stet). Checkmarks are never stored or sent. They're worked out afresh from the merged paper (src/chains.stet), and so is each proof's verdict (src/review.stet).
+On each tick a laptop tells its peers which edits it has, and they reply with some that it lacks (src/laptop.stet). It takes an edit only after all that the edit's author had seen (src/history.stet), and an edit replaces only what its author had seen (src/register.stet). Checkmarks are never stored or sent. They're worked out afresh from the merged paper (src/chains.stet), and so is each proof's verdict (src/review.stet, src/circles.stet).
 
-A paper of 100,000 results on three laptops takes a second or two. The time is quadratic in the largest group of established results that all lead to each other: 3,000 of those take about four seconds. A restart replays every edit on the disk.
+A paper of 100,000 results on three laptops takes a second or two. The time is quadratic in the largest group of established results that all lead to each other: 3,000 of those take three or four seconds. A restart replays every edit on the disk.
 
 ## What's proved
-Of any paper, as a laptop has merged it:
-- A result is established exactly when it has a chain of current proofs that ends in assumptions and has no circle. The reading order puts it after all that its first listed proof uses. Working that out always ends.
-- Giving a statement words that no proof was written for, or disputing it, leaves established exactly the other results that had a chain without it.
-- Whenever a proof is current and all that it uses is established, so is its result.
-- Each proof gets one verdict. It needs another look exactly when a wording that it was written for isn't current. It's called valid only if all that it uses is established, and waiting only if something isn't.
+The rules are numbered as in NOTES.md. `stet prove --list-claims` has the claims themselves.
 
-Of the parts that merge edits:
-- The values left for one statement or proof are just those that no write to it has seen, in whatever order the writes come, so long as none comes before one that it has seen. A laptop's history keeps such an order, and has no edit twice.
-- A statement has a current wording only if all of those values agree on it, and is assumed only if they all assume it. A dispute has every one of their wordings.
-- When a laptop has taken its author's edit, its whole history is on its disk. No message removes an edit, and a refused edit changes nothing.
+**Checkmarks (rules 1 and 3),** in any paper:
+- A result is established exactly when it has a chain of current proofs that ends in assumptions and has no circle. The reading order has it once, after all that the proof given for it uses. Working that out always ends.
+- A result is established exactly when it's assumed, or has a proof that's called valid.
 
-That a restart takes every edit from the disk is checked on each restart.
+**Changing a statement (rules 2 and 3):**
+- An `assume` or a `state`, yours or a coauthor's, leaves every proof and every other statement as it was. Yours takes effect on your laptop at once.
+- Whatever the change, a result that had a chain without that statement keeps its checkmark.
+- The statement itself has one exactly if it's now assumed, or if a current proof of it uses only such results.
+- If it has none, or has words that no proof was written for, every other result that needed it loses its checkmark, and none gains one.
+- If it has a checkmark both before and after, with the same words, the same results are established. So old words bring back all that they supported, if the rest of the paper is as it was.
+
+**Verdicts (rule 4).** Each proof gets exactly one:
+- It needs another look if a wording that it was written for isn't current. The verdict names just those wordings.
+- Otherwise it's valid if all that it uses is established without its own result.
+- Otherwise it's circular if something that it uses leads back to its result, by current proofs, through results that aren't established without that one. The verdict names just those premises.
+- Otherwise it's waiting, and the verdict names just its premises that aren't established.
+
+**Requests:**
+- A new or rechecked proof is tied to the wordings that its author's laptop showed, for its result and for every premise. No premise is dropped or added, and a recheck covers every form of the proof.
+- A running laptop refuses a request exactly when it needs a proof that the laptop's paper lacks, or a result that's missing or disputed there. A refusal leaves the laptop as it was.
+
+**Merging (rules 3, 5 and 6):**
+- A laptop's paper is made of just those of its edits that no other edit to the same statement or proof had seen. An edit has seen just what its author's laptop had. So a proof, suspended or not, stays until someone who has seen it retracts, rechecks or rewrites it.
+- A statement is disputed exactly when those edits word it differently, and then has each author's words and no others. It's assumed exactly when they agree and all assume it.
+- Laptops that have the same edits have the same paper, in the same order, however the edits arrived.
+
+**Crashes and the network (rules 5 and 6):**
+- An edit that a laptop has taken from its author is on that laptop's disk, with all that it had seen. Every edit that's on any laptop or in a message is on its author's disk. Nothing takes an edit off a disk.
+- When a laptop hears from a peer that lacks any of its edits, its reply starts with one that the peer can take. A laptop takes a reply's first edit whenever it can.
+- If `sync` ends, running laptops that can reach each other have saved the same edits.
+
+### Where the proofs stop
+- They begin at a parsed request, and end at the reading order and the verdicts, before those are printed.
+- Apart from the reading order, nothing is proved to end, or not to panic.
+- The network's own code says who can reach whom, and the program's own code numbers the edits. The claims take both as given.
+- The disks are simulated, and a save never fails or is torn.
+
+## What's checked as it runs
+A restart panics unless it takes every edit from the disk, and the search for circles panics unless it has placed every result.
 
 ## What's only tested
-- Which proofs are circular, and which results a verdict names. These are compared with a slow model on generated papers.
-- That the merging parts fit together: laptops end up showing the same paper, and nothing is lost that its remover hadn't seen, suspended proofs included. This is tried in generated sessions with crashes, splits and network faults. So is that `sync` ends.
-- Tying a proof to its author's wordings, reading scripts and printing reports.
+- That `sync` ends, so that laptops do come to agree. Generated sessions try that with crashes, splits and network faults. They make every kind of request, and after each turn compare the laptop's whole paper with a slow model's (src/ledger.tests).
+- Which reason a refusal gives, and the order of a proof's premises. The same model checks those.
+- How circular proofs are grouped into numbered arguments.
+- Reading scripts, printing reports, the list of withdrawn checkmarks, the network's faults and splits, and `improvise`.
 
 The program takes an author's word that a proof is correct. It checks no mathematics.
