@@ -30,6 +30,14 @@ test "each circular argument has its proofs together" {
     """)
 }
 
+test "a proof that uses its own result still shows its other ways back" {
+  expect report(paper_of("", ["a a b", "b a"])).ends_with("""
+    Circular arguments:
+      1. a by ann/p0 uses a itself, and b, which leads back to a
+         b by ann/p1 uses a, which leads back to b
+    """)
+}
+
 test "a stale proof shows the old and the new words" {
   var paper = paper_of("axiom", ["lemma axiom"])
   paper.statements["axiom"] = :stated("new")
