@@ -84,6 +84,13 @@ fn marked(lines: [Text], mark: Str) -> List<Text> {
   lines.filter_map(line => line.strip_prefix(mark)).map(line => copy line.cut(':').0.cut(' ').0)
 }
 
+// The results that a line of a circular argument says that its proof uses.
+fn named_premises(paper: Paper, line: Str) -> List<Text> {
+  (_, some(rest)) = line.cut_text(" uses ") else panic("the line names no premise")
+  words = rest.cut_text(", which ").0.words().map(word => copy word.trim_suffix(","))
+  words.filter(word => paper.statements.has(word))
+}
+
 test "checkmarks are printed for just what follows, each after what its proof uses" (
   sketch: Sketch,
 ) {
@@ -126,19 +133,46 @@ test "a proof is printed under its verdict's heading, with the results that it n
         }
       }
       :circular(found) => {
-        way_back = if found.leading_back.has(goal) {
-          "{goal} itself"
-        } else {
-          "{found.leading_back.join(", ")}, which"
-        }
-
-        expect printed["Circular arguments:"].any(
-          line => line.contains("{goal} {source} uses {way_back}")
-        )
+        line = printed["Circular arguments:"].first_where(other => other.contains("{source} uses "))
+          else panic("it isn't there")
+        expect line.contains("{goal} {source} uses ")
+        expect named_premises(paper, line).sorted() == found.leading_back.sorted()
       }
       :waiting(lacking) => expect printed["Proofs waiting for support:"].has(
         "{goal} {source} waits for {lacking.join(", ")}"
       )
+    }
+  }
+}
+
+// For each numbered argument, what its lines say that each result uses.
+fn printed_circles(paper: Paper) -> List<Map<Text, List<Text>>> {
+  var found = List<Map<Text, List<Text>>>()
+  for line in sections(report(paper)).get("Circular arguments:") else [] {
+    if line.starts_with("{found.size + 1}. ") { found.push(Map()) }
+    name = line.trim_prefix("{found.size}. ").cut(' ').0
+    found[found.size - 1].get_or_insert(name, []).append(named_premises(paper, line))
+  }
+
+  found
+}
+
+fn can_trace(uses: Map<Text, List<Text>>, from: Str, to: Str, edit visited: Set<Text>) -> Bool {
+  if from == to { return true }
+  premises = uses.get(from) else return false
+  visited.add(from) and premises.any(premise => can_trace(uses, premise, to, edit visited))
+}
+
+// An established result is left out, since its way back may go through proofs that count.
+test "a reader can follow each circle all the way round, by its own lines" (sketch: Sketch) {
+  paper = sketch.paper()
+  for circle in printed_circles(paper) {
+    for name, premises in circle {
+      if follows(paper, name) { continue }
+      for premise in premises {
+        var visited = Set<Text>()
+        expect can_trace(circle, premise, name, edit visited)
+      }
     }
   }
 }
