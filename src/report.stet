@@ -96,9 +96,15 @@ fn circular_arguments(paper: Paper, review: Review) -> List<Text> {
 
 fn circular_proof(argument: Proof, found: Circularity) -> Text {
   name = argument.proves.name
-  if found.leading_back.has(name) { return "{title(argument)} uses {name} itself" }
-  verb = if found.leading_back.size == 1 { "leads" } else { "lead" }
-  "{title(argument)} uses {found.leading_back.join(", ")}, which {verb} back to {name}"
+  var ways_back = List<Text>()
+  if found.leading_back.has(name) { ways_back.push("{name} itself") }
+  others = found.leading_back.filter(premise => premise != name)
+  if not others.is_empty() {
+    verb = if others.size == 1 { "leads" } else { "lead" }
+    ways_back.push("{others.join(", ")}, which {verb} back to {name}")
+  }
+
+  "{title(argument)} uses {ways_back.join(", and ")}"
 }
 
 fn stale_proofs(paper: Paper, review: Review) -> List<Text> {

@@ -136,7 +136,7 @@ test "a proof is printed under its verdict's heading, with the results that it n
         line = printed["Circular arguments:"].first_where(other => other.contains("{source} uses "))
           else panic("it isn't there")
         expect line.contains("{goal} {source} uses ")
-        expect named_premises(paper, line).sorted() == found.leading_back.sorted()
+        expect Set.of(named_premises(paper, line)) == Set.of(found.leading_back)
       }
       :waiting(lacking) => expect printed["Proofs waiting for support:"].has(
         "{goal} {source} waits for {lacking.join(", ")}"
