@@ -29,6 +29,17 @@ test "without faults, everything arrives once and in order" {
   expect carry(edit network) == List.filled_by(1000, number => number)
 }
 
+test "messages that arrive on one tick are shuffled" {
+  var network = Network<Int>()
+  network.faults = perfect
+  for number in 0..20 {
+    network.send(Packet { sender: "ann", receiver: "bob", message: number })
+  }
+
+  arrived = network.tick().map(packet => packet.message)
+  expect arrived.sorted() == List.filled_by(20, number => number) and not arrived.is_sorted()
+}
+
 fn run_with_seed(seed: Int) -> List<Int> {
   var network = Network<Int>()
   network.seed(seed)

@@ -93,6 +93,71 @@ test "each author is told once of the checkmarks that were withdrawn" {
   }
 }
 
+test "a checkmark is withdrawn by a dispute, or by a crash that loses its statement" {
+  var session = on_perfect_network()
+  _ = session.play("ann: assume axiom: A; tick 2; show bob")
+  _ = session.play(
+    each("ann: assume axiom: B; bob: assume axiom: C; sync", "crash bob; restart bob")
+  )
+  expect session.play("show bob").ends_with("withdrawn since last shown: axiom\n\n")
+}
+
+type Side = left | right | unnamed
+
+test "a split keeps each side's edits from the others, until it heals" {
+  sides = Map.of(["ann", "bob", "cat", "dan"], laptop => (copy laptop, each(Side.all)))
+  everyone = sides.keys().join(" ")
+  groups = [Side.left, Side.right]
+    .map(side => sides.filter((_, other) => other == side).keys().join(" "))
+    .filter(group => not group.is_empty())
+
+  // Each author assumes a result with their own name.
+  var session = Session()
+  _ = session.play("laptops {everyone}; split ann")
+  _ = session.play(if groups.is_empty() { "heal" } else { "split {groups.join(" | ")}" })
+  for laptop, _ in sides { _ = session.play("{laptop}: assume {laptop}: A") }
+  _ = session.play("tick 20; sync")
+  for laptop, side in sides {
+    expect session.checkmarks(laptop) == sides.filter((_, other) => other == side).keys().join(" ")
+  }
+
+  _ = session.play("heal; sync")
+  for laptop, _ in sides { expect session.checkmarks(laptop) == everyone }
+}
+
+// An edit takes two ticks to arrive: one for the peer's summary, and one for the reply.
+fn on_perfect_network() -> Session {
+  var session = Session()
+  _ = session.play("network loss 0 repeat 0 delay 0; laptops ann bob")
+  session
+}
+
+test "news arrives on the second tick, and is saved on the fifth" {
+  ticks = each(0..=6)
+  var session = on_perfect_network()
+  _ = session.play("ann: assume axiom: A; tick {ticks}")
+  expect (session.checkmarks("bob") == "axiom") == (ticks >= 2)
+
+  _ = session.play("crash bob; restart bob")
+  expect (session.checkmarks("bob") == "axiom") == (ticks >= 5)
+}
+
+// What `sync` prints after two laptops have swapped summaries for 500 ticks.
+fn traffic(setup: Str) -> Text {
+  var session = Session()
+  session.play("{setup}; laptops ann bob; tick 500; sync")
+}
+
+test "the script chooses the network's faults and its luck" {
+  expect traffic("network loss 0 repeat 100 delay 0")
+    == "Synced at tick 500. Messages so far: 1000 sent, 0 lost, 1000 repeated.\n\n"
+  lost = traffic("network loss 90 repeat 0 delay 0").cut_text(" sent, ").1?.cut(' ').0
+  expect lost?.to_int() is some(count) and 850 < count < 950
+
+  expect traffic("seed 1") == traffic("seed 1; network loss 20 repeat 10 delay 3")
+  expect traffic("seed 1") != traffic("seed 2")
+}
+
 fn mistake_in(commands: Str) -> Text? {
   var session = start(0)
   _ = session.play(commands) catch e { return e.message }
