@@ -109,6 +109,30 @@ test "checkmarks are printed for just what follows, each after what its proof us
   }
 }
 
+test "a result is printed with its present words, and as assumed only if it is" (sketch: Sketch) {
+  paper = sketch.paper()
+  lines = report(paper).lines().map(line => line.trim())
+  for name, statement in paper.statements {
+    wording = statement.wording() else continue
+    mark = if follows(paper, name) { "✓" } else { "?" }
+    at = lines.find("{mark} {name}: {wording}") else panic("it isn't there")
+    expect (lines.get(at + 1) == "assumed") == (statement is :assumed(_))
+  }
+}
+
+test "a dispute shows every author's words" {
+  rivals = ["ann", "bob", "cat"].map(author => Rival { author, wording: "{author}'s" })
+  var paper = Paper {}
+  paper.statements["lemma"] = :disputed(rivals)
+  expect report(paper) == """
+    Not established:
+      ? lemma is disputed, until someone states it again
+          ann wrote: ann's
+          bob wrote: bob's
+          cat wrote: cat's
+    """
+}
+
 test "a proof is printed under its verdict's heading, with the results that it names" (
   sketch: Sketch,
 ) {
