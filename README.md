@@ -58,12 +58,17 @@ A script has a command on each line. Blank lines, and those that start with `#`,
 | `network loss 20 repeat 10 delay 3` | Sets the percent of messages lost (up to 99) and repeated, and the most ticks by which one is late. These are the defaults. |
 | `seed N` | Chooses the network's luck. |
 
-A mistake in the script stops it, with the line's number and exit code 1. The code is 2 for a bad option or a file that can't be read.
+A mistake in the script stops it, with the line's number and exit code 1. The code is 2 for a bad option or a file that can't be read, 101 if the output can't be written, and 102 if the program is refused memory.
 
 ## How it works
 On each tick a laptop tells its peers which edits it has, and they reply with some that it lacks (src/laptop.stet). It takes an edit only after all that the edit's author had seen (src/history.stet), and an edit replaces only what its author had seen (src/register.stet). Checkmarks are never stored or sent. They're worked out afresh from the merged paper (src/chains.stet), and so is each proof's verdict (src/review.stet, src/circles.stet).
 
-A paper of 100,000 results on three laptops takes a second or two. The time is quadratic in the largest group of established results that all lead to each other: 3,000 of those take three or four seconds. A restart replays every edit on the disk.
+A paper of 100,000 results on three laptops takes a second or two. These cost more:
+- **Results that all lead to each other.** For each established one with a proof that uses a later one, or one that isn't established, `show` goes over all of the group's proofs and wordings. A chain of 3,000 that's proved in both directions takes four seconds, and 300 that are each proved from every other take eight.
+- **Restarts.** Each replays every edit on the disk, so `improvise --steps 40000` takes ten seconds.
+- **Laptops.** Every pair talks on every tick. A `sync` of 100 authors takes 200 MB, and of 200 authors 800 MB.
+- **Delay.** Messages pile up while they wait. A `sync` with a delay of a billion ticks takes 900 MB.
+- **Long wordings.** Each proof holds a copy of the wordings that it's tied to. 10,000 proofs from a statement of 10 KB take 500 MB on three laptops.
 
 ## What's proved
 The rules are numbered as in NOTES.md. `stet prove --list-claims` has the claims themselves.
@@ -112,6 +117,6 @@ A restart panics unless it takes every edit from the disk, and the search for ci
 - That `sync` ends, so that laptops do come to agree. Generated sessions try that with crashes, splits and network faults. They make every kind of request, and after each turn compare the laptop's whole paper with a slow model's (src/ledger.tests).
 - Which reason a refusal gives, and the order of a proof's premises. The same model checks those.
 - How circular proofs are grouped into numbered arguments.
-- Reading scripts, printing reports, the list of withdrawn checkmarks, the network's faults and splits, and `improvise`.
+- Reading scripts and carrying out their commands, printing reports, the list of withdrawn checkmarks, the network's faults and splits, and `improvise`.
 
 The program takes an author's word that a proof is correct. It checks no mathematics.
