@@ -55,7 +55,7 @@ A script has a command on each line. Blank lines, and those that start with `#`,
 | `sync` | Ticks until running laptops that can reach each other have saved the same edits. |
 | `crash ann`, `restart ann` | Loses a laptop's memory, and starts it from its disk. |
 | `split ann \| bob cat`, `heal` | Divides the network, and mends it. Laptops that aren't named make one more side. |
-| `network loss 20 repeat 10 delay 3` | Sets the percent of messages lost (up to 99) and repeated, and the most ticks by which one is late. These are the defaults. |
+| `network loss 20 repeat 10 delay 3` | Sets the percent of messages lost (up to 99) and repeated, and the most ticks by which one is late (up to 100). These are the defaults. |
 | `seed N` | Chooses the network's luck. |
 
 A mistake in the script stops it, with the line's number and exit code 1. The code is 2 for a bad option or a file that can't be read, 101 if the output can't be written, and 102 if the program is refused memory.
@@ -67,7 +67,6 @@ A paper of 100,000 results on three laptops takes a second or two. These cost mo
 - **Results that all lead to each other.** For each established one with a proof that uses a later one, or one that isn't established, `show` goes over all of the group's proofs and wordings. A chain of 3,000 that's proved in both directions takes four seconds, and 300 that are each proved from every other take eight.
 - **Restarts.** Each replays every edit on the disk, so `improvise --steps 40000` takes ten seconds.
 - **Laptops.** Every pair talks on every tick. A `sync` of 100 authors takes 200 MB, and of 200 authors 800 MB.
-- **Delay.** Messages pile up while they wait. A `sync` with a delay of a billion ticks takes 900 MB.
 - **Long wordings.** Each proof holds a copy of the wordings that it's tied to. 10,000 proofs from a statement of 10 KB take 500 MB on three laptops.
 
 ## What's proved

@@ -6,8 +6,11 @@ import random
 pub type LossPercent = Int where 0 <= it <= 99
 pub type Percent = Int where 0 <= it <= 100
 
+// Messages pile up while they wait, so a longer delay could use up the memory.
+pub type Delay = Int where 0 <= it <= 100
+
 // A message takes one tick, and up to `delay` more.
-pub data Faults { loss: LossPercent = 20, repeat: Percent = 10, delay: Size = 3 }
+pub data Faults { loss: LossPercent = 20, repeat: Percent = 10, delay: Delay = 3 }
 
 pub data Packet<T> { sender: Text, receiver: Text, message: T }
 

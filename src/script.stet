@@ -1,6 +1,6 @@
 // The language that drives a simulation, which has one command on each line. README.md lists them.
 import ./draft { Declaration, ProofId, Request }
-import ./network { Faults, LossPercent, Percent }
+import ./network { Delay, Faults, LossPercent, Percent }
 
 pub type Command =
   | laptops(List<Text>)
@@ -26,7 +26,7 @@ pub table SyntaxError | message: Str {
   old_proof           | "expected `NAME by LABEL` or `NAME by AUTHOR/LABEL`"
   bad_name            | "a name is one word, with no /, |, comma, leading # or final :"
   split               | "expected `split LAPTOP... | LAPTOP...`, with no laptop named twice"
-  faults              | "expected `network loss 0-99 repeat 0-100 delay TICKS`"
+  faults              | "expected `network loss 0-99 repeat 0-100 delay 0-100`"
   number              | "expected a whole number from 0 to 2^56"
 }
 
@@ -104,8 +104,19 @@ fn faults(text: Str) -> Faults {
   Faults {
     loss: LossPercent.of(number(loss)) else fail SyntaxError.faults,
     repeat: Percent.of(number(repeat)) else fail SyntaxError.faults,
-    delay: number(delay),
+    delay: delay_ticks(delay),
   }
+}
+
+// A delay that's too large for `number` to read is over the limit like any other.
+fn delay_ticks(word: Str) -> Delay {
+  digits = word.trim_prefix("+")
+  is_whole = not digits.is_empty() and digits.bytes.all(byte => byte.is_digit())
+  ticks = number(word) catch error {
+    fail if is_whole { SyntaxError.faults } else { error }
+  }
+
+  Delay.of(ticks) else fail SyntaxError.faults
 }
 
 // One or more names, with spaces or commas between them.

@@ -41,6 +41,14 @@ test "each mistake gets its own message" {
   expect parse(each("tick -1", "seed x", "tick 99999999999999999999")) fails :number
 }
 
+test "the most delay is 100 ticks" {
+  start = "network loss 20 repeat 10 delay"
+  expect parse("{start} 100") == :faults(Faults { loss: 20, repeat: 10, delay: 100 })
+  too_long = each("101", "1000000000000", "99999999999999999999", "+99999999999999999999")
+  expect parse("{start} {too_long}") fails :faults
+  expect parse("{start} {each("-1", "+", "soon")}") fails :number
+}
+
 test "no line causes a panic" (rest: Text) {
   start =
     each("", "ann: ", "ann: state ", "ann: prove a by p from ", "ann: retract a by ", "split ")

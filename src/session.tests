@@ -174,3 +174,6 @@ expect mistake_in("crash ann; ann: state a: b")
 expect mistake_in("ann: state new: N; bob: prove new by p") == "this laptop has no statement of new"
 expect mistake_in("bob: retract lemma by p") == "this laptop has no proof of lemma by bob/p"
 expect mistake_in("tick soon") == "expected a whole number from 0 to 2^56"
+
+expect mistake_in("network loss 20 repeat 10 delay 100; network loss 20 repeat 10 delay 101")
+  == "expected `network loss 0-99 repeat 0-100 delay 0-100`"
