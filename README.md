@@ -58,6 +58,8 @@ A script has a command on each line. Blank lines, and those that start with `#`,
 | `network loss 20 repeat 10 delay 3` | Sets the percent of messages lost (up to 99) and repeated, and the most ticks by which one is late (up to 100). These are the defaults. |
 | `seed N` | Chooses the network's luck. |
 
+The delay is at most 100 ticks. A script has at most 50 laptops, over all of its `laptops` lines and counting crashed ones, and `improvise --laptops` takes 1 to 50.
+
 A mistake in the script stops it, with the line's number and exit code 1. The code is 2 for a bad option or a file that can't be read, 101 if the output can't be written, and 102 if the program is refused memory.
 
 ## How it works

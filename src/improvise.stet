@@ -3,14 +3,16 @@ import cli
 import random
 import ./paper { Paper, Proof }
 import ./session { Session }
+import ./world { max_laptops }
 
 pub type Positive = Int where it >= 1
+pub type LaptopCount = Int where 1 <= it <= max_laptops
 
 pub data Options {
-  seed: Size = 0,         // the same seed gives the same script
-  laptops: Positive = 3,  // how many coauthors there are
-  results: Positive = 8,  // how many results the authors choose among
-  steps: Size = 60,       // how many edits, waits and mishaps to make up
+  seed: Size = 0,            // the same seed gives the same script
+  laptops: LaptopCount = 3,  // how many coauthors there are
+  results: Positive = 8,     // how many results the authors choose among
+  steps: Size = 60,          // how many edits, waits and mishaps to make up
 }
 
 pub Options is cli.Cli

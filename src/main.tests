@@ -47,3 +47,14 @@ test "an improvised script can be run" with scenarios {
     expect run_command("improvise --laptops 0").exit_code == 2
   })
 }
+
+test "improvise refuses more than 50 laptops" with scenarios {
+  with_tool(() => {
+    for count in ["51", "222222222"] {
+      refused = run_command("improvise --laptops {count}")
+      expect refused.exit_code == 2
+        and refused.stdout == ""
+        and refused.stderr.contains("--laptops")
+    }
+  })
+}

@@ -4,7 +4,7 @@ import ./draft { Refusal }
 import ./report
 import ./review { Review }
 import ./script { Command, SyntaxError }
-import ./world { LaptopError, World }
+import ./world { LaptopError, World, max_laptops }
 
 // `last_shown` has the results that were established when each laptop was last shown.
 pub type Session { pub readonly world: World, last_shown: Map<Text, Set<Text>> }
@@ -73,6 +73,7 @@ fn laptop_message(error: LaptopError) -> Text {
   match error {
     :unknown(name) => "no `laptops` line has named {name}"
     :name_taken(name) => "{name} already has a laptop"
+    :too_many => "there can be at most {max_laptops} laptops"
     :is_down(name) => "{name}'s laptop has crashed, and hasn't been restarted"
     :is_up(name) => "{name}'s laptop is already running"
   }

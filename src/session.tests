@@ -177,3 +177,12 @@ expect mistake_in("tick soon") == "expected a whole number from 0 to 2^56"
 
 expect mistake_in("network loss 20 repeat 10 delay 100; network loss 20 repeat 10 delay 101")
   == "expected `network loss 0-99 repeat 0-100 delay 0-100`"
+
+test "there can be 50 laptops over all of the lines, counting those that have crashed" {
+  others = List.filled_by(47, index => "a{index}").join(" ")
+  full = "laptops {others}; crash ann; laptops fiftieth"
+  expect mistake_in("{full}; restart ann") is none
+  expect mistake_in("{full}; laptops extra") == "there can be at most 50 laptops"
+  expect mistake_in("laptops {others} fiftieth extra") == "there can be at most 50 laptops"
+  expect mistake_in("{full}; laptops bob") == "bob already has a laptop"
+}

@@ -7,13 +7,17 @@ import ./paper { Paper }
 
 part proofs/world
 
+// Every pair of laptops talks on every tick, so many more could use up the memory.
+pub const max_laptops = 50
+
 const ticks_between_saves = 5
 
 type Machine = running(Laptop) | crashed(disk: List<Edit>)
 
-pub type LaptopError = unknown(Text) | name_taken(Text) | is_down(Text) | is_up(Text)
+pub type LaptopError = unknown(Text) | name_taken(Text) | too_many | is_down(Text) | is_up(Text)
 
 pub type World { machines: Map<Text, Machine>, pub readonly network: Network<Message> }
+  claim @machines.size <= max_laptops
   claim every name, machine in @machines { is_sound(name, machine) }
   // Every edit, on any laptop or in any message, is on its author's disk.
   claim every _, machine in @machines {
@@ -32,7 +36,11 @@ pub fn World.seed(edit self, seed: Int) { @network.seed(seed) }
 pub fn World.set_faults(edit self, faults: Faults) { @network.faults = faults }
 
 pub fn World.join(edit self, name: Str) {
+  // A new name is refused only if there are 50 laptops already, whether or not they're running.
+  claim succeeds == (not (old @machines).has(name) and (old @machines).size < 50)
+
   if @machines.has(name) { fail LaptopError.name_taken(name) }
+  if @machines.size >= max_laptops { fail LaptopError.too_many }
   @machines[name] = :running(Laptop.boot(name))
 }
 

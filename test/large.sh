@@ -37,3 +37,8 @@ expect_lines 100000 'leads back'
 } | show_bob
 expect_lines 1001 '✓'
 expect_lines 999 'by ann/backward uses'
+
+# The most laptops.
+"$PROGRAM" improvise --laptops 50 --steps 300 > script
+"$PROGRAM" run script > out
+expect_lines 50 "'s laptop =="
