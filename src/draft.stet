@@ -1,7 +1,7 @@
 // The merged state of a paper: what each edit does to it, and which edit an author's request
 // becomes.
 import ./chains { differ_only_in, is_up_to_date, reads_as }
-import ./paper { Paper, Proof, Rival, Statement, Version }
+import ./paper { Paper, Proof, Rival, Statement, Version, have_same_premises }
 import ./progress { Stamp }
 import ./register { Entry, Register, has_seen, is_entry_of }
 
@@ -35,7 +35,11 @@ pub fn Edit.new(take stamp: Stamp, take change: Change) -> Edit {
   Edit { stamp: Frozen.of(stamp), change: Frozen.of(change) }
 }
 
-pub type Refusal = unknown_result(Text) | disputed_result(Text) | unknown_proof(ProofId)
+pub type Refusal =
+  | unknown_result(Text)
+  | disputed_result(Text)
+  | unknown_proof(ProofId)
+  | disputed_proof(ProofId)
 
 pub type Draft {
   statements: Map<Text, Register<Declaration>>,
@@ -160,7 +164,9 @@ fn Draft.rechecked(self, id: ProofId) -> List<Proof> {
   claim succeeds == can_recheck(self, id)
   claim if succeeds { is_rechecked(self, id, result) }
 
-  @forms_of(id).map(form => @pinned(id, form.premise_names()))
+  forms = @forms_of(id)
+  if not have_same_premises(forms) { fail Refusal.disputed_proof(id) }
+  forms.map(form => @pinned(id, form.premise_names()))
 }
 
 // A proof of the current version of its result, from the current versions of its premises.

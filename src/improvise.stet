@@ -1,7 +1,7 @@
 // Makes up a script in which coauthors work at random, through splits and crashes.
 import cli
 import random
-import ./paper { Paper, Proof }
+import ./paper { Paper, Proof, have_same_premises }
 import ./session { Session }
 import ./world { max_laptops }
 
@@ -114,6 +114,7 @@ fn Improviser.old_proof(edit self, author: Str, verb: Str) -> Text? {
   })
 
   if forms.any(form => touches_dispute(paper, form)) { return none }
+  if verb == "recheck" and not have_same_premises(forms) { return none }
   "{author}: {verb} {argument.proves.name} by {argument.author}/{argument.label}"
 }
 

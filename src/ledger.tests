@@ -39,7 +39,9 @@ pub fn Ledger.record(edit self, author: Str, had: Set<Int>, request: Request) {
       Act { author, had, subject: :argument(id), forms: [as_worded(screen, id, premises)] }
     }
     :recheck(id) => {
-      forms = shown_forms(screen, id).map(form => {
+      shown = shown_forms(screen, id)
+      if Set.of(shown.map(sorted_premises)).size > 1 { fail Refusal.disputed_proof(id) }
+      forms = shown.map(form => {
         as_worded(screen, id, form.premises.map(premise => copy premise.name))
       })
 
@@ -79,6 +81,10 @@ pub fn Ledger.paper(self, known: Set<Int>) -> Paper {
 
 pub fn id_of(form: Proof) -> ProofId {
   ProofId { name: form.proves.name, author: form.author, label: form.label }
+}
+
+pub fn sorted_premises(form: Proof) -> List<Text> {
+  form.premises.map(premise => copy premise.name).sorted()
 }
 
 fn settle(declarations: [(Text, Declaration)]) -> Statement {

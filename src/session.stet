@@ -84,5 +84,7 @@ fn refusal_message(refusal: Refusal) -> Text {
     :unknown_result(name) => "this laptop has no statement of {name}"
     :disputed_result(name) => "{name} is disputed, so state it again first"
     :unknown_proof(id) => "this laptop has no proof of {id.name} by {id.author}/{id.label}"
+    :disputed_proof(id) =>
+      "{id.name} by {id.author}/{id.label} is disputed, so its author must prove it again first"
   }
 }

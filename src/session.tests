@@ -74,12 +74,14 @@ test "a dispute withdraws checkmarks until someone settles it" (seed: u16) {
   expect session.checkmarks("ann") == "axiom lemma"
 }
 
-test "a proof revised in two ways while apart keeps both forms" {
+test "a proof that was kept apart with different premises can't be rechecked" {
   var session = start(0)
   _ = session.play("ann: prove theorem by p from axiom; sync")
   _ = session.play("ann: prove theorem by p from lemma; bob: recheck theorem by ann/p; sync")
-  output = session.play("bob: recheck theorem by ann/p; show bob")
-  expect output.contains("by ann/p from axiom") and output.contains("by ann/p waits for lemma")
+  expect session.play("{each("ann", "bob")}: recheck theorem by ann/p") fails Mistake {
+    message: "theorem by ann/p is disputed, so its author must prove it again first",
+  }
+
   expect not session.play("ann: prove theorem by p from lemma; show ann").contains("from axiom")
 }
 
