@@ -1,6 +1,6 @@
 # Lemmas without circular proofs
 
-Coauthors edit a paper's results and proofs on their own laptops, which exchange edits over a simulated network that loses, repeats and reorders messages, with splits and crashes. Each laptop works out what follows from the assumptions. It lists the established results in a reading order, along with circular arguments and proofs that need another look.
+Coauthors edit a paper's results and proofs on their own laptops, which exchange edits over a simulated network that loses, repeats and reorders messages, with splits and crashes. Each laptop works out what follows from the assumptions. It lists the established results in a reading order, along with disputed proofs, circular arguments and proofs that need another look.
 
     stet build
     tmp/main run examples/circle.lemmas          # a longer story
@@ -61,6 +61,18 @@ A script has a command on each line. Blank lines, and those that start with `#`,
 The delay is at most 100 ticks. A script has at most 50 laptops, over all of its `laptops` lines and counting crashed ones, and `improvise --laptops` takes 1 to 50.
 
 A mistake in the script stops it, with the line's number and exit code 1. The code is 2 for a bad option or a file that can't be read, 101 if the output can't be written, and 102 if the program is refused memory.
+
+## Disputed proofs
+If Ann retracts a proof or changes its premises while Bob, apart, rechecks it as it was, the proof is disputed. It supports nothing, and `show` says what each of them did:
+
+```text
+Disputed proofs:
+  lem by ann/p
+      ann retracted it
+      bob kept it, from ax
+```
+
+Someone whose laptop has all of those edits settles it. Anyone can `retract` it, and its author can `prove` it again. Anyone can `recheck` it, if all who kept it have the same premises.
 
 ## How it works
 On each tick a laptop tells its peers which edits it has, and they reply with some that it lacks (src/laptop.stet). It takes an edit only after all that the edit's author had seen (src/history.stet), and an edit replaces only what its author had seen (src/register.stet). Checkmarks are never stored or sent. They're worked out afresh from the merged paper (src/chains.stet), and so is each proof's verdict (src/review.stet, src/circles.stet).

@@ -1,18 +1,15 @@
 // The merged state of a paper: what each edit does to it, and which edit an author's request
 // becomes.
 import ./chains { differ_only_in, is_up_to_date, reads_as }
-import ./paper { Paper, Proof, Rival, Statement, Version, have_same_premises }
+import ./paper {
+  Dispute, Paper, Proof, ProofId, Rival, Side, Statement, Version, have_same_premises,
+}
 import ./progress { Stamp }
 import ./register { Entry, Register, has_seen, is_entry_of }
 
 part specs/merging, specs/requests, proofs/draft
 
 pub data Declaration { wording: Text, is_assumed: Bool }
-
-// The author is part of a proof's name, so coauthors who choose the same label don't collide.
-pub data ProofId { name: Text, author: Text, label: Text }
-
-ProofId is Ordered
 
 // What an author asks for. It names results, and the author's draft supplies their versions.
 pub type Request =
@@ -21,8 +18,8 @@ pub type Request =
   | recheck(ProofId)
   | retract(ProofId)
 
-// A proof usually has one form. It has none once it's retracted, and several if coauthors revised
-// it in different ways while apart.
+// A proof usually has one form. It has none once it's retracted, and several if coauthors kept it
+// apart, with the same premises, for different wordings or in different orders.
 pub type Change = set_statement(name: Text, Declaration) | set_proof(ProofId, forms: List<Proof>)
 
 // The parts are frozen so that an edit is cheap to copy, to disks and into messages.
@@ -136,7 +133,8 @@ pub fn Draft.paper(self) -> Paper {
   ids = @proofs.keys().sorted()
   paper = Paper {
     statements: Map.of(@statements.keys().sorted(), name => (copy name, merged(@statements[name]))),
-    proofs: ids.flat_map(id => distinct_forms(@proofs[id])),
+    proofs: ids.flat_map(id => undisputed_forms(@proofs[id])),
+    disputes: ids.filter(id => is_disputed(@proofs[id])).map(id => dispute(id, @proofs[id])),
   }
 
   prove is_sorted_ids(self, ids)
@@ -198,6 +196,23 @@ fn Draft.forms_of(self, id: ProofId) -> List<Proof> {
   forms = distinct_forms(@proofs.get(id) else fail Refusal.unknown_proof(id))
   if forms.is_empty() { fail Refusal.unknown_proof(id) }
   forms
+}
+
+// An edit that retracts a proof has no forms.
+fn is_disputed(revisions: Register<List<Proof>>) -> Bool {
+  if revisions.entries.size < 2 { return false }
+  forms = distinct_forms(revisions)
+  is_retracted = revisions.entries.any(entry => entry.value.is_empty())
+  (is_retracted and not forms.is_empty()) or not have_same_premises(forms)
+}
+
+fn dispute(id: ProofId, revisions: Register<List<Proof>>) -> Dispute {
+  sides = revisions.entries.map(entry => Side { author: entry.id.author, forms: entry.value })
+  Dispute { id, sides }
+}
+
+fn undisputed_forms(revisions: Register<List<Proof>>) -> List<Proof> {
+  if is_disputed(revisions) { [] } else { distinct_forms(revisions) }
 }
 
 fn distinct_forms(revisions: Register<List<Proof>>) -> List<Proof> {

@@ -68,11 +68,17 @@ test "coauthors may choose the same label" {
   expect draft.paper().proofs.map(form => form.author) == ["ann", "bob", "eve"]
 }
 
-test "a retraction removes the proof, but not a recheck that it hadn't seen" {
+test "a retraction removes the proof, and disputes a recheck that it hadn't seen" {
   retracted = apart(:retract(direct), :retract(direct))
-  expect premises(retracted) == []
+  expect premises(retracted) == [] and retracted.paper().disputes == []
   expect retracted.change_for("ann", :retract(direct)) fails :unknown_proof(_)
-  expect premises(apart(:retract(direct), :recheck(direct))) == ["A"]
+
+  disputed = apart(:retract(direct), :recheck(direct))
+  sides: List<Side> = [
+    Side { author: "ann", forms: [] },
+    Side { author: "bob", forms: shared_start().paper().proofs },
+  ]
+  expect premises(disputed) == [] and disputed.paper().disputes == [Dispute { id: direct, sides }]
 }
 
 test "two rechecks leave one proof" {

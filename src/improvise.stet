@@ -106,8 +106,9 @@ fn Improviser.new_proof(edit self, author: Str) -> Text? {
 
 fn Improviser.old_proof(edit self, author: Str, verb: Str) -> Text? {
   paper = @paper(author)
-  argument = try @rng.choice(paper.proofs)
-  forms = paper.proofs.filter(other => {
+  choices = all_forms(paper)
+  argument = try @rng.choice(choices)
+  forms = choices.filter(other => {
     other.proves.name == argument.proves.name
       and other.author == argument.author
       and other.label == argument.label
@@ -116,6 +117,12 @@ fn Improviser.old_proof(edit self, author: Str, verb: Str) -> Text? {
   if forms.any(form => touches_dispute(paper, form)) { return none }
   if verb == "recheck" and not have_same_premises(forms) { return none }
   "{author}: {verb} {argument.proves.name} by {argument.author}/{argument.label}"
+}
+
+// Disputed proofs are among them, so that authors sometimes settle one.
+fn all_forms(paper: Paper) -> List<Proof> {
+  disputed = paper.disputes.flat_map(dispute => dispute.sides.flat_map(side => side.forms))
+  (paper.proofs + Set.of(disputed).keys()).sorted_by(form => form.id())
 }
 
 fn touches_dispute(paper: Paper, argument: Proof) -> Bool {

@@ -24,7 +24,9 @@ test "every laptop shows the same report in the end" (
 
 test "the scripts reach every kind of trouble" {
   reports = List.filled_by(20, seed => final_reports(Options { seed }).join(""))
-  for sign in ["also by", "is disputed", "Circular", "another look", "waits for"] {
+  for sign in [
+    "also by", "is disputed", "Disputed proofs", "Circular", "another look", "waits for",
+  ] {
     expect reports.any(report => report.contains(sign))
   }
 }

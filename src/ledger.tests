@@ -1,7 +1,7 @@
 // A slow model of merging, written from NOTES.md. It lists all that any coauthor has done, with
 // what their laptop had at the time, and has no version vectors or registers.
-import ./draft { Declaration, ProofId, Refusal, Request }
-import ./paper { Paper, Proof, Rival, Statement, Version }
+import ./draft { Declaration, Refusal, Request }
+import ./paper { Dispute, Paper, Proof, ProofId, Rival, Side, Statement, Version }
 
 type Subject = statement(Text) | argument(ProofId)
 
@@ -71,12 +71,27 @@ pub fn Ledger.paper(self, known: Set<Int>) -> Paper {
       declarations.get_or_insert(name, []).push((act.author, declared))
     }
 
-    for form in act.forms { paper.proofs.push_unique(form) }
+    :argument(id) = act.subject else continue
+    edits = standing.filter(other => other.subject == act.subject)
+    if edits.any(one => edits.any(other => disagree(one, other))) {
+      sides = edits.map(other => Side { author: other.author, forms: other.forms })
+      paper.disputes.push_unique(Dispute { id, sides })
+    } else {
+      for form in act.forms { paper.proofs.push_unique(form) }
+    }
   }
 
   for name in declarations.keys().sorted() { paper.statements[name] = settle(declarations[name]) }
   paper.proofs.sort_by(form => id_of(form))
+  paper.disputes.sort_by(dispute => copy dispute.id)
   paper
+}
+
+// The first retracts a proof that the second keeps, or they keep it with different premises.
+fn disagree(one: Act, other: Act) -> Bool {
+  other.forms.any(theirs => {
+    one.forms.is_empty() or one.forms.any(form => sorted_premises(form) != sorted_premises(theirs))
+  })
 }
 
 pub fn id_of(form: Proof) -> ProofId {
@@ -99,7 +114,11 @@ fn settle(declarations: [(Text, Declaration)]) -> Statement {
 }
 
 fn shown_forms(screen: Paper, id: ProofId) -> List<Proof> {
-  forms = screen.proofs.filter(form => id_of(form) == id)
+  var forms = screen.proofs.filter(form => id_of(form) == id)
+  for dispute in screen.disputes.filter(other => other.id == id) {
+    for form in dispute.sides.flat_map(side => side.forms) { forms.push_unique(form) }
+  }
+
   if forms.is_empty() { fail Refusal.unknown_proof(id) }
   forms
 }

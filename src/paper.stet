@@ -4,7 +4,16 @@
 // type the same words agree, and going back to old words goes back to the old version.
 pub data Version { name: Text, wording: Text }
 
+// The author is part of a proof's name, so coauthors who choose the same label don't collide.
+pub data ProofId { name: Text, author: Text, label: Text }
+
+ProofId is Ordered
+
 pub data Proof { author: Text, label: Text, proves: Version, premises: List<Version> }
+
+pub fn Proof.id(self) -> ProofId {
+  ProofId { name: @proves.name, author: @author, label: @label }
+}
 
 pub fn Proof.premise_names(self) -> List<Text> { @premises.map(premise => premise.name) }
 
@@ -28,7 +37,19 @@ pub fn Statement.wording(self) -> Str? {
   }
 }
 
-pub data Paper { statements: Map<Text, Statement> = Map(), proofs: List<Proof> = [] }
+// What one coauthor did to a disputed proof. They retracted it if there are no forms, and otherwise
+// kept it, with the same premises in each form.
+pub data Side { author: Text, forms: List<Proof> }
+
+// A proof that coauthors disagree about. The sides are in order of author.
+pub data Dispute { id: ProofId, sides: List<Side> }
+
+// A disputed proof isn't among `proofs`, so it supports nothing and is part of no circle.
+pub data Paper {
+  statements: Map<Text, Statement> = Map(),
+  proofs: List<Proof> = [],
+  disputes: List<Dispute> = [],
+}
 
 // Whether the statement reads this way now.
 pub fn Paper.has_version(self, version: Version) -> Bool {

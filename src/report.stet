@@ -1,7 +1,7 @@
 // Writes out a paper's review for its authors to read.
 import ./chains { Step }
 import ./circles { Circularity }
-import ./paper { Paper, Proof, Version }
+import ./paper { Paper, Proof, Side, Version }
 import ./review { Review }
 
 // Sections with nothing in them are left out.
@@ -9,6 +9,7 @@ pub fn render(paper: Paper, review: Review) -> Text {
   if paper.statements.is_empty() { return "The paper is empty.\n" }
   section("Established, in reading order", established(paper, review))
     + section("Not established", unsettled(paper, review))
+    + section("Disputed proofs", disputed_proofs(paper))
     + section("Circular arguments", circular_arguments(paper, review))
     + section("Proofs needing another look", stale_proofs(paper, review))
     + section("Proofs waiting for support", waiting_proofs(paper, review))
@@ -73,6 +74,25 @@ fn unsettled(paper: Paper, review: Review) -> List<Text> {
   }
 
   lines
+}
+
+fn disputed_proofs(paper: Paper) -> List<Text> {
+  var lines = List<Text>()
+  for dispute in paper.disputes {
+    lines.push("{dispute.id.name} by {dispute.id.author}/{dispute.id.label}")
+    for side in dispute.sides { lines.push("    {side.author} {what_was_done(side)}") }
+  }
+
+  lines
+}
+
+fn what_was_done(side: Side) -> Text {
+  form = side.forms.first() else return "retracted it"
+  if form.premises.is_empty() {
+    "kept it, with no premises"
+  } else {
+    "kept it, from {form.premise_names().sorted().join(", ")}"
+  }
 }
 
 fn circular_arguments(paper: Paper, review: Review) -> List<Text> {

@@ -1,4 +1,4 @@
-import ./paper { Rival }
+import ./paper { Dispute, ProofId, Rival }
 import ./samples { Sketch, follows, paper_of }
 
 fn report(paper: Paper) -> Text { render(paper, Review.of(paper)).trim_end() }
@@ -55,6 +55,29 @@ test "a stale proof shows the old and the new words" {
           lemma is now disputed
           axiom was: old
           axiom now: new
+    """
+}
+
+test "disputed proofs come before circular arguments, with a line for each side" {
+  var paper = paper_of("", ["a a", "a z b", "a"])
+  sides: List<Side> = [
+    Side { author: "ann", forms: [] },
+    Side { author: "bob", forms: [paper.proofs.remove(1)] },
+    Side { author: "cat", forms: [paper.proofs.remove(1)] },
+  ]
+  paper.disputes.push(Dispute { id: ProofId { name: "a", author: "ann", label: "p1" }, sides })
+  expect report(paper) == """
+    Not established:
+      ? a: old
+      ? z: old
+      ? b: old
+    Disputed proofs:
+      a by ann/p1
+          ann retracted it
+          bob kept it, from b, z
+          cat kept it, with no premises
+    Circular arguments:
+      1. a by ann/p0 uses a itself
     """
 }
 

@@ -1,6 +1,7 @@
 // The language that drives a simulation, which has one command on each line. README.md lists them.
-import ./draft { Declaration, ProofId, Request }
+import ./draft { Declaration, Request }
 import ./network { Delay, Faults, LossPercent, Percent }
+import ./paper { ProofId }
 
 pub type Command =
   | laptops(List<Text>)

@@ -1,7 +1,8 @@
 import random
-import ./draft { ProofId, Refusal }
+import ./draft { Refusal }
 import ./ledger { Ledger, id_of }
 import ./network { Faults }
+import ./paper { ProofId }
 import ./review { Review }
 import ./samples { assume, follows, state }
 
@@ -160,9 +161,8 @@ fn Trial.known(self, name: Str) -> Set<Int> {
 // A choice past the end of the paper names a proof that may be retracted, or may never have
 // existed.
 fn chosen_proof(paper: Paper, choice: u8) -> ProofId {
-  form = paper.proofs.get(Int(choice) % (paper.proofs.size + 1))
-    else return ProofId { name: "a", author: "ann", label: "p" }
-  id_of(form)
+  ids = paper.proofs.map(id_of) + paper.disputes.map(dispute => copy dispute.id)
+  ids.get(Int(choice) % (ids.size + 1)) else ProofId { name: "a", author: "ann", label: "p" }
 }
 
 fn Trial.request(edit self, author: Str, request: Request) {
@@ -170,12 +170,22 @@ fn Trial.request(edit self, author: Str, request: Request) {
   had = @known(author)
   @ledger.record(author, had, request) catch refusal {
     expect @world.write(author, request) fails Refusal(given) and given == refusal
-    @met.add("a refusal")
+    @met.add(
+      if refusal is :disputed_proof(_) { "a recheck that can't settle" } else { "a refusal" }
+    )
     return
   }
 
   @world.write(author, request)
   after = @world.paper(author)
+  if after.disputes.size < before.disputes.size {
+    @met.add(match request {
+      :recheck(_) => "settled by a recheck"
+      :retract(_) => "settled by a retraction"
+      else => "settled by a rewrite"
+    })
+  }
+
   if request is :declare(name, _) {
     if before.statements.keys().any(other => {
       other != name and not follows(before, other) and follows(after, other)
@@ -222,6 +232,7 @@ fn Trial.check(edit self, name: Str) {
   if review.verdicts.any(verdict => verdict is :circular(_)) { @met.add("a circle") }
   if paper.statements.any((_, statement) => statement is :disputed(_)) { @met.add("a dispute") }
   if Set.of(paper.proofs.map(id_of)).size < paper.proofs.size { @met.add("a proof in two forms") }
+  if paper.disputes.size > 0 { @met.add("a disputed proof") }
 }
 
 // Returns the situations that came up.
@@ -286,10 +297,15 @@ test "long sessions match the ledger too, and reach each hard case" {
   expect met.keys().sorted() == [
     "a circle",
     "a dispute",
+    "a disputed proof",
     "a proof in two forms",
     "a proof that returns",
     "a recheck for new words",
+    "a recheck that can't settle",
     "a refusal",
     "a rewrite",
+    "settled by a recheck",
+    "settled by a retraction",
+    "settled by a rewrite",
   ]
 }
