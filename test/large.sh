@@ -30,6 +30,19 @@ chain 100000 r100000 | show_bob
 expect_lines 1 '✓'
 expect_lines 100000 'leads back'
 
+# Ann retracts every proof, while Bob rechecks each.
+{
+  chain 100000 axiom
+  awk 'BEGIN {
+    print "sync"
+    for (i = 1; i <= 100000; i++) print "ann: retract r" i " by forward"
+    for (i = 1; i <= 100000; i++) print "bob: recheck r" i " by ann/forward"
+  }'
+} | show_bob
+expect_lines 1 '✓'
+expect_lines 100000 'ann retracted it'
+expect_lines 100000 'bob kept it, from'
+
 # The slowest shape: established results that all lead to each other.
 {
   chain 1000 axiom
