@@ -11,7 +11,8 @@ import ./register { has_seen }
 
 const edits_per_message = 32
 
-pub type Message = summary(Progress) | edits(List<Edit>)
+// A summary is frozen so that all of the peers' copies share it while they're on their way.
+pub type Message = summary(Frozen<Progress>) | edits(List<Edit>)
 
 // Only `disk` outlives a crash.
 pub type Laptop {
@@ -78,7 +79,7 @@ pub fn Laptop.write(edit self, request: Request) {
 pub fn Laptop.summary(self) -> Message {
   claim result is :summary(progress) and identical(progress, @history.progress)
 
-  :summary(@history.progress)
+  :summary(Frozen.of(@history.progress))
 }
 
 // Returns the reply, if there is one. Edits that arrive stay in memory until the next save, since

@@ -100,9 +100,10 @@ pub fn World.split(edit self, groups: [List<Text>]) {
 pub fn World.tick(edit self) {
   for sender, machine in @machines {
     :running(laptop) = machine else continue
+    summary = laptop.summary()
     for receiver, _ in @machines {
       if receiver != sender {
-        @network.send(Packet { sender, receiver, message: laptop.summary() })
+        @network.send(Packet { sender, receiver, message: copy summary })
       }
     }
   }

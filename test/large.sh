@@ -51,7 +51,14 @@ expect_lines 100000 'bob kept it, from'
 expect_lines 1001 '✓'
 expect_lines 999 'by ann/backward uses'
 
-# The most laptops.
+# The most laptops, with the most delay, and every message repeated.
+awk 'BEGIN {
+  print "network loss 0 repeat 100 delay 100"
+  for (i = 1; i <= 50; i++) print "laptops a" i "\na" i ": assume r" i ": Statement " i
+  print "tick 100\nsync\nshow a1"
+}' | "$PROGRAM" run > out
+expect_lines 50 '✓'
+
 "$PROGRAM" improvise --laptops 50 --steps 300 > script
 "$PROGRAM" run script > out
 expect_lines 50 "'s laptop =="
