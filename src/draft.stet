@@ -1,9 +1,7 @@
 // The merged state of a paper: what each edit does to it, and which edit an author's request
 // becomes.
-import ./chains { differ_only_in, is_up_to_date, reads_as }
-import ./paper {
-  Dispute, Paper, Proof, ProofId, Rival, Side, Statement, Version, have_same_premises,
-}
+import ./chains { differ_only_in, has_premise, is_up_to_date, reads_as }
+import ./paper { Dispute, Paper, Proof, ProofId, Rival, Side, Statement, Version }
 import ./progress { Stamp }
 import ./register { Entry, Register, has_seen, is_entry_of }
 
@@ -24,10 +22,10 @@ pub type Change = set_statement(name: Text, Declaration) | set_proof(ProofId, fo
 
 // The parts are frozen so that an edit is cheap to copy, to disks and into messages.
 pub type Edit { pub readonly stamp: Frozen<Stamp>, pub readonly change: Frozen<Change> }
-  claim is_well_named(@change)
+  claim is_well_formed(@change)
 
 pub fn Edit.new(take stamp: Stamp, take change: Change) -> Edit {
-  proved require is_well_named(change)
+  proved require is_well_formed(change)
 
   Edit { stamp: Frozen.of(stamp), change: Frozen.of(change) }
 }
@@ -62,7 +60,7 @@ pub type Draft {
     }
   }
   claim every _, held in @statements { held.entries.size > 0 }
-  claim every _, held in @proofs { held.entries.size > 0 }
+  claim every _, held in @proofs { held.entries.size > 0 and are_consistent(held.entries) }
 
 pub fn Draft.new() -> Draft {
   claim result.applied.is_empty()
@@ -79,7 +77,7 @@ pub fn Draft.apply(edit self, made: Edit) {
   claim if made.change is :set_statement(name, _)
       and (old self).paper() returns before
       and @paper() returns after {
-    differ_only_in(before, after, name)
+    differ_only_in(before, after, name) and before.disputes == after.disputes
   }
 
   spec earlier = self
@@ -96,7 +94,7 @@ pub fn Draft.apply(edit self, made: Edit) {
 }
 
 pub fn Draft.change_for(self, author: Str, request: Request) -> Change {
-  claim if succeeds { is_well_named(result) }
+  claim if succeeds { is_well_formed(result) }
   claim if @paper() returns screen {
     succeeds == is_allowed(screen, request)
       and if succeeds { carries_out(screen, author, request, result) }
@@ -116,6 +114,7 @@ pub fn Draft.change_for(self, author: Str, request: Request) -> Change {
     }
     :recheck(id) => {
       proof recheck_matches(self, id)
+      proof recheck_keeps_agreement(self, id)
       :set_proof(id, @rechecked(id))
     }
     :retract(id) => {
@@ -131,21 +130,21 @@ pub fn Draft.paper(self) -> Paper {
   claim is_view(self, result) and is_sorted_view(self, result)
 
   ids = @proofs.keys().sorted()
+  prove is_sorted_ids(self, ids)
   paper = Paper {
     statements: Map.of(@statements.keys().sorted(), name => (copy name, merged(@statements[name]))),
-    proofs: ids.flat_map(id => undisputed_forms(@proofs[id])),
-    disputes: ids.filter(id => is_disputed(@proofs[id])).map(id => dispute(id, @proofs[id])),
+    proofs: @undisputed_proofs(ids),
+    disputes: @disputes(ids),
   }
 
-  prove is_sorted_ids(self, ids)
-  prove paper.proofs == ids.flat_map(id => forms_under(self, id))
   proof listing_has_every_form(self, ids)
   prove every form: Proof { paper.proofs.has(form) == holds_form(self, form) }
   proof view_shows_edits(self, paper)
   paper
 }
 
-// Drafts of the same edits give the same paper, down to the order of its statements and proofs.
+// Drafts of the same edits give the same paper, down to the order of its statements, proofs and
+// disputes.
 pub proof fn same_edits_same_paper(one: Draft, other: Draft) {
   require is_among(one.applied, other.applied), is_among(other.applied, one.applied)
 
@@ -155,7 +154,44 @@ pub proof fn same_edits_same_paper(one: Draft, other: Draft) {
     registers_agree(one, other)
     statements_agree(one, other, first, second)
     proofs_agree(one, other, first, second)
+    disputes_agree(one, other, first.disputes, second.disputes)
   }
+}
+
+fn Draft.undisputed_proofs(self, ids: [ProofId]) -> List<Proof> {
+  proved require is_sorted_ids(self, ids)
+  claim result == ids.flat_map(id => listed_under(self, id))
+
+  ids.flat_map(id => @undisputed_forms(id))
+}
+
+fn Draft.undisputed_forms(self, id: ProofId) -> List<Proof> {
+  claim result == listed_under(self, id)
+
+  revisions = @proofs[id]
+  if is_disputed(revisions) { [] } else { distinct_forms(revisions) }
+}
+
+fn Draft.disputes(self, ids: [ProofId]) -> List<Dispute> {
+  proved require is_sorted_ids(self, ids)
+  claim is_disputes_view(self, result)
+
+  var found = List<Dispute>()
+  for at, id in ids {
+    invariant every listed in found { is_dispute_of(self, listed) and ids[..at].has(listed.id) }
+    invariant every done in ids[..at] {
+      if holds_dispute(self, done) {
+        any listed in found { listed.id == done }
+      }
+    }
+
+    invariant found.strictly_sorted((one, other) => one.id < other.id)
+
+    revisions = @proofs[id]
+    if is_disputed(revisions) { found.push(Dispute { id, sides: sides_of(revisions) }) }
+  }
+
+  found
 }
 
 fn Draft.rechecked(self, id: ProofId) -> List<Proof> {
@@ -198,21 +234,36 @@ fn Draft.forms_of(self, id: ProofId) -> List<Proof> {
   forms
 }
 
+// Premises are compared by name, in any order.
+pub fn have_same_premises(forms: [Proof]) -> Bool {
+  claim result == agree_on_premises(forms)
+
+  [first, _, ..] = forms else return true
+  names = premise_set(first)
+  forms.all(form => premise_set(form) == names)
+}
+
+fn premise_set(form: Proof) -> Set<Text> {
+  claim every name: Text { result.has(name) == has_premise(form, name) }
+
+  Set.of(form.premise_names())
+}
+
 // An edit that retracts a proof has no forms.
 fn is_disputed(revisions: Register<List<Proof>>) -> Bool {
+  proved require are_consistent(revisions.entries)
+  claim result == has_disagreement(revisions.entries)
+
   if revisions.entries.size < 2 { return false }
   forms = distinct_forms(revisions)
   is_retracted = revisions.entries.any(entry => entry.value.is_empty())
   (is_retracted and not forms.is_empty()) or not have_same_premises(forms)
 }
 
-fn dispute(id: ProofId, revisions: Register<List<Proof>>) -> Dispute {
-  sides = revisions.entries.map(entry => Side { author: entry.id.author, forms: entry.value })
-  Dispute { id, sides }
-}
+fn sides_of(revisions: Register<List<Proof>>) -> List<Side> {
+  claim are_sides_of(result, revisions.entries)
 
-fn undisputed_forms(revisions: Register<List<Proof>>) -> List<Proof> {
-  if is_disputed(revisions) { [] } else { distinct_forms(revisions) }
+  revisions.entries.map(entry => Side { author: entry.id.author, forms: entry.value })
 }
 
 fn distinct_forms(revisions: Register<List<Proof>>) -> List<Proof> {

@@ -1,7 +1,8 @@
 // Makes up a script in which coauthors work at random, through splits and crashes.
 import cli
 import random
-import ./paper { Paper, Proof, have_same_premises }
+import ./draft { have_same_premises }
+import ./paper { Paper, Proof }
 import ./session { Session }
 import ./world { max_laptops }
 

@@ -17,13 +17,6 @@ pub fn Proof.id(self) -> ProofId {
 
 pub fn Proof.premise_names(self) -> List<Text> { @premises.map(premise => premise.name) }
 
-// Premises are compared by name, in any order.
-pub fn have_same_premises(forms: [Proof]) -> Bool {
-  [first, _, ..] = forms else return true
-  names = Set.of(first.premise_names())
-  forms.all(form => Set.of(form.premise_names()) == names)
-}
-
 // One of the wordings that coauthors gave a statement without seeing each other's.
 pub data Rival { author: Text, wording: Text }
 

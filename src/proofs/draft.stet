@@ -1,10 +1,43 @@
 // Why a draft's paper follows from its edits.
 part of draft
 
+spec fn are_consistent(entries: [Entry<List<Proof>>]) -> Bool {
+  every entry in entries { agree_on_premises(entry.value) }
+}
+
+spec fn has_disagreement(entries: [Entry<List<Proof>>]) -> Bool {
+  opaque
+  any one in entries {
+    any other in entries {
+      any kept in other.value { rejects(one.value, kept) }
+    }
+  }
+}
+
+spec fn holds_dispute(draft: Draft, id: ProofId) -> Bool {
+  draft.proofs.get(id) is some(held) and has_disagreement(held.entries)
+}
+
 spec fn holds_form(draft: Draft, form: Proof) -> Bool {
   any _, held in draft.proofs {
-    any entry in held.entries { entry.value.has(form) }
+    not has_disagreement(held.entries) and any entry in held.entries { entry.value.has(form) }
   }
+}
+
+spec fn is_dispute_of(draft: Draft, listed: Dispute) -> Bool {
+  draft.proofs.get(listed.id) is some(held)
+    and has_disagreement(held.entries)
+    and are_sides_of(listed.sides, held.entries)
+}
+
+spec fn is_disputes_view(draft: Draft, disputes: [Dispute]) -> Bool {
+  (every listed in disputes { is_dispute_of(draft, listed) })
+    and disputes.strictly_sorted((one, other) => one.id < other.id)
+    and every id: ProofId {
+      if holds_dispute(draft, id) {
+        any listed in disputes { listed.id == id }
+      }
+    }
 }
 
 // The paper in terms of the draft's registers.
@@ -13,6 +46,7 @@ spec fn is_view(draft: Draft, paper: Paper) -> Bool {
     and (every name, statement in paper.statements {
       draft.statements.get(name) is some(held) and is_merge_of(statement, held.entries)
     })
+    and is_disputes_view(draft, paper.disputes)
     and every form: Proof { paper.proofs.has(form) == holds_form(draft, form) }
 }
 
@@ -20,6 +54,8 @@ proof fn view_shows_edits(draft: Draft, paper: Paper) {
   require is_view(draft, paper)
 
   claim shows(paper, draft.applied)
+
+  prove every id: ProofId { holds_dispute(draft, id) == is_contested(draft.applied, id) }
 }
 
 spec fn distinct(forms: [Proof]) -> [Proof] {
@@ -41,10 +77,18 @@ spec fn forms_under(draft: Draft, id: ProofId) -> [Proof] {
   distinct(held.entries.flat_map(entry => entry.value))
 }
 
+spec fn listed_under(draft: Draft, id: ProofId) -> [Proof] {
+  claim every form: Proof {
+    result.has(form) == (not holds_dispute(draft, id) and forms_under(draft, id).has(form))
+  }
+
+  if holds_dispute(draft, id) { [] } else { forms_under(draft, id) }
+}
+
 proof fn listing_has_every_form(draft: Draft, ids: [ProofId]) {
   claim every form: Proof {
-    ids.flat_map(id => forms_under(draft, id)).has(form)
-      == any id in ids { forms_under(draft, id).has(form) }
+    ids.flat_map(id => listed_under(draft, id)).has(form)
+      == any id in ids { listed_under(draft, id).has(form) }
   }
 }
 
@@ -58,7 +102,7 @@ spec fn is_sorted_ids(draft: Draft, ids: [ProofId]) -> Bool {
 
 spec fn is_sorted_view(draft: Draft, paper: Paper) -> Bool {
   is_ascending(paper.statements.keys()) and any ids: List<ProofId> {
-    is_sorted_ids(draft, ids) and paper.proofs == ids.flat_map(id => forms_under(draft, id))
+    is_sorted_ids(draft, ids) and paper.proofs == ids.flat_map(id => listed_under(draft, id))
   }
 }
 
@@ -122,12 +166,27 @@ proof fn proofs_agree(one: Draft, other: Draft, first: Paper, second: Paper) {
   prove every ids: List<ProofId> {
     every others: List<ProofId> {
       if is_sorted_ids(one, ids) and is_sorted_ids(other, others) {
-        ids.flat_map(id => forms_under(one, id)) == others.flat_map(id => forms_under(other, id))
+        ids.flat_map(id => listed_under(one, id)) == others.flat_map(id => listed_under(other, id))
       }
     }
   } by {
     same_members_sorted(ids, others, (a, b) => a < b)
   }
+}
+
+proof fn disputes_agree(one: Draft, other: Draft, first: [Dispute], second: [Dispute]) {
+  require every id: ProofId { identical(one.proofs.get(id), other.proofs.get(id)) }
+  require is_disputes_view(one, first), is_disputes_view(other, second)
+
+  claim first == second
+
+  prove every mine in first {
+    every theirs in second {
+      if mine.id == theirs.id { mine == theirs }
+    }
+  }
+
+  same_members_sorted(first, second, (a, b) => a.id < b.id)
 }
 
 spec fn is_held(draft: Draft, version: Version) -> Bool {
@@ -159,7 +218,7 @@ spec fn matches_screen(draft: Draft, screen: Paper) -> Bool {
     })
     and every id: ProofId {
       every form: Proof {
-        forms_under(draft, id).has(form) == (screen.proofs.has(form) and is_named(form, id))
+        forms_under(draft, id).has(form) == has_form(screen, id, form)
       }
     }
 }
@@ -179,6 +238,7 @@ proof fn view_matches(draft: Draft, screen: Paper) {
 spec fn can_recheck(draft: Draft, id: ProofId) -> Bool {
   opaque
   forms_under(draft, id).size > 0
+    and agree_on_premises(forms_under(draft, id))
     and every form in forms_under(draft, id) { can_pin(draft, id, form) }
 }
 
@@ -204,6 +264,16 @@ proof fn recheck_matches(draft: Draft, id: ProofId) {
   }
 }
 
+proof fn recheck_keeps_agreement(draft: Draft, id: ProofId) {
+  claim every forms: List<Proof> {
+    if can_recheck(draft, id) and is_rechecked(draft, id, forms) { agree_on_premises(forms) }
+  } by {
+    if can_recheck(draft, id) and is_rechecked(draft, id, forms) {
+      prove every at, form in forms { has_same_premises(form, forms_under(draft, id)[at]) }
+    }
+  }
+}
+
 proof fn only_one_statement_differs(one: Draft, other: Draft, changed: Str) {
   require identical(one.proofs, other.proofs)
   require every name: Text {
@@ -211,11 +281,12 @@ proof fn only_one_statement_differs(one: Draft, other: Draft, changed: Str) {
   }
 
   claim if one.paper() returns before and other.paper() returns after {
-    differ_only_in(before, after, changed)
+    differ_only_in(before, after, changed) and before.disputes == after.disputes
   }
 
   if one.paper() returns before and other.paper() returns after {
     proofs_agree(one, other, before, after)
+    disputes_agree(one, other, before.disputes, after.disputes)
   }
 }
 

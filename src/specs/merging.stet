@@ -56,8 +56,61 @@ pub spec fn revision_stands(edits: [Edit], id: ProofId, entry: Entry<List<Proof>
     }
 }
 
+pub spec fn has_same_premises(one: Proof, other: Proof) -> Bool {
+  every name: Text { has_premise(one, name) == has_premise(other, name) }
+}
+
+pub spec fn agree_on_premises(forms: [Proof]) -> Bool {
+  every one in forms {
+    every other in forms { has_same_premises(one, other) }
+  }
+}
+
+// An edit that left a proof with these forms retracted it, or kept it with other premises.
+pub spec fn rejects(forms: [Proof], kept: Proof) -> Bool {
+  forms.is_empty() or any form in forms { not has_same_premises(form, kept) }
+}
+
+// Of the edits to this proof that stand, one keeps it in a form that another rejects.
+pub spec fn is_contested(edits: [Edit], id: ProofId) -> Bool {
+  any one: Entry<List<Proof>> {
+    any other: Entry<List<Proof>> {
+      revision_stands(edits, id, one)
+        and revision_stands(edits, id, other)
+        and any kept in other.value { rejects(one.value, kept) }
+    }
+  }
+}
+
+pub spec fn lists_dispute(paper: Paper, id: ProofId) -> Bool {
+  any dispute in paper.disputes { dispute.id == id }
+}
+
+// There's a side for each of these edits, with its author and the forms that it left.
+pub spec fn are_sides_of(sides: [Side], entries: [Entry<List<Proof>>]) -> Bool {
+  sides.size == entries.size and every at, side in sides {
+    side.author == entries[at].id.author and side.forms == entries[at].value
+  }
+}
+
+// Just the contested proofs are listed as disputed, once each and in order of name, with a side
+// for each edit that stands, in order of author.
+pub spec fn shows_disputes(paper: Paper, edits: [Edit]) -> Bool {
+  (every id: ProofId { lists_dispute(paper, id) == is_contested(edits, id) })
+    and paper.disputes.strictly_sorted((one, other) => one.id < other.id)
+    and every dispute in paper.disputes {
+      dispute.sides.strictly_sorted((one, other) => one.author < other.author)
+        and any entries: List<Entry<List<Proof>>> {
+          are_sides_of(dispute.sides, entries) and every entry: Entry<List<Proof>> {
+            entries.has(entry) == revision_stands(edits, dispute.id, entry)
+          }
+        }
+    }
+}
+
 // The paper has each statement that was ever declared, as merged from the declarations that stand,
-// and has just the proofs that stand, whether or not they're suspended.
+// and has just the proofs that stand, whether or not they're suspended. A contested one is among
+// its disputes, and nowhere else.
 pub spec fn shows(paper: Paper, edits: [Edit]) -> Bool {
   (every name: Text {
     paper.statements.has(name) == any made in edits {
@@ -71,9 +124,10 @@ pub spec fn shows(paper: Paper, edits: [Edit]) -> Bool {
         }
       }
     })
+    and shows_disputes(paper, edits)
     and every form: Proof {
       paper.proofs.has(form) == any id: ProofId {
-        any entry: Entry<List<Proof>> {
+        not is_contested(edits, id) and any entry: Entry<List<Proof>> {
           revision_stands(edits, id, entry) and entry.value.has(form)
         }
       }

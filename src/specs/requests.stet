@@ -1,10 +1,10 @@
 // What the claims mean by carrying out a request. `screen` is the paper that its author sees.
 part of draft
 
-// A change to one proof can't bring in a form of another.
-pub spec fn is_well_named(change: Change) -> Bool {
+// A change to one proof can't bring in a form of another, or forms with different premises.
+pub spec fn is_well_formed(change: Change) -> Bool {
   if change is :set_proof(id, forms) {
-    every form in forms { is_named(form, id) }
+    agree_on_premises(forms) and every form in forms { is_named(form, id) }
   }
 }
 
@@ -12,21 +12,32 @@ pub spec fn is_named(form: Proof, id: ProofId) -> Bool {
   form.proves.name == id.name and form.author == id.author and form.label == id.label
 }
 
+// The proof has this form on the screen, perhaps as one side of a dispute.
+pub spec fn has_form(screen: Paper, id: ProofId, form: Proof) -> Bool {
+  is_named(form, id)
+    and (screen.proofs.has(form) or any dispute in screen.disputes {
+      any side in dispute.sides { side.forms.has(form) }
+    })
+}
+
 // A request is refused only for naming a proof that isn't on the author's screen, or a result that
-// is missing or disputed there.
+// is missing or disputed there, or for rechecking a proof that was kept with different premises.
 pub spec fn is_allowed(screen: Paper, request: Request) -> Bool {
   match request {
     :declare(_, _) => true
     :write_proof(name, _, premises) => has_wording(screen, name)
       and every premise in premises { has_wording(screen, premise) }
     :recheck(id) => has_wording(screen, id.name)
-      and (any form in screen.proofs { is_named(form, id) })
-      and every form in screen.proofs {
-        if is_named(form, id) {
-          every premise in form.premises { has_wording(screen, premise.name) }
+      and (any form: Proof { has_form(screen, id, form) })
+      and every form: Proof {
+        if has_form(screen, id, form) {
+          (every premise in form.premises { has_wording(screen, premise.name) })
+            and every other: Proof {
+              if has_form(screen, id, other) { has_same_premises(form, other) }
+            }
         }
       }
-    :retract(id) => any form in screen.proofs { is_named(form, id) }
+    :retract(id) => any form: Proof { has_form(screen, id, form) }
   }
 }
 
@@ -56,19 +67,18 @@ pub spec fn carries_out(screen: Paper, author: Str, request: Request, change: Ch
 pub spec fn rechecks(screen: Paper, id: ProofId, forms: [Proof]) -> Bool {
   opaque
   (every form in forms {
-    is_up_to_date(screen, form) and any shown in screen.proofs { renews(form, shown, id) }
+    is_up_to_date(screen, form)
+      and any shown: Proof { has_form(screen, id, shown) and renews(form, shown, id) }
   })
-    and every shown in screen.proofs {
-      if is_named(shown, id) {
+    and every shown: Proof {
+      if has_form(screen, id, shown) {
         any form in forms { renews(form, shown, id) }
       }
     }
 }
 
 pub spec fn renews(form: Proof, shown: Proof, id: ProofId) -> Bool {
-  is_named(form, id)
-    and is_named(shown, id)
-    and uses_just(form, shown.premises.map(premise => premise.name))
+  is_named(form, id) and uses_just(form, shown.premises.map(premise => premise.name))
 }
 
 pub spec fn uses_just(form: Proof, names: [Text]) -> Bool {
