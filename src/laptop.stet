@@ -5,7 +5,7 @@
 // and nor does a peer that has forgotten edits in a crash.
 import ./draft { Draft, Edit, Request }
 import ./history { History, has_counted, has_id, is_in, is_ready_for }
-import ./paper { Paper }
+import ./paper { Paper, Proof, ProofId }
 import ./progress { EditId, Progress, Stamp }
 import ./register { has_seen }
 
@@ -64,6 +64,13 @@ pub fn Laptop.write(edit self, request: Request) {
     draft.is_declared(after, name, declaration)
   }
 
+  // So does an edit to a proof.
+  claim if succeeds
+      and @disk[@disk.size - 1].change is :set_proof(id, forms)
+      and @paper() returns after {
+    draft.is_settled(after, id, forms)
+  }
+
   claim if fails { identical(self, old self) }
   claim starts_with(@history.edits, old @history.edits)
 
@@ -74,6 +81,8 @@ pub fn Laptop.write(edit self, request: Request) {
   proof if request is :declare(name, declaration) {
     draft.last_word_stands(@draft, name, declaration)
   }
+
+  proof if made.change is :set_proof(id, forms) { draft.last_revision_stands(@draft, id, forms) }
 }
 
 pub fn Laptop.summary(self) -> Message {
@@ -143,6 +152,28 @@ pub proof fn same_edits_same_paper(one: Laptop, other: Laptop) {
   claim if one.paper() returns first and other.paper() returns second { identical(first, second) }
 
   draft.same_edits_same_paper(one.draft, other.draft)
+}
+
+// Say that the edit at `mine` retracted a proof, or gave it other premises than `form` has. Then
+// that form counts only if an edit that came after mine put its premises back.
+pub proof fn withdrawn_form_stays_out(laptop: Laptop, mine: Int, id: ProofId, form: Proof) {
+  require laptop.history.edits.get(mine) is some(made)
+    and draft.revises(made, id)
+    and not draft.keeps_premises(made, form)
+  require draft.is_named(form, id)
+
+  claim if laptop.paper() returns paper and paper.proofs.has(form) {
+    any later, made in laptop.history.edits {
+      later != mine
+        and draft.comes_after(laptop.history.edits, later, mine)
+        and draft.revises(made, id)
+        and draft.keeps_premises(made, form)
+    }
+  }
+
+  if laptop.paper() returns paper and paper.proofs.has(form) {
+    draft.heir_keeps_what_counts(paper, laptop.history.edits, id, mine, form)
+  }
 }
 
 fn Laptop.accept(edit self, made: Edit) {

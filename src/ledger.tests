@@ -29,6 +29,14 @@ pub fn Ledger.is_whole(self, known: Set<Int>) -> Bool {
   known.all(at => known.has_all(@acts[at].had))
 }
 
+// Whether someone retracted this form or changed its premises, and nobody who had seen that put it
+// back. This doesn't use the rule for disputes.
+pub fn Ledger.is_withdrawn(self, known: Set<Int>, form: Proof) -> Bool {
+  edits = known.filter(at => @acts[at].subject == :argument(id_of(form)))
+  keeping = edits.filter(at => @acts[at].forms.map(sorted_premises).has(sorted_premises(form)))
+  edits.difference(keeping).any(mine => not keeping.any(other => @acts[other].had.has(mine)))
+}
+
 // Records the request of an author whose laptop has these acts, or says why it has to be refused.
 pub fn Ledger.record(edit self, author: Str, had: Set<Int>, request: Request) {
   screen = @paper(had)

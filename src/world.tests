@@ -225,6 +225,7 @@ fn Trial.check(edit self, name: Str) {
   // Texts are compared, since `==` ignores the order of the statements.
   paper = @world.paper(name)
   expect "{paper}" == "{@ledger.paper(known)}"
+  expect not paper.proofs.any(form => @ledger.is_withdrawn(known, form))
   review = Review.of(paper)
   expect review.reading_order.map(step => copy step.name).sorted()
     == paper.statements.keys().filter(other => follows(paper, other))

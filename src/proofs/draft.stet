@@ -304,3 +304,84 @@ pub proof fn last_word_stands(draft: Draft, name: Str, declaration: Declaration)
 
   prove every entry in draft.statements[name].entries { entry.value == declaration }
 }
+
+// The same goes for an edit to a proof.
+pub proof fn last_revision_stands(draft: Draft, id: ProofId, forms: [Proof]) {
+  require draft.applied.last() is some(made)
+    and made.change is :set_proof(subject, revised)
+    and subject == id
+    and revised == forms
+    and every earlier in draft.applied[..draft.applied.size - 1] {
+      has_seen(made.stamp, earlier.stamp.id())
+    }
+
+  require is_in_order(draft.applied)
+
+  claim if draft.paper() returns paper { is_settled(paper, id, forms) }
+
+  made = draft.applied[draft.applied.size - 1]
+  if made.change is :set_proof(_, value) {
+    prove revision_stands(draft.applied, id, Entry { id: made.stamp.id(), value })
+  }
+
+  prove draft.proofs.has(id)
+  prove every entry in draft.proofs[id].entries { entry.value == forms }
+  prove not holds_dispute(draft, id)
+  prove every form: Proof { forms_under(draft, id).has(form) == forms.has(form) }
+
+  if draft.paper() returns paper { view_matches(draft, paper) }
+}
+
+pub spec fn is_in_order(edits: [Edit]) -> Bool {
+  every later in 0..edits.size {
+    every earlier in 0..later { not has_seen(edits[earlier].stamp, edits[later].stamp.id()) }
+  }
+}
+
+spec fn is_last_word(edits: [Edit], id: ProofId, at: Int) -> Bool {
+  0 <= at < edits.size and revises(edits[at], id) and every made in edits {
+    if revises(made, id) { not has_seen(made.stamp, edits[at].stamp.id()) }
+  }
+}
+
+// Follows the edits that replaced this one, to one that stands.
+spec fn heir(edits: [Edit], id: ProofId, at: Int) -> Int {
+  require is_in_order(edits), 0 <= at < edits.size, revises(edits[at], id)
+  claim result >= at and is_last_word(edits, id, result) and comes_after(edits, result, at)
+  decreases edits.size - at
+
+  next = edits.find_where(made => revises(made, id) and has_seen(made.stamp, edits[at].stamp.id()))
+    else return at
+  heir(edits, id, next)
+}
+
+// A form that counts has the premises of every edit that stands, and so of this edit's heir.
+pub proof fn heir_keeps_what_counts(
+  paper: Paper,
+  edits: [Edit],
+  id: ProofId,
+  at: Int,
+  form: Proof,
+) {
+  require shows(paper, edits), is_in_order(edits), 0 <= at < edits.size, revises(edits[at], id)
+  require paper.proofs.has(form), is_named(form, id)
+
+  claim any later in at..edits.size {
+    comes_after(edits, later, at)
+      and revises(edits[later], id)
+      and keeps_premises(edits[later], form)
+  }
+
+  last = edits[heir(edits, id, at)]
+  prove not is_contested(edits, id) and any entry: Entry<List<Proof>> {
+    revision_stands(edits, id, entry) and entry.value.has(form)
+  }
+
+  if last.change is :set_proof(_, forms) {
+    prove revision_stands(edits, id, Entry { id: last.stamp.id(), value: forms })
+    prove not rejects(forms, form)
+    prove has_same_premises(forms[0], form)
+  }
+
+  prove keeps_premises(last, form)
+}

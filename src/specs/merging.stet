@@ -148,3 +148,29 @@ pub spec fn is_declared(paper: Paper, name: Str, declaration: Declaration) -> Bo
     :disputed(_) => false
   }
 }
+
+// The proof isn't disputed, and has just these forms.
+pub spec fn is_settled(paper: Paper, id: ProofId, forms: [Proof]) -> Bool {
+  not lists_dispute(paper, id) and every form: Proof {
+    (paper.proofs.has(form) and is_named(form, id)) == forms.has(form)
+  }
+}
+
+// The edit at `later` is the one at `earlier`, or had seen it, or had seen one that had, and so on.
+pub spec fn comes_after(edits: [Edit], later: Int, earlier: Int) -> Bool {
+  decreases max(later - earlier, 0)
+
+  later == earlier
+    or (0 <= earlier < later < edits.size and any next in earlier + 1..later + 1 {
+      has_seen(edits[next].stamp, edits[earlier].stamp.id()) and comes_after(edits, later, next)
+    })
+}
+
+pub spec fn revises(made: Edit, id: ProofId) -> Bool {
+  made.change is :set_proof(subject, _) and subject == id
+}
+
+// The edit leaves the proof with the premises that this form has.
+pub spec fn keeps_premises(made: Edit, form: Proof) -> Bool {
+  made.change is :set_proof(_, forms) and any kept in forms { has_same_premises(kept, form) }
+}
