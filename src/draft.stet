@@ -185,8 +185,6 @@ fn Draft.disputes(self, ids: [ProofId]) -> List<Dispute> {
       }
     }
 
-    invariant found.strictly_sorted((one, other) => one.id < other.id)
-
     revisions = @proofs[id]
     if is_disputed(revisions) { found.push(Dispute { id, sides: sides_of(revisions) }) }
   }

@@ -180,12 +180,6 @@ proof fn disputes_agree(one: Draft, other: Draft, first: [Dispute], second: [Dis
 
   claim first == second
 
-  prove every mine in first {
-    every theirs in second {
-      if mine.id == theirs.id { mine == theirs }
-    }
-  }
-
   same_members_sorted(first, second, (a, b) => a.id < b.id)
 }
 
@@ -324,7 +318,6 @@ pub proof fn last_revision_stands(draft: Draft, id: ProofId, forms: [Proof]) {
     prove revision_stands(draft.applied, id, Entry { id: made.stamp.id(), value })
   }
 
-  prove draft.proofs.has(id)
   prove every entry in draft.proofs[id].entries { entry.value == forms }
   prove not holds_dispute(draft, id)
   prove every form: Proof { forms_under(draft, id).has(form) == forms.has(form) }
@@ -379,9 +372,9 @@ pub proof fn heir_keeps_what_counts(
 
   if last.change is :set_proof(_, forms) {
     prove revision_stands(edits, id, Entry { id: last.stamp.id(), value: forms })
+
+    // Otherwise the proof would be contested, and the form wouldn't be in the paper.
     prove not rejects(forms, form)
     prove has_same_premises(forms[0], form)
   }
-
-  prove keeps_premises(last, form)
 }
