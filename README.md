@@ -80,7 +80,7 @@ On each tick a laptop tells its peers which edits it has, and they reply with so
 A paper of 100,000 results on three laptops takes a second or two. These cost more:
 - **Results that all lead to each other.** For each established one with a proof that uses a later one, or one that isn't established, `show` goes over all of the group's proofs and wordings. A chain of 3,000 that's proved in both directions takes four seconds, and 300 that are each proved from every other take eight.
 - **Restarts.** Each replays every edit on the disk, so `improvise --steps 40000` takes ten seconds.
-- **Laptops.** Every pair talks on every tick. A `sync` of 100 authors takes 200 MB, and of 200 authors 800 MB.
+- **Laptops.** Every pair talks on every tick, and messages pile up while they wait. With 50 authors, a delay of 100 and every message repeated, syncing 2,000 edits takes five seconds and 250 MB.
 - **Long wordings.** Each proof holds a copy of the wordings that it's tied to. 10,000 proofs from a statement of 10 KB take 500 MB on three laptops.
 
 ## What's proved
@@ -97,7 +97,7 @@ The rules are numbered as in NOTES.md. `stet prove --list-claims` has the claims
 - If it has none, or has words that no proof was written for, every other result that needed it loses its checkmark, and none gains one.
 - If it has a checkmark both before and after, with the same words, the same results are established. So old words bring back all that they supported, if the rest of the paper is as it was.
 
-**Verdicts (rule 4).** Each proof gets exactly one:
+**Verdicts (rule 4).** Each proof that isn't disputed gets exactly one:
 - It needs another look if a wording that it was written for isn't current. The verdict names just those wordings.
 - Otherwise it's valid if all that it uses is established without its own result.
 - Otherwise it's circular if something that it uses leads back to its result, by current proofs, through results that aren't established without that one. The verdict names just those premises.
@@ -105,20 +105,28 @@ The rules are numbered as in NOTES.md. `stet prove --list-claims` has the claims
 
 **Requests:**
 - A new or rechecked proof is tied to the wordings that its author's laptop showed, for its result and for every premise. No premise is dropped or added, and a recheck covers every form of the proof.
-- A running laptop refuses a request exactly when it needs a proof that the laptop's paper lacks, or a result that's missing or disputed there. A refusal leaves the laptop as it was.
+- A running laptop refuses a request exactly when it needs a proof that the laptop's paper lacks, or a result that's missing or disputed there, or when it rechecks a proof that was kept with different premises. A refusal leaves the laptop as it was.
 
 **Merging (rules 3, 5 and 6):**
 - A laptop's paper is made of just those of its edits that no other edit to the same statement or proof had seen. An edit has seen just what its author's laptop had. So a proof, suspended or not, stays until someone who has seen it retracts, rechecks or rewrites it.
 - A statement is disputed exactly when those edits word it differently, and then has each author's words and no others. It's assumed exactly when they agree and all assume it.
-- Laptops that have the same edits have the same paper, in the same order, however the edits arrived.
+- Laptops that have the same edits have the same paper and the same disputes, in the same order, however the edits arrived.
+
+**Disputed proofs (rules 7 and 8):**
+- A proof is disputed exactly when one of those edits retracts it and another keeps it, or two keep it with different premises. It's then left out of the proofs that checkmarks, circles and verdicts are worked out from.
+- The paper lists each such proof once, in order of result, author and label. It has a side for each of those edits and no other, in order of author, with what that edit left of the proof.
+- Your own `prove`, `recheck` or `retract` takes effect on your laptop at once, and ends the dispute there.
+- If you retracted a proof or changed its premises, it never counts with the old premises on a laptop that has your edit, unless an edit that came after yours kept it with them. That edit had seen yours, or had seen one that had, and so on.
 
 **Crashes and the network (rules 5 and 6):**
 - An edit that a laptop has taken from its author is on that laptop's disk, with all that it had seen. Every edit that's on any laptop or in a message is on its author's disk. Nothing takes an edit off a disk.
 - When a laptop hears from a peer that lacks any of its edits, its reply starts with one that the peer can take. A laptop takes a reply's first edit whenever it can.
 - If `sync` ends, running laptops that can reach each other have saved the same edits.
 
+**Limits.** There are never more than 50 laptops, and a new name is refused only when there are 50.
+
 ### Where the proofs stop
-- They begin at a parsed request, and end at the reading order and the verdicts, before those are printed.
+- They begin at a parsed request, and end at the reading order, the verdicts and the disputes, before those are printed.
 - Apart from the reading order, nothing is proved to end, or not to panic.
 - The network's own code says who can reach whom, and the program's own code numbers the edits. The claims take both as given.
 - The disks are simulated, and a save never fails or is torn.
@@ -129,7 +137,8 @@ A restart panics unless it takes every edit from the disk, and the search for ci
 ## What's only tested
 - That `sync` ends, so that laptops do come to agree. Generated sessions try that with crashes, splits and network faults. They make every kind of request, and after each turn compare the laptop's whole paper with a slow model's (src/ledger.tests).
 - Which reason a refusal gives, and the order of a proof's premises. The same model checks those.
+- That an edit which puts a proof back had itself seen the retraction or correction, and not just a later edit that had. The same sessions check that.
 - How circular proofs are grouped into numbered arguments.
-- Reading scripts and carrying out their commands, printing reports, the list of withdrawn checkmarks, the network's faults and splits, and `improvise`.
+- Reading scripts, with their limit on delay, and carrying out their commands, printing reports, the list of withdrawn checkmarks, the network's faults and splits, and `improvise`.
 
 The program takes an author's word that a proof is correct. It checks no mathematics.
