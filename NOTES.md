@@ -1,7 +1,7 @@
 # Notes
 
 ## Open questions
-None.
+- Should a name with a control character or a direction mark be refused? It's accepted today, and printed with U+FFFD, so that it can't drive the terminal. A plan's line that has such a name is printed that way too, so it only runs once the real name is typed back in. That's the one exception to rule 11.
 
 ## Rules that must always hold
 1. A result has a checkmark only through a chain of current proofs that ends in assumptions and has no circle. Reading the list from the top, I never meet a result before what it uses.
@@ -12,6 +12,9 @@ None.
 6. Once my laptop has taken my edit, no crash or network fault loses it, and nobody overwrites it without having seen it.
 7. A proof that I retracted, or whose premises I changed, never counts in its old form on a laptop that has my edit, unless someone who had seen my edit put it back.
 8. Every disputed proof is listed with what each side did, and is kept until someone who has seen those edits settles it.
+9. The reading order that `explain` prints stands alone: it ends in my result, uses only current proofs, and has each result after all that it uses.
+10. What `explain` says a rewording would unsettle is exactly what that rewording then unsettles, in both lists. Rewording here means giving words that no proof was written for.
+11. If I run a plan's lines next, none is refused and my result gets its checkmark. With any line left out, it doesn't. I'm told that rechecks can't establish it only when that's true.
 
 ## Other rules
 - A proof that uses nothing establishes its result.
@@ -32,4 +35,8 @@ None.
 - A tab, another control character or a direction mark in a report is printed as U+FFFD.
 - A laptop saves its author's edits at once, and those from peers every five ticks. A crash loses the unsaved ones until a peer sends them again.
 - `show` ends with the results that had a checkmark when that laptop was last shown, and have none now.
+- `explain` changes nothing. It makes no edit, no time passes, and it doesn't count as showing the laptop.
+- For a result that isn't established, `explain` lists the open results and their proofs. Those are the result itself, and each unestablished one that a proof of an open result uses, even a suspended proof or a kept side of a disputed one.
+- "No proof yet" leaves out disputed statements, and results whose only proofs are suspended or disputed.
+- A plan may settle a disputed proof, and needn't be the shortest. Its lines are in order of result, author and label. Laptops that have the same edits give the same rechecks.
 - The disks are simulated, so nothing is kept from one run to the next.
