@@ -1,6 +1,7 @@
-// Writes out a paper's review for its authors to read.
+// Writes out a paper's review, or the explanation of one result, for its authors to read.
 import ./chains { Step }
 import ./circles { Circularity }
+import ./explanation { Explanation }
 import ./paper { Paper, Proof, Side, Version }
 import ./review { Review }
 
@@ -13,6 +14,16 @@ pub fn render(paper: Paper, review: Review) -> Text {
     + section("Circular arguments", circular_arguments(paper, review))
     + section("Proofs needing another look", stale_proofs(paper, review))
     + section("Proofs waiting for support", waiting_proofs(paper, review))
+}
+
+pub fn explain(paper: Paper, explanation: Explanation) -> Text {
+  match explanation {
+    :established(support) => {
+      steps = support.reading_order.flat_map(step => checkmark(paper, step))
+      section("Established, in reading order", steps)
+    }
+    :unestablished => ""
+  }
 }
 
 fn section(heading: Str, lines: [Text]) -> Text {
@@ -29,9 +40,7 @@ fn established(paper: Paper, review: Review) -> List<Text> {
 
   var lines = List<Text>()
   for step in review.reading_order {
-    wording = paper.statements[step.name].wording() else panic("a disputed result is established")
-    lines.push("✓ {step.name}: {wording}")
-    lines.push("    {basis(paper, step)}")
+    lines.append(checkmark(paper, step))
     positions = valid_proofs.get(step.name) else continue
     for position in positions {
       if step.basis != :proved_by(position) {
@@ -41,6 +50,11 @@ fn established(paper: Paper, review: Review) -> List<Text> {
   }
 
   lines
+}
+
+fn checkmark(paper: Paper, step: Step) -> List<Text> {
+  wording = paper.statements[step.name].wording() else panic("a disputed result is established")
+  ["✓ {step.name}: {wording}", "    {basis(paper, step)}"]
 }
 
 fn basis(paper: Paper, step: Step) -> Text {

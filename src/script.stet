@@ -7,6 +7,7 @@ pub type Command =
   | laptops(List<Text>)
   | write(author: Text, Request)
   | show(Text)
+  | explain(laptop: Text, goal: Text)
   | crash(Text)
   | restart(Text)
   | split(List<List<Text>>)
@@ -16,7 +17,8 @@ pub type Command =
   | sync
 
 const commands_expected = "expected `AUTHOR: EDIT`, `laptops LAPTOP...`, `show LAPTOP`, "
-  + "`crash LAPTOP`, `restart LAPTOP`, `split`, `heal`, `network`, `seed N`, `tick N` or `sync`"
+  + "`explain LAPTOP NAME`, `crash LAPTOP`, `restart LAPTOP`, `split`, `heal`, `network`, "
+  + "`seed N`, `tick N` or `sync`"
 
 pub table SyntaxError | message: Str {
   not_utf8            | "the line isn't UTF-8"
@@ -41,6 +43,7 @@ pub fn parse(bytes: [u8]) -> Command? {
   match line.words().list() {
     ["laptops", _, ..] => :laptops(names(rest))
     ["show", laptop] => :show(name(laptop))
+    ["explain", laptop, goal] => :explain(name(laptop), name(goal))
     ["crash", laptop] => :crash(name(laptop))
     ["restart", laptop] => :restart(name(laptop))
     ["split", ..] => :split(groups(rest))

@@ -4,6 +4,7 @@ expect parse("  ") is none
 expect parse(" # ann: state x: y") is none
 expect parse("laptops ann, bob cat") == :laptops(["ann", "bob", "cat"])
 expect parse("split ann|bob cat") == :split([["ann"], ["bob", "cat"]])
+expect parse("explain ann lem:zorn") == :explain("ann", "lem:zorn")
 expect parse("heal") == :split([])
 expect parse("\ttick  12 ") == :tick(12)
 
@@ -27,6 +28,7 @@ test "a proof is the author's own unless another is named" {
 test "each mistake gets its own message" {
   expect parse([0xff]) fails :not_utf8
   expect parse(each("dance", "show", "show ann bob", "laptops", "sync now")) fails :command
+  expect parse(each("explain", "explain ann", "explain ann lem thm")) fails :command
   expect parse(each("ann:", "ann: guess a")) fails :request
   expect parse(each("ann: state a", "ann: assume a: ")) fails :declaration
   expect parse(each("ann: prove a from b", "ann: prove a by p from")) fails :new_proof

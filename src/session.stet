@@ -1,6 +1,7 @@
 // Carries out a script's commands on a world.
 import ./chains
 import ./draft { Refusal }
+import ./explanation { Explanation }
 import ./report
 import ./review { Review }
 import ./script { Command, SyntaxError }
@@ -34,6 +35,7 @@ fn Session.run(edit self, command: Command) -> Text {
     :laptops(names) => for name in names { @world.join(name) }
     :write(author, request) => @world.write(author, request)
     :show(name) => return @show(name)
+    :explain(name, goal) => return @explain(name, goal)
     :crash(name) => @world.crash(name)
     :restart(name) => @world.restart(name)
     :split(groups) => @world.split(groups)
@@ -67,6 +69,13 @@ fn Session.show(edit self, name: Str) -> Text {
   }
 
   output + "\n"
+}
+
+fn Session.explain(self, name: Str, goal: Str) -> Text {
+  paper = @world.paper(name)
+  if not paper.statements.has(goal) { fail Refusal.unknown_result(goal) }
+  answer = report.explain(paper, Explanation.of(paper, goal))
+  "== {goal} on {name}'s laptop ==\n{answer}\n"
 }
 
 fn laptop_message(error: LaptopError) -> Text {

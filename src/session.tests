@@ -388,3 +388,29 @@ test "there can be 50 laptops over all of the lines, counting those that have cr
   expect mistake_in("laptops {others} fiftieth extra") == "there can be at most 50 laptops"
   expect mistake_in("{full}; laptops bob") == "bob already has a laptop"
 }
+
+// What a command prints, without the blank line that it has to end with.
+fn Session.answer(edit self, command: Str) -> Text {
+  output = @run_line(command)
+  output.strip_suffix("\n\n") else panic("no blank line ends {output}")
+}
+
+test "a laptop explains a result after a restart, but not while it's crashed" {
+  var session = Session()
+  _ = session.play("laptops ann; ann: assume ax: A.; crash ann; restart ann")
+  expect session.answer("explain ann ax") == """
+    == ax on ann's laptop ==
+    Established, in reading order:
+      ✓ ax: A.
+          assumed
+    """
+
+  _ = session.play("crash ann")
+  expect session.play("explain ann ax") fails Mistake {
+    message: "ann's laptop has crashed, and hasn't been restarted",
+  }
+}
+
+expect mistake_in("explain cat nothing") == "no `laptops` line has named cat"
+expect mistake_in("explain ann nothing") == "this laptop has no statement of nothing"
+expect mistake_in("explain ann") is some(message) and message.contains("`explain LAPTOP NAME`")
