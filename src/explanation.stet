@@ -2,10 +2,15 @@
 import ./chains { Step }
 import ./grounds
 import ./paper { Paper }
+import ./review { Review }
+import ./scope
 
 pub data Support { reading_order: List<Step> }
 
-pub type Explanation = established(Support) | unestablished
+// `review` is of the whole paper. `unproved` has the open results with no proof of any kind.
+pub data Outlook { review: Review, open: Set<Text>, unproved: Set<Text> }
+
+pub type Explanation = established(Support) | unestablished(Outlook)
 
 pub fn Explanation.of(paper: Paper, goal: Str) -> Explanation {
   steps = chains.reading_order(paper)
@@ -14,5 +19,11 @@ pub fn Explanation.of(paper: Paper, goal: Str) -> Explanation {
     return :established(Support { reading_order: grounds.steps_to(paper, steps, goal) })
   }
 
-  :unestablished
+  open = scope.results_behind(paper, goal, leaving_out: established)
+  :unestablished(Outlook { review: Review.of(paper), open, unproved: unproved(paper, open) })
+}
+
+fn unproved(paper: Paper, open: Set<Text>) -> Set<Text> {
+  attempted = Set.of(paper.forms().map(form => copy form.proves.name))
+  open.filter(name => paper.statements[name] is :stated(_) and not attempted.has(name))
 }

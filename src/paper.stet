@@ -54,3 +54,8 @@ pub fn Paper.has_version(self, version: Version) -> Bool {
 pub fn Paper.is_current(self, argument: Proof) -> Bool {
   @has_version(argument.proves) and argument.premises.all(premise => @has_version(premise))
 }
+
+// Every form of every proof, including those that a side of a dispute kept.
+pub fn Paper.forms(self) -> List<Proof> {
+  @proofs + @disputes.flat_map(dispute => dispute.sides.flat_map(side => side.forms))
+}

@@ -9,11 +9,7 @@ import ./review { Review }
 pub fn render(paper: Paper, review: Review) -> Text {
   if paper.statements.is_empty() { return "The paper is empty.\n" }
   section("Established, in reading order", established(paper, review))
-    + section("Not established", unsettled(paper, review))
-    + section("Disputed proofs", disputed_proofs(paper))
-    + section("Circular arguments", circular_arguments(paper, review))
-    + section("Proofs needing another look", stale_proofs(paper, review))
-    + section("Proofs waiting for support", waiting_proofs(paper, review))
+    + problems(paper, review, _ => true)
 }
 
 pub fn explain(paper: Paper, explanation: Explanation) -> Text {
@@ -22,8 +18,22 @@ pub fn explain(paper: Paper, explanation: Explanation) -> Text {
       steps = support.reading_order.flat_map(step => checkmark(paper, step))
       section("Established, in reading order", steps)
     }
-    :unestablished => ""
+    :unestablished(outlook) => problems(paper, outlook.review, name => outlook.open.has(name))
+      + name_list("No proof yet", outlook.unproved)
   }
+}
+
+// The results that aren't established and the proofs that don't count, for the wanted results.
+fn problems(paper: Paper, review: Review, is_wanted: fn(Str) -> Bool) -> Text {
+  section("Not established", unsettled(paper, review, is_wanted))
+    + section("Disputed proofs", disputed_proofs(paper, is_wanted))
+    + section("Circular arguments", circular_arguments(paper, review, is_wanted))
+    + section("Proofs needing another look", stale_proofs(paper, review, is_wanted))
+    + section("Proofs waiting for support", waiting_proofs(paper, review, is_wanted))
+}
+
+fn name_list(heading: Str, names: Set<Text>) -> Text {
+  if names.is_empty() { "" } else { "{heading}: {names.keys().sorted().join(", ")}\n" }
 }
 
 fn section(heading: Str, lines: [Text]) -> Text {
@@ -73,11 +83,11 @@ fn citation(argument: Proof) -> Text {
   }
 }
 
-fn unsettled(paper: Paper, review: Review) -> List<Text> {
+fn unsettled(paper: Paper, review: Review, is_wanted: fn(Str) -> Bool) -> List<Text> {
   settled = chains.names(review.reading_order)
   var lines = List<Text>()
   for name, statement in paper.statements {
-    if settled.has(name) { continue }
+    if settled.has(name) or not is_wanted(name) { continue }
     match statement {
       :assumed(wording) | :stated(wording) => lines.push("? {name}: {wording}")
       :disputed(rivals) => {
@@ -90,9 +100,10 @@ fn unsettled(paper: Paper, review: Review) -> List<Text> {
   lines
 }
 
-fn disputed_proofs(paper: Paper) -> List<Text> {
+fn disputed_proofs(paper: Paper, is_wanted: fn(Str) -> Bool) -> List<Text> {
   var lines = List<Text>()
   for dispute in paper.disputes {
+    if not is_wanted(dispute.id.name) { continue }
     lines.push("{dispute.id.name} by {dispute.id.author}/{dispute.id.label}")
     for side in dispute.sides { lines.push("    {side.author} {what_was_done(side)}") }
   }
@@ -109,10 +120,10 @@ fn what_was_done(side: Side) -> Text {
   }
 }
 
-fn circular_arguments(paper: Paper, review: Review) -> List<Text> {
+fn circular_arguments(paper: Paper, review: Review, is_wanted: fn(Str) -> Bool) -> List<Text> {
   var by_circle = Map<Text, List<Text>>()
   for position, verdict in review.verdicts {
-    if verdict is :circular(found) {
+    if verdict is :circular(found) and is_wanted(paper.proofs[position].proves.name) {
       by_circle.get_or_insert(found.circle, []).push(circular_proof(paper.proofs[position], found))
     }
   }
@@ -141,10 +152,11 @@ fn circular_proof(argument: Proof, found: Circularity) -> Text {
   "{title(argument)} uses {ways_back.join(", and ")}"
 }
 
-fn stale_proofs(paper: Paper, review: Review) -> List<Text> {
+fn stale_proofs(paper: Paper, review: Review, is_wanted: fn(Str) -> Bool) -> List<Text> {
   var lines = List<Text>()
   for position, verdict in review.verdicts {
     :stale(outdated) = verdict else continue
+    if not is_wanted(paper.proofs[position].proves.name) { continue }
     lines.push(title(paper.proofs[position]))
     for version in outdated { lines.append(what_changed(paper, version)) }
   }
@@ -158,10 +170,11 @@ fn what_changed(paper: Paper, version: Version) -> List<Text> {
   ["    {version.name} was: {version.wording}", "    {version.name} {now}"]
 }
 
-fn waiting_proofs(paper: Paper, review: Review) -> List<Text> {
+fn waiting_proofs(paper: Paper, review: Review, is_wanted: fn(Str) -> Bool) -> List<Text> {
   var lines = List<Text>()
   for position, verdict in review.verdicts {
     :waiting(lacking) = verdict else continue
+    if not is_wanted(paper.proofs[position].proves.name) { continue }
     lines.push("{title(paper.proofs[position])} waits for {lacking.join(", ")}")
   }
 

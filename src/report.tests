@@ -223,3 +223,34 @@ test "a reader can follow each circle all the way round, by its own lines" (sket
     }
   }
 }
+
+fn explained(paper: Paper, goal: Str) -> Text {
+  explain(paper, Explanation.of(paper, goal)).trim_end()
+}
+
+test "an explanation has only the open results and their proofs, and numbers its circles from 1" {
+  var paper = paper_of("ax", [
+    "a a", "b c", "c b", "d d", "thm b d lem gap", "lem", "lem far", "lem ax", "c ax", "cor thm",
+  ])
+  paper.statements["ax"] = :assumed("new")
+  expect report(paper).contains("2. b by ann/p1")
+  expect explained(paper, "thm") == """
+    Not established:
+      ? b: old
+      ? c: old
+      ? d: old
+      ? thm: old
+      ? gap: old
+    Circular arguments:
+      1. b by ann/p1 uses c, which leads back to b
+         c by ann/p2 uses b, which leads back to c
+      2. d by ann/p3 uses d itself
+    Proofs needing another look:
+      c by ann/p8
+          ax was: old
+          ax now: new
+    Proofs waiting for support:
+      thm by ann/p4 waits for b, d, gap
+    No proof yet: gap
+    """
+}

@@ -1,0 +1,13 @@
+import ./samples { paper_of }
+
+fn behind(paper: Paper, goal: Str, leaving_out: [Text] = []) -> Text {
+  results_behind(paper, goal, Set.of(leaving_out)).keys().sorted().join(" ")
+}
+
+test "every proof is followed, around circles and through old wordings" {
+  var paper = paper_of("ax", ["thm lem", "thm gap", "lem thm ax", "cor thm"])
+  paper.statements["lem"] = :stated("new")
+  expect behind(paper, "thm") == "ax gap lem thm"
+  expect behind(paper, "thm", leaving_out: ["lem"]) == "gap thm"
+  expect behind(paper, "gap") == "gap"
+}
