@@ -5,7 +5,7 @@ import ./paper { Paper }
 import ./review { Review }
 import ./scope
 
-pub data Support { reading_order: List<Step> }
+pub data Support { reading_order: List<Step>, needed: Set<Text>, dependents: Set<Text> }
 
 // `review` is of the whole paper. `unproved` has the open results with no proof of any kind.
 pub data Outlook { review: Review, open: Set<Text>, unproved: Set<Text> }
@@ -16,7 +16,12 @@ pub fn Explanation.of(paper: Paper, goal: Str) -> Explanation {
   steps = chains.reading_order(paper)
   established = chains.names(steps)
   if established.has(goal) {
-    return :established(Support { reading_order: grounds.steps_to(paper, steps, goal) })
+    reading_order = grounds.steps_to(paper, steps, goal)
+    return :established(Support {
+      reading_order,
+      needed: grounds.needed(paper, reading_order, goal),
+      dependents: grounds.dependents(paper, established, goal),
+    })
   }
 
   open = scope.results_behind(paper, goal, leaving_out: established)

@@ -1,6 +1,7 @@
 // What one established result rests on, and what rests on it.
 import ./chains { Step }
 import ./paper { Paper }
+import ./scope
 
 // Cuts a reading order down to the goal, what the proof given for it uses, what theirs use, and so
 // on. Nothing is left if the goal isn't established.
@@ -14,4 +15,32 @@ pub fn steps_to(paper: Paper, steps: [Step], goal: Str) -> List<Step> {
   }
 
   steps.filter(step => wanted.has(step.name))
+}
+
+// The other results whose rewording would take the goal's checkmark. `steps` is a reading order for
+// the goal, which can do without anything else, so only those are tried.
+pub fn needed(paper: Paper, steps: [Step], goal: Str) -> Set<Text> {
+  var trial = scope.excerpt(paper, goal), found = Set<Text>()
+  for step in steps {
+    if step.name == goal { continue }
+    left = order_without(edit trial, step.name)
+    if not left.any(other => other.name == goal) { found.add(step.name) }
+  }
+
+  found
+}
+
+// The other results that would lose their checkmarks if the goal were reworded.
+pub fn dependents(paper: Paper, established: Set<Text>, goal: Str) -> Set<Text> {
+  var trial = copy paper
+  left = chains.names(order_without(edit trial, goal))
+  established.filter(name => name != goal and not left.has(name))
+}
+
+// The statement is taken out and put back, which saves copying the paper for each try.
+fn order_without(edit paper: Paper, name: Str) -> List<Step> {
+  removed = paper.statements.swap_remove(name)
+  steps = chains.reading_order(paper)
+  if removed is some(statement) { paper.statements[name] = statement }
+  steps
 }

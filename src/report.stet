@@ -17,6 +17,8 @@ pub fn explain(paper: Paper, explanation: Explanation) -> Text {
     :established(support) => {
       steps = support.reading_order.flat_map(step => checkmark(paper, step))
       section("Established, in reading order", steps)
+        + name_list("Can't do without", support.needed)
+        + name_list("Rewording it would unsettle", support.dependents)
     }
     :unestablished(outlook) => problems(paper, outlook.review, name => outlook.open.has(name))
       + name_list("No proof yet", outlook.unproved)

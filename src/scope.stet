@@ -18,6 +18,17 @@ pub fn results_behind(paper: Paper, goal: Str, leaving_out: Set<Text>) -> Set<Te
   found
 }
 
+// Just the results that the goal's proofs lead to, with their proofs. Nothing else can affect its
+// checkmark, so it's quicker to try out changes on this than on the whole paper.
+pub fn excerpt(paper: Paper, goal: Str) -> Paper {
+  names = results_behind(paper, goal, leaving_out: Set())
+  Paper {
+    statements: paper.statements.filter((name, _) => names.has(name)),
+    proofs: paper.proofs.filter(argument => names.has(argument.proves.name)),
+    disputes: paper.disputes.filter(dispute => names.has(dispute.id.name)),
+  }
+}
+
 fn premises_by_result(paper: Paper) -> Map<Text, List<Text>> {
   var used_by = Map<Text, List<Text>>()
   for form in paper.forms() {

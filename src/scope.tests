@@ -11,3 +11,8 @@ test "every proof is followed, around circles and through old wordings" {
   expect behind(paper, "thm", leaving_out: ["lem"]) == "gap thm"
   expect behind(paper, "gap") == "gap"
 }
+
+test "an excerpt leaves out the results that the goal's proofs don't lead to" {
+  paper = paper_of("ax spare", ["thm lem", "lem ax", "cor thm spare"])
+  expect excerpt(paper, "thm") == paper_of("ax", ["thm lem", "lem ax"])
+}

@@ -414,3 +414,105 @@ test "a laptop explains a result after a restart, but not while it's crashed" {
 expect mistake_in("explain cat nothing") == "no `laptops` line has named cat"
 expect mistake_in("explain ann nothing") == "this laptop has no statement of nothing"
 expect mistake_in("explain ann") is some(message) and message.contains("`explain LAPTOP NAME`")
+
+test "a second proof lets a theorem do without the axiom of choice" {
+  var session = Session()
+  _ = session.play("laptops ann; ann: assume zf: Z.; ann: assume choice: C.; ann: assume spare: S.")
+  _ = session.play("ann: state key: K.; ann: state left: L.; ann: state right: R.")
+  _ = session.play("ann: state thm: T.; ann: state cor: Co.; ann: prove key by p from zf")
+  _ = session.play("ann: prove left by p from key, choice; ann: prove right by p from key")
+  _ = session.play("ann: prove thm by p from left; ann: prove cor by p from thm")
+  expect session.answer("explain ann thm") == """
+    == thm on ann's laptop ==
+    Established, in reading order:
+      ✓ choice: C.
+          assumed
+      ✓ zf: Z.
+          assumed
+      ✓ key: K.
+          by ann/p from zf
+      ✓ left: L.
+          by ann/p from key, choice
+      ✓ thm: T.
+          by ann/p from left
+    Can't do without: choice, key, left, zf
+    Rewording it would unsettle: cor
+    """
+
+  _ = session.play("ann: prove thm by q from right")
+  expect session.answer("explain ann thm") == """
+    == thm on ann's laptop ==
+    Established, in reading order:
+      ✓ choice: C.
+          assumed
+      ✓ zf: Z.
+          assumed
+      ✓ key: K.
+          by ann/p from zf
+      ✓ left: L.
+          by ann/p from key, choice
+      ✓ thm: T.
+          by ann/p from left
+    Can't do without: key, zf
+    Rewording it would unsettle: cor
+    """
+
+  expect session.answer("explain ann choice") == """
+    == choice on ann's laptop ==
+    Established, in reading order:
+      ✓ choice: C.
+          assumed
+    Rewording it would unsettle: left
+    """
+
+  expect session.answer("explain ann spare") == """
+    == spare on ann's laptop ==
+    Established, in reading order:
+      ✓ spare: S.
+          assumed
+    """
+}
+
+test "a circular proof spares a result nothing, and assuming a lemma spares it the axiom" {
+  var session = Session()
+  _ = session.play("laptops ann; ann: assume ax: A.; ann: state lem: L.; ann: state thm: T.")
+  _ = session.play("ann: state easy: E.; ann: prove easy by p; ann: prove lem by p from ax")
+  _ = session.play("ann: prove thm by p from lem, easy; ann: prove lem by back from thm")
+  expect session.answer("explain ann lem") == """
+    == lem on ann's laptop ==
+    Established, in reading order:
+      ✓ ax: A.
+          assumed
+      ✓ lem: L.
+          by ann/p from ax
+    Can't do without: ax
+    Rewording it would unsettle: thm
+    """
+
+  expect session.answer("explain ann thm") == """
+    == thm on ann's laptop ==
+    Established, in reading order:
+      ✓ ax: A.
+          assumed
+      ✓ easy: E.
+          by ann/p
+      ✓ lem: L.
+          by ann/p from ax
+      ✓ thm: T.
+          by ann/p from lem, easy
+    Can't do without: ax, easy, lem
+    """
+
+  _ = session.play("ann: assume lem: L.")
+  expect session.answer("explain ann thm") == """
+    == thm on ann's laptop ==
+    Established, in reading order:
+      ✓ lem: L.
+          assumed
+      ✓ easy: E.
+          by ann/p
+      ✓ thm: T.
+          by ann/p from lem, easy
+    Can't do without: easy, lem
+    """
+}
