@@ -1,14 +1,15 @@
 // Answers `explain`: what one result rests on, or what's left to do for it.
 import ./chains { Step }
 import ./grounds
-import ./paper { Paper }
+import ./paper { Paper, ProofId }
+import ./plans
 import ./review { Review }
 import ./scope
 
 pub data Support { reading_order: List<Step>, needed: Set<Text>, dependents: Set<Text> }
 
 // `review` is of the whole paper. `unproved` has the open results with no proof of any kind.
-pub data Outlook { review: Review, open: Set<Text>, unproved: Set<Text> }
+pub data Outlook { review: Review, open: Set<Text>, unproved: Set<Text>, plan: List<ProofId>? }
 
 pub type Explanation = established(Support) | unestablished(Outlook)
 
@@ -25,7 +26,12 @@ pub fn Explanation.of(paper: Paper, goal: Str) -> Explanation {
   }
 
   open = scope.results_behind(paper, goal, leaving_out: established)
-  :unestablished(Outlook { review: Review.of(paper), open, unproved: unproved(paper, open) })
+  :unestablished(Outlook {
+    review: Review.of(paper),
+    open,
+    unproved: unproved(paper, open),
+    plan: plans.find(paper, goal),
+  })
 }
 
 fn unproved(paper: Paper, open: Set<Text>) -> Set<Text> {

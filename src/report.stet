@@ -2,7 +2,7 @@
 import ./chains { Step }
 import ./circles { Circularity }
 import ./explanation { Explanation }
-import ./paper { Paper, Proof, Side, Version }
+import ./paper { Paper, Proof, ProofId, Side, Version }
 import ./review { Review }
 
 // Sections with nothing in them are left out.
@@ -12,7 +12,8 @@ pub fn render(paper: Paper, review: Review) -> Text {
     + problems(paper, review, _ => true)
 }
 
-pub fn explain(paper: Paper, explanation: Explanation) -> Text {
+// A plan is written as script lines for `author`.
+pub fn explain(paper: Paper, explanation: Explanation, author: Str) -> Text {
   match explanation {
     :established(support) => {
       steps = support.reading_order.flat_map(step => checkmark(paper, step))
@@ -22,6 +23,7 @@ pub fn explain(paper: Paper, explanation: Explanation) -> Text {
     }
     :unestablished(outlook) => problems(paper, outlook.review, name => outlook.open.has(name))
       + name_list("No proof yet", outlook.unproved)
+      + rechecks(outlook.plan, author)
   }
 }
 
@@ -32,6 +34,12 @@ fn problems(paper: Paper, review: Review, is_wanted: fn(Str) -> Bool) -> Text {
     + section("Circular arguments", circular_arguments(paper, review, is_wanted))
     + section("Proofs needing another look", stale_proofs(paper, review, is_wanted))
     + section("Proofs waiting for support", waiting_proofs(paper, review, is_wanted))
+}
+
+fn rechecks(plan: List<ProofId>?, author: Str) -> Text {
+  ids = plan else return "Rechecks alone can't establish it.\n"
+  lines = ids.map(id => "{author}: recheck {id.name} by {id.author}/{id.label}")
+  section("These rechecks would establish it", lines)
 }
 
 fn name_list(heading: Str, names: Set<Text>) -> Text {

@@ -225,7 +225,7 @@ test "a reader can follow each circle all the way round, by its own lines" (sket
 }
 
 fn explained(paper: Paper, goal: Str) -> Text {
-  explain(paper, Explanation.of(paper, goal)).trim_end()
+  explain(paper, Explanation.of(paper, goal), "bob").trim_end()
 }
 
 test "an explanation has only the open results and their proofs, and numbers its circles from 1" {
@@ -252,5 +252,6 @@ test "an explanation has only the open results and their proofs, and numbers its
     Proofs waiting for support:
       thm by ann/p4 waits for b, d, gap
     No proof yet: gap
+    Rechecks alone can't establish it.
     """
 }

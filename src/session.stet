@@ -74,7 +74,7 @@ fn Session.show(edit self, name: Str) -> Text {
 fn Session.explain(self, name: Str, goal: Str) -> Text {
   paper = @world.paper(name)
   if not paper.statements.has(goal) { fail Refusal.unknown_result(goal) }
-  answer = report.explain(paper, Explanation.of(paper, goal))
+  answer = report.explain(paper, Explanation.of(paper, goal), author: name)
   "== {goal} on {name}'s laptop ==\n{answer}\n"
 }
 

@@ -516,3 +516,256 @@ test "a circular proof spares a result nothing, and assuming a lemma spares it t
     Can't do without: easy, lem
     """
 }
+
+test "a plan brings a checkmark back, and explaining doesn't count as showing" {
+  var session = Session()
+  _ = session.play("laptops ann bob; network loss 0 repeat 0 delay 0; ann: assume ax: A.")
+  _ = session.play("ann: state lem: L.; ann: state mid: M.; ann: state side: S.")
+  _ = session.play("ann: state thm: T.; ann: state gap: G.; ann: prove lem by p from ax")
+  _ = session.play("ann: prove side by p from lem; ann: prove thm by p from mid; tick 20")
+  _ = session.play("bob: prove mid by q from lem; bob: prove thm by r from lem, gap")
+  expect session.answer("show bob") == """
+    == bob's laptop ==
+    Established, in reading order:
+      ✓ ax: A.
+          assumed
+      ✓ lem: L.
+          by ann/p from ax
+      ✓ mid: M.
+          by bob/q from lem
+      ✓ side: S.
+          by ann/p from lem
+      ✓ thm: T.
+          by ann/p from mid
+    Not established:
+      ? gap: G.
+    Proofs waiting for support:
+      thm by bob/r waits for gap
+    """
+
+  _ = session.play("bob: state lem: L2.")
+  expect session.answer("explain bob thm") == """
+    == thm on bob's laptop ==
+    Not established:
+      ? gap: G.
+      ? lem: L2.
+      ? mid: M.
+      ? thm: T.
+    Proofs needing another look:
+      lem by ann/p
+          lem was: L.
+          lem now: L2.
+      mid by bob/q
+          lem was: L.
+          lem now: L2.
+      thm by bob/r
+          lem was: L.
+          lem now: L2.
+    Proofs waiting for support:
+      thm by ann/p waits for mid
+    No proof yet: gap
+    These rechecks would establish it:
+      bob: recheck lem by ann/p
+      bob: recheck mid by bob/q
+    """
+
+  expect session.answer("explain ann lem") == """
+    == lem on ann's laptop ==
+    Established, in reading order:
+      ✓ ax: A.
+          assumed
+      ✓ lem: L.
+          by ann/p from ax
+    Can't do without: ax
+    Rewording it would unsettle: side
+    """
+
+  _ = session.play("bob: recheck lem by ann/p; bob: recheck mid by bob/q")
+  expect session.answer("explain bob thm") == """
+    == thm on bob's laptop ==
+    Established, in reading order:
+      ✓ ax: A.
+          assumed
+      ✓ lem: L2.
+          by ann/p from ax
+      ✓ mid: M.
+          by bob/q from lem
+      ✓ thm: T.
+          by ann/p from mid
+    Can't do without: ax, lem, mid
+    """
+
+  expect session.answer("show bob") == """
+    == bob's laptop ==
+    Established, in reading order:
+      ✓ ax: A.
+          assumed
+      ✓ lem: L2.
+          by ann/p from ax
+      ✓ mid: M.
+          by bob/q from lem
+      ✓ thm: T.
+          by ann/p from mid
+    Not established:
+      ? gap: G.
+      ? side: S.
+    Proofs needing another look:
+      side by ann/p
+          lem was: L.
+          lem now: L2.
+      thm by bob/r
+          lem was: L.
+          lem now: L2.
+    Checkmarks withdrawn since last shown: side
+    """
+}
+
+test "rechecks can't establish a circle, until a proof breaks into it" {
+  var session = Session()
+  _ = session.play("laptops ann; ann: assume ax: A.; ann: state a: Aa.; ann: state b: B.")
+  _ = session.play("ann: state lem: L.; ann: state thm: T.; ann: prove a by p from b")
+  _ = session.play("ann: prove b by p from a; ann: prove lem by p from thm")
+  _ = session.play("ann: prove thm by p from lem")
+  expect session.answer("explain ann thm") == """
+    == thm on ann's laptop ==
+    Not established:
+      ? lem: L.
+      ? thm: T.
+    Circular arguments:
+      1. lem by ann/p uses thm, which leads back to lem
+         thm by ann/p uses lem, which leads back to thm
+    Rechecks alone can't establish it.
+    """
+
+  _ = session.play("ann: state lem: L2.")
+  expect session.answer("explain ann thm") == """
+    == thm on ann's laptop ==
+    Not established:
+      ? lem: L2.
+      ? thm: T.
+    Proofs needing another look:
+      lem by ann/p
+          lem was: L.
+          lem now: L2.
+      thm by ann/p
+          lem was: L.
+          lem now: L2.
+    Rechecks alone can't establish it.
+    """
+
+  _ = session.play("ann: prove lem by q from ax; ann: assume ax: A2.")
+  expect session.answer("explain ann thm") == """
+    == thm on ann's laptop ==
+    Not established:
+      ? lem: L2.
+      ? thm: T.
+    Proofs needing another look:
+      lem by ann/p
+          lem was: L.
+          lem now: L2.
+      lem by ann/q
+          ax was: A.
+          ax now: A2.
+      thm by ann/p
+          lem was: L.
+          lem now: L2.
+    These rechecks would establish it:
+      ann: recheck lem by ann/q
+      ann: recheck thm by ann/p
+    """
+}
+
+test "a plan settles a disputed proof, unless it was kept with different premises" {
+  var session = Session()
+  _ = session.play("laptops ann bob; network loss 0 repeat 0 delay 0; ann: assume ax: A.")
+  _ = session.play("ann: state gap: G.; ann: state lem: L.; ann: state thm: T.")
+  _ = session.play("ann: state other: O.; ann: prove lem by p from ax")
+  _ = session.play("ann: prove other by p from ax; ann: prove thm by q from lem; tick 20")
+  _ = session.play("split ann | bob; ann: retract lem by p; bob: recheck lem by ann/p")
+  _ = session.play("ann: prove other by p from ax, gap; bob: recheck other by ann/p; heal; tick 20")
+  expect session.answer("explain bob thm") == """
+    == thm on bob's laptop ==
+    Not established:
+      ? lem: L.
+      ? thm: T.
+    Disputed proofs:
+      lem by ann/p
+          ann retracted it
+          bob kept it, from ax
+    Proofs waiting for support:
+      thm by ann/q waits for lem
+    These rechecks would establish it:
+      bob: recheck lem by ann/p
+    """
+
+  expect session.answer("explain ann other") == """
+    == other on ann's laptop ==
+    Not established:
+      ? gap: G.
+      ? other: O.
+    Disputed proofs:
+      other by ann/p
+          ann kept it, from ax, gap
+          bob kept it, from ax
+    No proof yet: gap
+    Rechecks alone can't establish it.
+    """
+}
+
+test "there's no plan through a disputed statement" {
+  var session = Session()
+  _ = session.play("laptops ann bob; network loss 0 repeat 0 delay 0; ann: assume ax: A.")
+  _ = session.play("ann: state thm: T.; ann: prove thm by p from ax; tick 20; split ann | bob")
+  _ = session.play("ann: assume ax: A1.; bob: assume ax: A2.; heal; tick 20")
+  expect session.answer("explain ann thm") == """
+    == thm on ann's laptop ==
+    Not established:
+      ? ax is disputed, until someone states it again
+          ann wrote: A1.
+          bob wrote: A2.
+      ? thm: T.
+    Proofs needing another look:
+      thm by ann/p
+          ax was: A.
+          ax is now disputed
+    Rechecks alone can't establish it.
+    """
+
+  expect session.answer("explain bob ax") == """
+    == ax on bob's laptop ==
+    Not established:
+      ? ax is disputed, until someone states it again
+          ann wrote: A1.
+          bob wrote: A2.
+    Rechecks alone can't establish it.
+    """
+
+  _ = session.play("ann: assume ax: A2.")
+  expect session.answer("explain ann thm") == """
+    == thm on ann's laptop ==
+    Not established:
+      ? thm: T.
+    Proofs needing another look:
+      thm by ann/p
+          ax was: A.
+          ax now: A2.
+    These rechecks would establish it:
+      ann: recheck thm by ann/p
+    """
+}
+
+test "a laptop can only explain a result that has reached it" {
+  var session = Session()
+  _ = session.play("laptops ann bob; ann: state thm: T.")
+  expect session.answer("explain ann thm") == """
+    == thm on ann's laptop ==
+    Not established:
+      ? thm: T.
+    No proof yet: thm
+    Rechecks alone can't establish it.
+    """
+
+  expect session.play("explain bob thm") fails Mistake {
+    message: "this laptop has no statement of thm",
+  }
+}
