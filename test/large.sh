@@ -51,6 +51,39 @@ expect_lines 100000 'bob kept it, from'
 expect_lines 1001 '✓'
 expect_lines 999 'by ann/backward uses'
 
+# Runs the script on standard input, and saves in the file out what Bob is told about $1.
+explain_to_bob() {
+  { cat; printf 'sync\nexplain bob %s\n' "$1"; } | "$PROGRAM" run > out
+}
+
+# Checks how many names there are in the list that has the heading $2.
+expect_names() {
+  found=$(sed -n "s/^$2: //p" out | wc -w)
+  [ "$found" -eq "$1" ] || { echo "expected $1 names after '$2', but got $found"; exit 1; }
+}
+
+chain 100000 axiom | explain_to_bob r2000
+expect_lines 2001 '✓'
+expect_names 2000 "Can't do without"
+expect_names 98000 'Rewording it would unsettle'
+
+# Every proof needs a recheck, and running the plan brings back every checkmark.
+{
+  chain 2000 axiom
+  awk 'BEGIN { for (i = 1; i <= 2000; i++) print "ann: state r" i ": Reworded " i }'
+  echo sync
+} > script
+explain_to_bob r2000 < script
+expect_lines 2000 'bob: recheck'
+grep 'bob: recheck' out >> script
+show_bob < script
+expect_lines 2001 '✓'
+
+# One recheck brings back 100,000 results.
+{ chain 100000 axiom; echo 'ann: assume axiom: B'; } | explain_to_bob r100000
+expect_lines 99999 'waits for'
+expect_lines 1 'bob: recheck'
+
 # The most laptops, with the most delay, and every message repeated.
 awk 'BEGIN {
   print "network loss 0 repeat 100 delay 100"
