@@ -1,7 +1,7 @@
 // Answers `explain`: what one result rests on, or what's left to do for it.
 import ./chains { Step }
 import ./grounds
-import ./paper { Paper, ProofId }
+import ./paper { Paper, Proof, ProofId, is_written }
 import ./plans
 import ./review { Review }
 import ./scope
@@ -14,6 +14,16 @@ pub data Outlook { review: Review, open: Set<Text>, unproved: Set<Text>, plan: L
 pub type Explanation = established(Support) | unestablished(Outlook)
 
 pub fn Explanation.of(paper: Paper, goal: Str) -> Explanation {
+  claim (result is :established(_)) == chains.lists(chains.reading_order(paper), goal)
+  claim if result is :established(support) {
+    grounds.stands_alone(paper, support.reading_order, goal)
+  }
+
+  claim if result is :unestablished(outlook) {
+    scope.are_behind(paper, goal, chains.names(chains.reading_order(paper)), outlook.open)
+      and are_unproved(paper, outlook.open, outlook.unproved)
+  }
+
   steps = chains.reading_order(paper)
   established = chains.names(steps)
   if established.has(goal) {
@@ -35,6 +45,17 @@ pub fn Explanation.of(paper: Paper, goal: Str) -> Explanation {
 }
 
 fn unproved(paper: Paper, open: Set<Text>) -> Set<Text> {
+  claim are_unproved(paper, open, result)
+
   attempted = Set.of(paper.forms().map(form => copy form.proves.name))
   open.filter(name => paper.statements[name] is :stated(_) and not attempted.has(name))
+}
+
+pub spec fn are_unproved(paper: Paper, open: Set<Text>, names: Set<Text>) -> Bool {
+  every name: Text {
+    names.has(name)
+      == (open.has(name)
+        and paper.statements.get(name) is some(:stated(_))
+        and not any form: Proof { is_written(paper, form) and form.proves.name == name })
+  }
 }

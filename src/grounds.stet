@@ -1,19 +1,32 @@
 // What one established result rests on, and what rests on it.
-import ./chains { Step }
+import ./chains { Step, has_no_repeats, has_premise, is_chain, lists }
 import ./paper { Paper }
 import ./scope
+
+part proofs/grounds
 
 // Cuts a reading order down to the goal, what the proof given for it uses, what theirs use, and so
 // on. Nothing is left if the goal isn't established.
 pub fn steps_to(paper: Paper, steps: [Step], goal: Str) -> List<Step> {
+  proved require is_chain(paper, steps), has_no_repeats(steps)
+  claim if lists(steps, goal) { stands_alone(paper, result, goal) } else { result.is_empty() }
+  claim every step in result { steps.has(step) }
+
   var wanted = Set<Text>()
   wanted.add(goal)
-  for step in reverse steps {
+  for at, step in reverse steps {
+    invariant wanted.has(goal)
+    invariant every done in at..steps.size { has_its_premises(paper, wanted, steps[done]) }
+    invariant is_last_wanted(steps, wanted, goal)
+
+    proof premises_come_earlier(paper, steps, at)
     if wanted.has(step.name) and step.basis is :proved_by(position) {
       wanted.extend(paper.proofs[position].premise_names())
     }
   }
 
+  proof wanted_steps_stand(paper, steps, wanted)
+  proof wanted_steps_end(steps, wanted, goal)
   steps.filter(step => wanted.has(step.name))
 }
 
@@ -43,4 +56,13 @@ fn order_without(edit paper: Paper, name: Str) -> List<Step> {
   steps = chains.reading_order(paper)
   if removed is some(statement) { paper.statements[name] = statement }
   steps
+}
+
+// These steps end in the goal, use only current proofs, and have each result once, after all that
+// it uses.
+pub spec fn stands_alone(paper: Paper, steps: [Step], goal: Str) -> Bool {
+  is_chain(paper, steps)
+    and has_no_repeats(steps)
+    and steps.last() is some(step)
+    and step.name == goal
 }

@@ -57,5 +57,13 @@ pub fn Paper.is_current(self, argument: Proof) -> Bool {
 
 // Every form of every proof, including those that a side of a dispute kept.
 pub fn Paper.forms(self) -> List<Proof> {
+  claim every form: Proof { result.has(form) == is_written(self, form) }
+
   @proofs + @disputes.flat_map(dispute => dispute.sides.flat_map(side => side.forms))
+}
+
+pub spec fn is_written(paper: Paper, form: Proof) -> Bool {
+  paper.proofs.has(form) or any dispute in paper.disputes {
+    any side in dispute.sides { side.forms.has(form) }
+  }
 }

@@ -1,13 +1,24 @@
 // Finds the part of a paper that bears on one result.
-import ./paper { Paper }
+import ./chains { has_premise }
+import ./paper { Paper, Proof, is_written }
 
 // The goal, what its proofs use, what theirs use, and so on, without going through the results that
 // are left out. Suspended proofs are followed too, and each kept side of a disputed one.
 pub fn results_behind(paper: Paper, goal: Str, leaving_out: Set<Text>) -> Set<Text> {
+  claim are_behind(paper, goal, leaving_out, result)
+
   used_by = premises_by_result(paper)
   var found = Set<Text>(), next = 0
   found.add(goal)
   while next < found.size {
+    invariant 0 <= next <= found.size and found.has(goal)
+    invariant every at in 0..next { has_all_used(paper, leaving_out, found, found.key_at(at)) }
+    invariant every others: Set<Text> {
+      if covers(paper, goal, leaving_out, others) {
+        every name in found { others.has(name) }
+      }
+    }
+
     if used_by.get(found.key_at(next)) is some(premises) {
       found.extend(premises.filter(name => not leaving_out.has(name)))
     }
@@ -30,10 +41,55 @@ pub fn excerpt(paper: Paper, goal: Str) -> Paper {
 }
 
 fn premises_by_result(paper: Paper) -> Map<Text, List<Text>> {
+  claim every name: Text {
+    every used: Text {
+      (result.get(name) is some(premises) and premises.has(used)) == cites(paper, name, used)
+    }
+  }
+
   var used_by = Map<Text, List<Text>>()
-  for form in paper.forms() {
+  forms = paper.forms()
+  for at, form in forms {
+    invariant every name: Text {
+      every used: Text {
+        (used_by.get(name) is some(premises) and premises.has(used))
+          == any done in forms[..at] { done.proves.name == name and has_premise(done, used) }
+      }
+    }
+
     used_by.get_or_insert(form.proves.name, []).append(form.premise_names())
   }
 
   used_by
+}
+
+// A proof of `name` uses `used`, whether or not that proof counts.
+pub spec fn cites(paper: Paper, name: Str, used: Str) -> Bool {
+  any form: Proof {
+    is_written(paper, form) and form.proves.name == name and has_premise(form, used)
+  }
+}
+
+pub spec fn has_all_used(
+  paper: Paper,
+  leaving_out: Set<Text>,
+  names: Set<Text>,
+  name: Str,
+) -> Bool {
+  every used: Text {
+    if cites(paper, name, used) { names.has(used) or leaving_out.has(used) }
+  }
+}
+
+pub spec fn covers(paper: Paper, goal: Str, leaving_out: Set<Text>, names: Set<Text>) -> Bool {
+  names.has(goal) and every name in names { has_all_used(paper, leaving_out, names, name) }
+}
+
+// These are the fewest results that cover the goal.
+pub spec fn are_behind(paper: Paper, goal: Str, leaving_out: Set<Text>, names: Set<Text>) -> Bool {
+  covers(paper, goal, leaving_out, names) and every others: Set<Text> {
+    if covers(paper, goal, leaving_out, others) {
+      every name in names { others.has(name) }
+    }
+  }
 }
