@@ -19,6 +19,15 @@ pub fn Explanation.of(paper: Paper, goal: Str) -> Explanation {
     grounds.stands_alone(paper, support.reading_order, goal)
   }
 
+  claim if result is :established(support) {
+    every name: Text {
+      support.needed.has(name) == grounds.depends_on(paper, goal, name)
+        and support.dependents.has(name)
+          == (chains.lists(chains.reading_order(paper), name)
+            and grounds.depends_on(paper, name, goal))
+    }
+  }
+
   claim if result is :unestablished(outlook) {
     scope.are_behind(paper, goal, chains.names(chains.reading_order(paper)), outlook.open)
       and are_unproved(paper, outlook.open, outlook.unproved)
@@ -42,6 +51,28 @@ pub fn Explanation.of(paper: Paper, goal: Str) -> Explanation {
     unproved: unproved(paper, open),
     plan: plans.find(paper, goal),
   })
+}
+
+// Say that one result is given words that no proof was written for. Each list foretells exactly
+// whether another result then loses its checkmark.
+pub proof fn lists_foretell_rewording(before: Paper, after: Paper, changed: Text, name: Text) {
+  require chains.differ_only_in(before, after, changed), chains.has_new_words(after, changed)
+
+  claim if Explanation.of(before, name) returns :established(support)
+      and chains.reading_order(after) returns steps {
+    support.needed.has(changed) == (name != changed and not chains.lists(steps, name))
+  }
+
+  claim if Explanation.of(before, changed) returns :established(support)
+      and chains.reading_order(before) returns earlier
+      and chains.reading_order(after) returns steps {
+    support.dependents.has(name)
+      == (name != changed and chains.lists(earlier, name) and not chains.lists(steps, name))
+  }
+
+  if name != changed {
+    chains.rewording_unsettles_exactly(before, after, changed, name)
+  }
 }
 
 fn unproved(paper: Paper, open: Set<Text>) -> Set<Text> {

@@ -1,5 +1,6 @@
 // What one established result rests on, and what rests on it.
-import ./chains { Step, has_no_repeats, has_premise, is_chain, lists }
+import ./chains { Step, follows_without, has_no_repeats, has_premise, is_chain, lists }
+import ./circles
 import ./paper { Paper }
 import ./scope
 
@@ -33,18 +34,34 @@ pub fn steps_to(paper: Paper, steps: [Step], goal: Str) -> List<Step> {
 // The other results whose rewording would take the goal's checkmark. `steps` is a reading order for
 // the goal, which can do without anything else, so only those are tried.
 pub fn needed(paper: Paper, steps: [Step], goal: Str) -> Set<Text> {
+  proved require is_chain(paper, steps), lists(steps, goal)
+  claim every name: Text { result.has(name) == depends_on(paper, goal, name) }
+
   var trial = scope.excerpt(paper, goal), found = Set<Text>()
-  for step in steps {
+  spec section = trial
+  for at, step in steps {
+    invariant is_same_paper(trial, section)
+    invariant every name: Text {
+      found.has(name) == (lists(steps[..at], name) and depends_on(paper, goal, name))
+    }
+
+    proof scope.excerpt_needs_the_same(paper, goal, section, step.name)
+    proof chains.same_without_changed(section, trial, step.name)
     if step.name == goal { continue }
     left = order_without(edit trial, step.name)
     if not left.any(other => other.name == goal) { found.add(step.name) }
   }
 
+  proof needs_nothing_else(paper, steps, goal)
   found
 }
 
 // The other results that would lose their checkmarks if the goal were reworded.
 pub fn dependents(paper: Paper, established: Set<Text>, goal: Str) -> Set<Text> {
+  claim every name: Text {
+    result.has(name) == (established.has(name) and depends_on(paper, name, goal))
+  }
+
   var trial = copy paper
   left = chains.names(order_without(edit trial, goal))
   established.filter(name => name != goal and not left.has(name))
@@ -52,8 +69,15 @@ pub fn dependents(paper: Paper, established: Set<Text>, goal: Str) -> Set<Text> 
 
 // The statement is taken out and put back, which saves copying the paper for each try.
 fn order_without(edit paper: Paper, name: Str) -> List<Step> {
+  claim is_same_paper(paper, old paper)
+  claim every other: Text {
+    lists(result, other) == follows_without(old paper, other, name)
+  }
+
+  spec whole = paper
   removed = paper.statements.swap_remove(name)
   steps = chains.reading_order(paper)
+  proof circles.removal_leaves_independent(whole, paper, steps, name)
   if removed is some(statement) { paper.statements[name] = statement }
   steps
 }
@@ -65,4 +89,9 @@ pub spec fn stands_alone(paper: Paper, steps: [Step], goal: Str) -> Bool {
     and has_no_repeats(steps)
     and steps.last() is some(step)
     and step.name == goal
+}
+
+// Every chain for `name` goes through this other result.
+pub spec fn depends_on(paper: Paper, name: Str, other: Str) -> Bool {
+  name != other and not follows_without(paper, name, other)
 }

@@ -1,6 +1,8 @@
 // Finds the part of a paper that bears on one result.
-import ./chains { has_premise }
+import ./chains { Chain, Step, follows_without, has_premise, is_chain, lists }
 import ./paper { Paper, Proof, is_written }
+
+part proofs/scope
 
 // The goal, what its proofs use, what theirs use, and so on, without going through the results that
 // are left out. Suspended proofs are followed too, and each kept side of a disputed one.
@@ -32,12 +34,21 @@ pub fn results_behind(paper: Paper, goal: Str, leaving_out: Set<Text>) -> Set<Te
 // Just the results that the goal's proofs lead to, with their proofs. Nothing else can affect its
 // checkmark, so it's quicker to try out changes on this than on the whole paper.
 pub fn excerpt(paper: Paper, goal: Str) -> Paper {
+  claim is_excerpt(paper, goal, result)
+
   names = results_behind(paper, goal, leaving_out: Set())
-  Paper {
+  section = Paper {
     statements: paper.statements.filter((name, _) => names.has(name)),
     proofs: paper.proofs.filter(argument => names.has(argument.proves.name)),
-    disputes: paper.disputes.filter(dispute => names.has(dispute.id.name)),
+    disputes: paper.disputes.filter(dispute => {
+      dispute.sides.any(side => side.forms.any(form => names.has(form.proves.name)))
+    }),
   }
+
+  prove names.has(goal)
+    and carries_over(paper, section, names)
+    and carries_over(section, paper, names)
+  section
 }
 
 fn premises_by_result(paper: Paper) -> Map<Text, List<Text>> {
@@ -91,5 +102,23 @@ pub spec fn are_behind(paper: Paper, goal: Str, leaving_out: Set<Text>, names: S
     if covers(paper, goal, leaving_out, others) {
       every name in names { others.has(name) }
     }
+  }
+}
+
+// The proofs of these results use no others, and `to` has all that `from` has about them.
+pub spec fn carries_over(from: Paper, to: Paper, names: Set<Text>) -> Bool {
+  (every name in names { from.statements.get(name) == to.statements.get(name) })
+    and every form: Proof {
+      if is_written(from, form) and names.has(form.proves.name) {
+        is_written(to, form)
+          and to.proofs.has(form) == from.proofs.has(form)
+          and every premise in form.premises { names.has(premise.name) }
+      }
+    }
+}
+
+pub spec fn is_excerpt(paper: Paper, goal: Str, section: Paper) -> Bool {
+  any names: Set<Text> {
+    names.has(goal) and carries_over(paper, section, names) and carries_over(section, paper, names)
   }
 }

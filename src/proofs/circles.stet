@@ -100,7 +100,7 @@ proof fn circles_are_in_tangles(paper: Paper, nothing: Set<Text>) {
   }
 }
 
-proof fn removal_leaves_independent(paper: Paper, rest: Paper, order: [Step], goal: Str) {
+pub proof fn removal_leaves_independent(paper: Paper, rest: Paper, order: [Step], goal: Str) {
   require chains.differ_only_in(paper, rest, goal),
     not rest.statements.has(goal),
     is_full_chain(rest, order)

@@ -1,4 +1,4 @@
-// Why a reading order still stands once it's cut down.
+// Why a reading order still stands once it's cut down, and has all that its result needs.
 part of grounds
 
 spec fn has_its_premises(paper: Paper, wanted: Set<Text>, step: Step) -> Bool {
@@ -43,5 +43,20 @@ proof fn wanted_steps_end(steps: [Step], wanted: Set<Text>, goal: Str) {
 
   if steps.last() is some(last) and last.name != goal {
     wanted_steps_end(steps[..steps.size - 1], wanted, goal)
+  }
+}
+
+spec fn is_same_paper(one: Paper, other: Paper) -> Bool {
+  one.proofs == other.proofs
+    and every name: Text { one.statements.get(name) == other.statements.get(name) }
+}
+
+proof fn needs_nothing_else(paper: Paper, steps: [Step], goal: Str) {
+  require is_chain(paper, steps), lists(steps, goal)
+
+  claim every name: Text {
+    if not lists(steps, name) { follows_without(paper, goal, name) }
+  } by {
+    chains.earlier_follows_without(paper, steps, steps.size, name)
   }
 }
