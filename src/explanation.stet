@@ -31,6 +31,11 @@ pub fn Explanation.of(paper: Paper, goal: Str) -> Explanation {
   claim if result is :unestablished(outlook) {
     scope.are_behind(paper, goal, chains.names(chains.reading_order(paper)), outlook.open)
       and are_unproved(paper, outlook.open, outlook.unproved)
+      and if outlook.plan is some(ids) {
+        plans.is_plan(paper, ids, goal)
+      } else {
+        plans.is_beyond_rechecks(paper, goal)
+      }
   }
 
   steps = chains.reading_order(paper)

@@ -45,9 +45,7 @@ pub fn excerpt(paper: Paper, goal: Str) -> Paper {
     }),
   }
 
-  prove names.has(goal)
-    and carries_over(paper, section, names)
-    and carries_over(section, paper, names)
+  prove is_excerpt_about(paper, names, section)
   section
 }
 
@@ -118,7 +116,11 @@ pub spec fn carries_over(from: Paper, to: Paper, names: Set<Text>) -> Bool {
 }
 
 pub spec fn is_excerpt(paper: Paper, goal: Str, section: Paper) -> Bool {
-  any names: Set<Text> {
-    names.has(goal) and carries_over(paper, section, names) and carries_over(section, paper, names)
-  }
+  any names: Set<Text> { names.has(goal) and is_excerpt_about(paper, names, section) }
+}
+
+pub spec fn is_excerpt_about(paper: Paper, names: Set<Text>, section: Paper) -> Bool {
+  carries_over(paper, section, names)
+    and carries_over(section, paper, names)
+    and every name, _ in section.statements { names.has(name) }
 }
