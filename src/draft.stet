@@ -1,7 +1,7 @@
 // The merged state of a paper: what each edit does to it, and which edit an author's request
 // becomes.
 import ./chains { differ_only_in, has_premise, is_up_to_date, reads_as }
-import ./paper { Dispute, Paper, Proof, ProofId, Rival, Side, Statement, Version }
+import ./paper { Dispute, Paper, Proof, ProofId, Rival, Side, Statement, Version, is_written }
 import ./progress { Stamp }
 import ./register { Entry, Register, has_seen, is_entry_of }
 
@@ -80,6 +80,13 @@ pub fn Draft.apply(edit self, made: Edit) {
     differ_only_in(before, after, name) and before.disputes == after.disputes
   }
 
+  // An edit to a proof leaves every statement and every other proof as it was.
+  claim if made.change is :set_proof(id, _)
+      and (old self).paper() returns before
+      and @paper() returns after {
+    differ_only_in_proof(before, after, id)
+  }
+
   spec earlier = self
   @applied = proof_only(@applied + [made])
   match made.change {
@@ -91,6 +98,8 @@ pub fn Draft.apply(edit self, made: Edit) {
   proof if made.change is :set_statement(name, _) {
     only_one_statement_differs(earlier, self, name)
   }
+
+  proof if made.change is :set_proof(id, _) { only_one_proof_differs(earlier, self, id) }
 }
 
 pub fn Draft.change_for(self, author: Str, request: Request) -> Change {

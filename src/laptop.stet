@@ -71,6 +71,14 @@ pub fn Laptop.write(edit self, request: Request) {
     draft.is_settled(after, id, forms)
   }
 
+  // A recheck does nothing more than that, which is what a plan counts on.
+  claim if succeeds
+      and request is :recheck(id)
+      and (old self).paper() returns before
+      and @paper() returns after {
+    draft.is_after_recheck(before, after, id)
+  }
+
   claim if fails { identical(self, old self) }
   claim starts_with(@history.edits, old @history.edits)
 
@@ -83,6 +91,11 @@ pub fn Laptop.write(edit self, request: Request) {
   }
 
   proof if made.change is :set_proof(id, forms) { draft.last_revision_stands(@draft, id, forms) }
+  proof if request is :recheck(id)
+      and made.change is :set_proof(_, forms)
+      and (old self).paper() returns before {
+    draft.settled_recheck_means(before, @draft, id, forms)
+  }
 }
 
 pub fn Laptop.summary(self) -> Message {

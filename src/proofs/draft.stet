@@ -284,6 +284,48 @@ proof fn only_one_statement_differs(one: Draft, other: Draft, changed: Str) {
   }
 }
 
+proof fn only_one_proof_differs(one: Draft, other: Draft, changed: ProofId) {
+  require identical(one.statements, other.statements)
+  require every id: ProofId {
+    id == changed or identical(one.proofs.get(id), other.proofs.get(id))
+  }
+
+  claim if one.paper() returns before and other.paper() returns after {
+    differ_only_in_proof(before, after, changed)
+  }
+
+  if one.paper() returns before and other.paper() returns after {
+    prove every name, statement in before.statements {
+      identical(after.statements[name], statement)
+    } by {
+      merges_agree(after.statements[name], statement, one.statements[name].entries)
+    }
+
+    prove every form: Proof {
+      if not is_named(form, changed) {
+        before.proofs.has(form) == after.proofs.has(form)
+          and is_written(before, form) == is_written(after, form)
+      }
+    } by {
+      spec id = ProofId { name: form.proves.name, author: form.author, label: form.label }
+      own_register_decides(one, before, id, form)
+      own_register_decides(other, after, id, form)
+    }
+  }
+}
+
+proof fn own_register_decides(draft: Draft, paper: Paper, id: ProofId, form: Proof) {
+  require is_view(draft, paper), is_named(form, id)
+
+  claim is_written(paper, form) == forms_under(draft, id).has(form)
+  claim paper.proofs.has(form) == listed_under(draft, id).has(form)
+
+  view_matches(draft, paper)
+  prove every other: ProofId {
+    if forms_under(draft, other).has(form) { other == id }
+  }
+}
+
 // A declaration that has seen all the other edits is the only one that stands.
 pub proof fn last_word_stands(draft: Draft, name: Str, declaration: Declaration) {
   require draft.applied.last() is some(made)
@@ -323,6 +365,48 @@ pub proof fn last_revision_stands(draft: Draft, id: ProofId, forms: [Proof]) {
   prove every form: Proof { forms_under(draft, id).has(form) == forms.has(form) }
 
   if draft.paper() returns paper { view_matches(draft, paper) }
+}
+
+pub proof fn settled_recheck_means(before: Paper, draft: Draft, id: ProofId, forms: [Proof]) {
+  require rechecks(before, id, forms)
+
+  claim if draft.paper() returns after
+      and differ_only_in_proof(before, after, id)
+      and is_settled(after, id, forms) {
+    is_after_recheck(before, after, id)
+  }
+
+  if draft.paper() returns after
+      and differ_only_in_proof(before, after, id)
+      and is_settled(after, id, forms) {
+    prove every form: Proof {
+      if has_form(after, id, form) { after.proofs.has(form) }
+    } by {
+      own_register_decides(draft, after, id, form)
+    }
+
+    renewed_forms_mean(before, after, id, forms)
+  }
+}
+
+proof fn renewed_forms_mean(before: Paper, after: Paper, id: ProofId, forms: [Proof]) {
+  require rechecks(before, id, forms),
+    differ_only_in_proof(before, after, id),
+    is_settled(after, id, forms)
+  require every form: Proof {
+    if has_form(after, id, form) { after.proofs.has(form) }
+  }
+
+  claim is_after_recheck(before, after, id)
+
+  prove every form: Proof { has_form(after, id, form) == forms.has(form) }
+  prove every form in forms {
+    every shown: Proof {
+      if renews(form, shown, id) {
+        has_same_premises(form, shown) and has_same_premises(shown, form)
+      }
+    }
+  }
 }
 
 pub spec fn is_in_order(edits: [Edit]) -> Bool {

@@ -367,3 +367,81 @@ proof fn inner_steps_hold(
     }
   }
 }
+
+proof fn rest_do_as_much(papers: [Paper], ids: [ProofId], goal: Str, done: Int) {
+  require are_rechecked_in_turn(papers, ids), 0 <= done <= ids.size
+
+  claim would_establish(papers[done], ids[done..], goal) == would_establish(papers[0], ids, goal)
+  claim every id: ProofId { may_recheck(papers[done], id) == may_recheck(papers[0], id) }
+
+  if done > 0 {
+    rest_do_as_much(papers, ids, goal, done - 1)
+    recheck_leaves_twins(papers[done - 1], papers[done], ids[done - 1])
+    first_recheck_is_made(papers[done - 1], papers[done], ids[done - 1], ids[done..], goal)
+    prove ids[done - 1..] == [ids[done - 1]] + ids[done..]
+    twins_may_be_rechecked(papers[done - 1], papers[done])
+    twins_may_be_rechecked(papers[done], papers[done - 1])
+  }
+}
+
+spec fn has_written_twin(paper: Paper, form: Proof) -> Bool {
+  any twin: Proof { is_written(paper, twin) and is_twin(form, twin) }
+}
+
+spec fn has_twins_in(one: Paper, other: Paper) -> Bool {
+  (every name: Text { one.statements.get(name) == other.statements.get(name) })
+    and every form: Proof {
+      if is_written(one, form) { has_written_twin(other, form) }
+    }
+}
+
+spec fn makes_current(before: Paper, after: Paper, id: ProofId) -> Bool {
+  every form: Proof {
+    if draft.is_named(form, id) {
+      if is_written(after, form) { after.proofs.has(form) and is_up_to_date(after, form) }
+    } else {
+      before.proofs.has(form) == after.proofs.has(form)
+        and is_written(before, form) == is_written(after, form)
+    }
+  }
+}
+
+proof fn recheck_leaves_twins(before: Paper, after: Paper, id: ProofId) {
+  require draft.is_after_recheck(before, after, id)
+
+  claim makes_current(before, after, id)
+  claim has_twins_in(before, after)
+  claim has_twins_in(after, before)
+}
+
+proof fn first_recheck_is_made(
+  before: Paper,
+  after: Paper,
+  id: ProofId,
+  rest: [ProofId],
+  goal: Str,
+) {
+  require has_twins_in(before, after), has_twins_in(after, before), makes_current(before, after, id)
+
+  claim would_establish(after, rest, goal) == would_establish(before, [id] + rest, goal)
+
+  prove every form: Proof {
+    if draft.is_named(form, id) {
+      would_be_current(after, rest, form) == is_written(after, form)
+        and would_be_current(before, [id] + rest, form) == is_written(before, form)
+    } else {
+      would_be_current(after, rest, form) == would_be_current(before, [id] + rest, form)
+    }
+  }
+
+  twins_establish(before, [id] + rest, after, rest, goal)
+  twins_establish(after, rest, before, [id] + rest, goal)
+}
+
+proof fn twins_may_be_rechecked(one: Paper, other: Paper) {
+  require has_twins_in(one, other), has_twins_in(other, one)
+
+  claim every id: ProofId {
+    if may_recheck(one, id) { may_recheck(other, id) }
+  }
+}

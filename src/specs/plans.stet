@@ -53,3 +53,8 @@ pub spec fn may_recheck(paper: Paper, id: ProofId) -> Bool {
   opaque
   draft.is_allowed(paper, :recheck(id))
 }
+
+pub spec fn are_rechecked_in_turn(papers: [Paper], ids: [ProofId]) -> Bool {
+  papers.size == ids.size + 1
+    and every at, id in ids { draft.is_after_recheck(papers[at], papers[at + 1], id) }
+}

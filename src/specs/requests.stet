@@ -86,3 +86,34 @@ pub spec fn uses_just(form: Proof, names: [Text]) -> Bool {
     any premise in form.premises { premise.name == name }
   }
 }
+
+pub spec fn differ_only_in_proof(before: Paper, after: Paper, id: ProofId) -> Bool {
+  opaque
+  (every name: Text { before.statements.get(name) == after.statements.get(name) })
+    and every form: Proof {
+      is_named(form, id)
+        or (before.proofs.has(form) == after.proofs.has(form)
+          and is_written(before, form) == is_written(after, form))
+    }
+}
+
+// All that a recheck does to its author's paper. The proof is current and undisputed, with the
+// premises that it had, and nothing else has changed.
+pub spec fn is_after_recheck(before: Paper, after: Paper, id: ProofId) -> Bool {
+  opaque
+  differ_only_in_proof(before, after, id)
+    and (every form: Proof {
+      if has_form(after, id, form) {
+        after.proofs.has(form) and is_up_to_date(after, form) and has_form_like(before, id, form)
+      }
+    })
+    and every form: Proof {
+      if has_form(before, id, form) { has_form_like(after, id, form) }
+    }
+}
+
+pub spec fn has_form_like(screen: Paper, id: ProofId, form: Proof) -> Bool {
+  any other: Proof {
+    has_form(screen, id, other) and has_same_premises(form, other)
+  }
+}
