@@ -52,7 +52,6 @@ pub fn needed(paper: Paper, steps: [Step], goal: Str) -> Set<Text> {
     if not left.any(other => other.name == goal) { found.add(step.name) }
   }
 
-  proof needs_nothing_else(paper, steps, goal)
   found
 }
 

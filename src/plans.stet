@@ -65,10 +65,7 @@ fn enough_renewals(paper: Paper, goal: Str) -> List<Proof>? {
   if steps.is_empty() { return none }
 
   var used = List<Proof>()
-  for at, step in steps {
-    invariant every form in used { is_renewal(paper, form) }
-    invariant every done in steps[..at] { is_provided(paper, used, trial, done) }
-
+  for step in steps {
     if step.basis is :proved_by(position) and position >= paper.proofs.size {
       used.push(trial.proofs[position])
     }
@@ -87,18 +84,14 @@ fn without_spares(paper: Paper, renewed: [Proof], goal: Str) -> List<Proof> {
   first = paper.proofs.size
   var trial = Paper { ..paper, proofs: paper.proofs + renewed }
   for position in reverse first..trial.proofs.size {
-    invariant identical(trial.statements, paper.statements)
-    invariant position <= trial.proofs.size and trial.proofs[..first] == paper.proofs
     invariant is_trimmed(paper, trial.proofs[first..], position - first, goal)
 
-    spec tried = trial.proofs[position]
     spec rest = trial.proofs[first..].without(position - first)
     proof one_more_is_tried(paper, trial.proofs[first..], position - first, goal)
     form = trial.proofs.remove(position)
     left = chains.reading_order(trial)
     proof trial_tells(paper, rest, trial, left, goal)
     if not left.any(step => step.name == goal) { trial.proofs.push(form) }
-    prove trial.proofs[first..] == if lists(left, goal) { rest } else { rest + [tried] }
   }
 
   trial.proofs.split_off(first)
@@ -159,9 +152,6 @@ fn up_to_date(paper: Paper, form: Proof) -> Proof? {
   var premises = List<Version>()
   for at, premise in form.premises {
     invariant premises.size == at
-    invariant every done, version in premises {
-      version.name == form.premises[done].name and chains.reads_as(paper, version)
-    }
 
     premises.push(try current_version(paper, premise.name))
   }

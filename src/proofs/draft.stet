@@ -295,12 +295,6 @@ proof fn only_one_proof_differs(one: Draft, other: Draft, changed: ProofId) {
   }
 
   if one.paper() returns before and other.paper() returns after {
-    prove every name, statement in before.statements {
-      identical(after.statements[name], statement)
-    } by {
-      merges_agree(after.statements[name], statement, one.statements[name].entries)
-    }
-
     prove every form: Proof {
       if not is_named(form, changed) {
         before.proofs.has(form) == after.proofs.has(form)
@@ -399,7 +393,6 @@ proof fn renewed_forms_mean(before: Paper, after: Paper, id: ProofId, forms: [Pr
 
   claim is_after_recheck(before, after, id)
 
-  prove every form: Proof { has_form(after, id, form) == forms.has(form) }
   prove every form in forms {
     every shown: Proof {
       if renews(form, shown, id) {

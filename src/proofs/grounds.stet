@@ -50,13 +50,3 @@ spec fn is_same_paper(one: Paper, other: Paper) -> Bool {
   one.proofs == other.proofs
     and every name: Text { one.statements.get(name) == other.statements.get(name) }
 }
-
-proof fn needs_nothing_else(paper: Paper, steps: [Step], goal: Str) {
-  require is_chain(paper, steps), lists(steps, goal)
-
-  claim every name: Text {
-    if not lists(steps, name) { follows_without(paper, goal, name) }
-  } by {
-    chains.earlier_follows_without(paper, steps, steps.size, name)
-  }
-}

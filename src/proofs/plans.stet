@@ -83,19 +83,6 @@ proof fn more_rechecks_establish(paper: Paper, ids: [ProofId], more: [ProofId], 
 
   claim if would_establish(paper, ids, goal) { would_establish(paper, more, goal) }
 
-  prove every form: Proof {
-    if would_be_current(paper, ids, form) { has_current_twin(paper, more, form) }
-  } by {
-    if not would_be_current(paper, more, form) {
-      forms_are_twins(paper, form)
-      prove every other in paper.proofs {
-        if id_of(other) == id_of(form) and is_up_to_date(paper, other) {
-          would_be_current(paper, more, other) and is_twin(form, other)
-        }
-      }
-    }
-  }
-
   twins_establish(paper, ids, paper, more, goal)
 }
 
@@ -112,8 +99,6 @@ proof fn no_rechecks_change_nothing(paper: Paper, steps: [Step], goal: Str) {
 
   claim would_establish(paper, [], goal) == lists(steps, goal)
 
-  spec whole = Chain { steps }
-  prove would_be_chain(paper, [], whole.steps)
   prove every chain: Chain {
     if would_be_chain(paper, [], chain.steps) and lists(chain.steps, goal) { lists(steps, goal) }
   } by {
@@ -142,8 +127,6 @@ proof fn trial_tells(paper: Paper, renewed: [Proof], trial: Paper, steps: [Step]
     if renewed.first_where(other => id_of(other) == id_of(form)) is some(twin) {
       forms_are_twins(paper, form)
       prove would_be_current(trial, [], twin) and is_twin(form, twin)
-    } else {
-      prove would_be_current(trial, [], form)
     }
   }
 
@@ -175,7 +158,6 @@ proof fn used_renewals_establish(
 
   claim would_establish(paper, ids_of(used), goal)
 
-  spec whole = Chain { steps }
   prove every at in 0..steps.size {
     would_follow(paper, ids_of(used), steps[..at], steps[at].name)
   } by {
@@ -184,8 +166,6 @@ proof fn used_renewals_establish(
       twins_follow(paper, ids_of(used), steps[..at])
     }
   }
-
-  prove would_be_chain(paper, ids_of(used), whole.steps)
 }
 
 spec fn is_provided(paper: Paper, used: [Proof], trial: Paper, step: Step) -> Bool {
@@ -217,8 +197,6 @@ proof fn rest_tell(paper: Paper, rest: [Proof], form: Proof, goal: Str) {
     if (every id in chosen { ids_of(rest).has(id) }) and would_establish(paper, chosen, goal) {
       would_establish(paper, ids_of(rest), goal)
     }
-  } by {
-    more_rechecks_establish(paper, chosen, ids_of(rest), goal)
   }
 }
 
@@ -280,7 +258,6 @@ proof fn plans_carry_over(paper: Paper, section: Paper, names: Set<Text>, goal: 
     may_recheck(section, id) == (names.has(id.name) and may_recheck(paper, id))
   } by {
     permission_carries_over(paper, section, names, id)
-    permission_carries_over(section, paper, names, id)
   }
 
   prove every ids: List<ProofId> {
@@ -297,7 +274,6 @@ proof fn plans_carry_over(paper: Paper, section: Paper, names: Set<Text>, goal: 
   } by {
     spec inside = ids.filter(id => names.has(id.name))
     still_establish(paper, ids, section, inside, names, goal)
-    prove every id in inside { may_recheck(section, id) }
   }
 }
 
@@ -305,10 +281,6 @@ proof fn permission_carries_over(from: Paper, to: Paper, names: Set<Text>, id: P
   require scope.carries_over(from, to, names), scope.carries_over(to, from, names)
 
   claim if names.has(id.name) and may_recheck(from, id) { may_recheck(to, id) }
-
-  if names.has(id.name) {
-    prove every form: Proof { has_form(from, id, form) == has_form(to, id, form) }
-  }
 }
 
 proof fn still_establish(
@@ -330,8 +302,6 @@ proof fn still_establish(
     }
   } by {
     inner_steps_hold(from, ids, to, others, names, chain.steps)
-    spec inner = Chain { steps: steps_among(chain.steps, names) }
-    prove would_be_chain(to, others, inner.steps) and lists(inner.steps, goal)
   }
 }
 
@@ -378,7 +348,6 @@ proof fn rest_do_as_much(papers: [Paper], ids: [ProofId], goal: Str, done: Int) 
     rest_do_as_much(papers, ids, goal, done - 1)
     recheck_leaves_twins(papers[done - 1], papers[done], ids[done - 1])
     first_recheck_is_made(papers[done - 1], papers[done], ids[done - 1], ids[done..], goal)
-    prove ids[done - 1..] == [ids[done - 1]] + ids[done..]
     twins_may_be_rechecked(papers[done - 1], papers[done])
     twins_may_be_rechecked(papers[done], papers[done - 1])
   }
@@ -425,6 +394,7 @@ proof fn first_recheck_is_made(
 
   claim would_establish(after, rest, goal) == would_establish(before, [id] + rest, goal)
 
+  // Every form of this proof counts in both papers, and the other proofs are as they were.
   prove every form: Proof {
     if draft.is_named(form, id) {
       would_be_current(after, rest, form) == is_written(after, form)

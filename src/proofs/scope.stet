@@ -14,6 +14,8 @@ pub proof fn excerpt_needs_the_same(paper: Paper, goal: Str, section: Paper, avo
     }
   } by {
     still_follows(paper, section, names, goal, avoided)
+
+    // The same argument goes the other way.
     still_follows(section, paper, names, goal, avoided)
   }
 }
