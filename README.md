@@ -51,6 +51,7 @@ A script has a command on each line. Blank lines, and those that start with `#`,
 | `bob: recheck NAME by ann/LABEL` | Says that the proof holds for the current wordings. For your own proof, leave out the author. |
 | `bob: retract NAME by ann/LABEL` | Removes the proof. |
 | `show ann` | Prints the paper as that laptop sees it. |
+| `explain ann NAME` | Says what that result rests on, or what's left to do for it, on that laptop. |
 | `tick N` | Lets N ticks pass. |
 | `sync` | Ticks until running laptops that can reach each other have saved the same edits. |
 | `crash ann`, `restart ann` | Loses a laptop's memory, and starts it from its disk. |
@@ -74,11 +75,59 @@ Disputed proofs:
 
 Someone whose laptop has all of those edits settles it. Anyone can `retract` it, and its author can `prove` it again. Anyone can `recheck` it, if all who kept it have the same premises.
 
+## Explaining one result
+```sh
+tmp/main run <<'END'
+laptops ann
+ann: assume choice: Every family of nonempty sets has a choice function.
+ann: state zorn: A poset whose chains have upper bounds has a maximal element.
+ann: state basis: Every vector space has a basis.
+ann: prove zorn by recursion from choice
+ann: prove basis by extension from zorn
+explain ann zorn
+ann: state zorn: A nonempty poset whose chains are bounded has a maximal element.
+explain ann basis
+END
+```
+
+```text
+== zorn on ann's laptop ==
+Established, in reading order:
+  ✓ choice: Every family of nonempty sets has a choice function.
+      assumed
+  ✓ zorn: A poset whose chains have upper bounds has a maximal element.
+      by ann/recursion from choice
+Can't do without: choice
+Rewording it would unsettle: basis
+
+== basis on ann's laptop ==
+Not established:
+  ? basis: Every vector space has a basis.
+  ? zorn: A nonempty poset whose chains are bounded has a maximal element.
+Proofs needing another look:
+  basis by ann/extension
+      zorn was: A poset whose chains have upper bounds has a maximal element.
+      zorn now: A nonempty poset whose chains are bounded has a maximal element.
+  zorn by ann/recursion
+      zorn was: A poset whose chains have upper bounds has a maximal element.
+      zorn now: A nonempty poset whose chains are bounded has a maximal element.
+These rechecks would establish it:
+  ann: recheck basis by ann/extension
+  ann: recheck zorn by ann/recursion
+```
+
+**An established result** gets its own reading order. "Can't do without" names the other results whose rewording would take its checkmark, considering every proof and not only those printed. "Rewording it would unsettle" names those that would lose theirs. Rewording here means giving words that no proof was written for.
+
+**Any other result** gets the sections of `show`, cut down to the open results and their proofs. The open results are this one, and each unestablished one that a proof of an open result uses, even a suspended or disputed proof. "No proof yet" names those that have no proof at all, apart from disputed statements. Last comes a plan, whose lines you can paste into the script, or `Rechecks alone can't establish it.` No line of a plan can be left out, though another plan may be shorter.
+
+`explain` changes nothing, and doesn't count as showing the laptop.
+
 ## How it works
-On each tick a laptop tells its peers which edits it has, and they reply with some that it lacks (src/laptop.stet). It takes an edit only after all that the edit's author had seen (src/history.stet), and an edit replaces only what its author had seen (src/register.stet). Checkmarks are never stored or sent. They're worked out afresh from the merged paper (src/chains.stet), and so is each proof's verdict (src/review.stet, src/circles.stet).
+On each tick a laptop tells its peers which edits it has, and they reply with some that it lacks (src/laptop.stet). It takes an edit only after all that the edit's author had seen (src/history.stet), and an edit replaces only what its author had seen (src/register.stet). Checkmarks are never stored or sent. They're worked out afresh from the merged paper (src/chains.stet), and so is each proof's verdict (src/review.stet, src/circles.stet). `explain` tries out rewordings and rechecks on a copy of the part of the paper that the result's proofs lead to (src/scope.stet, src/grounds.stet, src/plans.stet).
 
 A paper of 100,000 results on three laptops takes a second or two. These cost more:
 - **Results that all lead to each other.** For each established one with a proof that uses a later one, or one that isn't established, `show` goes over all of the group's proofs and wordings. A chain of 3,000 that's proved in both directions takes four seconds, and 300 that are each proved from every other take eight.
+- **Explaining the end of a long chain.** `explain` goes over its part of the paper once for each result in the reading order that it prints, or for each recheck in its first draft of a plan. So twice the chain takes at least four times as long: 2,000 results take half a second, 5,000 three seconds, 10,000 fifteen and 20,000 a minute, and 100,000 would take half an hour or more. If every proof needs a recheck, it's about two thirds of that. The rest of the paper costs about what it does for `show`, so the 2,000th result of 100,000 takes a second.
 - **Restarts.** Each replays every edit on the disk, so `improvise --steps 40000` takes ten seconds.
 - **Laptops.** Every pair talks on every tick, and messages pile up while they wait. With 50 authors, a delay of 100 and every message repeated, syncing 2,000 edits takes five seconds and 250 MB.
 - **Long wordings.** Each proof holds a copy of the wordings that it's tied to. 10,000 proofs from a statement of 10 KB take 500 MB on three laptops.
@@ -118,6 +167,14 @@ The rules are numbered as in NOTES.md. `stet prove --list-claims` has the claims
 - Your own `prove`, `recheck` or `retract` takes effect on your laptop at once, and ends the dispute there.
 - If you retracted a proof or changed its premises, it never counts with the old premises on a laptop that has your edit, unless an edit that came after yours kept it with them. That edit had seen yours, or had seen one that had, and so on.
 
+**Explanations (rules 9 to 11),** in any paper:
+- A result is explained as established exactly when it has a checkmark. Its reading order ends in it, uses only current proofs, and has each result once, after all that it uses.
+- If a result is given words that no proof was written for, another loses its checkmark exactly when the first was under its "Can't do without". If the first was established, those that lose theirs are exactly the ones under its "Rewording it would unsettle".
+- The open results, and those with no proof yet, are exactly the ones described above.
+- If a plan's rechecks are made in turn, none is refused and the result gets its checkmark. With any of them left out, it doesn't. They're in order of result, author and label.
+- There's no plan only if no rechecks that the laptop would accept establish the result.
+- An explanation is worked out from the paper alone, so laptops that have the same edits give the same one.
+
 **Crashes and the network (rules 5 and 6):**
 - An edit that a laptop has taken from its author is on that laptop's disk, with all that it had seen. Every edit that's on any laptop or in a message is on its author's disk. Nothing takes an edit off a disk.
 - When a laptop hears from a peer that lacks any of its edits, its reply starts with one that the peer can take. A laptop takes a reply's first edit whenever it can.
@@ -126,7 +183,7 @@ The rules are numbered as in NOTES.md. `stet prove --list-claims` has the claims
 **Limits.** There are never more than 50 laptops, and a new name is refused only when there are 50.
 
 ### Where the proofs stop
-- They begin at a parsed request, and end at the reading order, the verdicts and the disputes, before those are printed.
+- They begin at a parsed request, and end at the reading order, the verdicts, the disputes and the explanations, before those are printed.
 - Apart from the reading order, nothing is proved to end, or not to panic.
 - The network's own code says who can reach whom, and the program's own code numbers the edits. The claims take both as given.
 - The disks are simulated, and a save never fails or is torn.
@@ -138,6 +195,7 @@ A restart panics unless it takes every edit from the disk, and the search for ci
 - That `sync` ends, so that laptops do come to agree. Generated sessions try that with crashes, splits and network faults. They make every kind of request, and after each turn compare the laptop's whole paper with a slow model's (src/ledger.tests).
 - Which reason a refusal gives, and the order of a proof's premises. The same model checks those.
 - That an edit which puts a proof back had itself seen the retraction or correction, and not just a later edit that had. The same sessions check that.
+- That the reading order of `explain` has nothing to spare and keeps the order of `show`, that its other sections are cut down to the open results, and that a plan's printed lines read back as its rechecks. Improvised sessions run those lines, and make the rewordings (src/explanation.tests). A line doesn't read back if a name in it has a control character or a direction mark (see NOTES.md).
 - How circular proofs are grouped into numbered arguments.
 - Reading scripts, with their limit on delay, and carrying out their commands, printing reports, the list of withdrawn checkmarks, the network's faults and splits, and `improvise`.
 
