@@ -1,7 +1,7 @@
 # Notes
 
 ## Open questions
-- Should a name with a control character or a direction mark be refused? It's accepted today, and printed with U+FFFD, so that it can't drive the terminal. A plan's line that has such a name is printed that way too, so it only runs once the real name is typed back in. That's the one exception to rule 11.
+- What should `explain ... by` print when the first lines of `show` lead back to the result being explained? Say that `show` has `a` "also by ann/q from b", and `b` first "by ann/p from a" and then "also by ann/q from ax". The ticket asks for the first line under `b`, which would prove each from the other. Rule 9 outranks that, so today `b` gets its other line. The alternative is to refuse such a proof, though `show` lists it.
 
 ## Rules that must always hold
 1. A result has a checkmark only through a chain of current proofs that ends in assumptions and has no circle. Reading the list from the top, I never meet a result before what it uses.
@@ -15,6 +15,8 @@
 9. The reading order that `explain` prints stands alone: it ends in my result, uses only current proofs, and has each result after all that it uses.
 10. What `explain` says a rewording would unsettle is exactly what that rewording then unsettles, in both lists. Rewording here means giving words that no proof was written for.
 11. If I run a plan's lines next, none is refused and my result gets its checkmark. With any line left out, it doesn't. I'm told that rechecks can't establish it only when that's true.
+12. If I name a proof for `explain` to follow, that's the one printed for my result.
+13. Naming the proof that plain `explain` gives changes only the heading.
 
 ## Other rules
 - A proof that uses nothing establishes its result.
@@ -32,11 +34,13 @@
 - A proof that was kept apart with the same premises, but for different wordings or in a different order, isn't disputed, and keeps each form under its one name. So it can be listed both as valid and as suspended. A later recheck, retraction or rewrite covers them all.
 - A proof listed as "also by" doesn't rest on its own result, but may use one that comes later in the reading order.
 - Statements can't be deleted or renamed. Names and wordings are compared byte for byte.
-- A tab, another control character or a direction mark in a report is printed as U+FFFD.
+- A tab, another control character or a direction mark in a wording is printed as U+FFFD. In the name of a laptop, a result or a label, in any command, it's the mistake `a name can't have a control character or a direction mark`. A name that's also wrong in another way gets that other mistake.
 - A laptop saves its author's edits at once, and those from peers every five ticks. A crash loses the unsaved ones until a peer sends them again.
 - `show` ends with the results that had a checkmark when that laptop was last shown, and have none now.
 - `explain` changes nothing. It makes no edit, no time passes, and it doesn't count as showing the laptop.
 - For a result that isn't established, `explain` lists the open results and their proofs. Those are the result itself, and each unestablished one that a proof of an open result uses, even a suspended proof or a kept side of a disputed one.
 - "No proof yet" leaves out disputed statements, and results whose only proofs are suspended or disputed.
 - A plan may settle a disputed proof, and needn't be the shortest. Its lines are in order of result, author and label. Laptops that have the same edits give the same rechecks.
+- `explain ... by` follows any proof that `show` lists under the established result, even an assumed one. If it's listed twice, that's the form that `show` prints first. After the laptop and the result are checked, a missing or retracted proof is `this laptop has no proof of ...`, and a suspended or disputed one `... doesn't count on this laptop`.
+- The results before mine are in the order of `show`, each with its first line there, unless those lines lead back to my result. In that case each gets the first of its lines that needs neither my result nor a later one, and any that has no such line moves to after those that do.
 - The disks are simulated, so nothing is kept from one run to the next.
