@@ -59,6 +59,8 @@ A script has a command on each line. Blank lines, and those that start with `#`,
 | `network loss 20 repeat 10 delay 3` | Sets the percent of messages lost (up to 99) and repeated, and the most ticks by which one is late (up to 100). These are the defaults. |
 | `seed N` | Chooses the network's luck. |
 
+The name of a laptop, a result or a label can't have a control character or a direction mark.
+
 The delay is at most 100 ticks. A script has at most 50 laptops, over all of its `laptops` lines and counting crashed ones, and `improvise --laptops` takes 1 to 50.
 
 A mistake in the script stops it, with the line's number and exit code 1. The code is 2 for a bad option or a file that can't be read, 101 if the output can't be written, and 102 if the program is refused memory.
@@ -195,8 +197,8 @@ A restart panics unless it takes every edit from the disk, and the search for ci
 - That `sync` ends, so that laptops do come to agree. Generated sessions try that with crashes, splits and network faults. They make every kind of request, and after each turn compare the laptop's whole paper with a slow model's (src/ledger.tests).
 - Which reason a refusal gives, and the order of a proof's premises. The same model checks those.
 - That an edit which puts a proof back had itself seen the retraction or correction, and not just a later edit that had. The same sessions check that.
-- That the reading order of `explain` has nothing to spare and keeps the order of `show`, that its other sections are cut down to the open results, and that a plan's printed lines read back as its rechecks. Improvised sessions run those lines, and make the rewordings (src/explanation.tests). A line doesn't read back if a name in it has a control character or a direction mark (see NOTES.md).
+- That the reading order of `explain` has nothing to spare and keeps the order of `show`, that its other sections are cut down to the open results, and that a plan's printed lines read back as its rechecks. Improvised sessions run those lines, and make the rewordings (src/explanation.tests).
 - How circular proofs are grouped into numbered arguments.
-- Reading scripts, with their limit on delay, and carrying out their commands, printing reports, the list of withdrawn checkmarks, the network's faults and splits, and `improvise`.
+- Reading scripts, with their rules for names and their limit on delay, and carrying out their commands, printing reports, the list of withdrawn checkmarks, the network's faults and splits, and `improvise`.
 
 The program takes an author's word that a proof is correct. It checks no mathematics.

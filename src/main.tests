@@ -31,6 +31,16 @@ test "a wording can't send escapes to the terminal" with scenarios {
   })
 }
 
+test "a direction mark is a mistake in a name, but not in a wording" with scenarios {
+  with_tool(() => {
+    input = "laptops ann\nann: assume ax: A\u{200f}.\nann: state lem\u{200f}ma: L.\n"
+    expect run_command("run", input: input) == CommandResult {
+      exit_code: 1,
+      stderr: "lemmas: line 3: a name can't have a control character or a direction mark\n",
+    }
+  })
+}
+
 test "a reader that goes away ends the tool with 141" with scenarios {
   with_tool(() => {
     process = start_command("run in")

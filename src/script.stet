@@ -28,6 +28,7 @@ pub table SyntaxError | message: Str {
   new_proof           | "expected `prove NAME by LABEL`, and then perhaps `from NAME, ...`"
   old_proof           | "expected `NAME by LABEL` or `NAME by AUTHOR/LABEL`"
   bad_name            | "a name is one word, with no /, |, comma, leading # or final :"
+  unprintable_name    | "a name can't have a control character or a direction mark"
   split               | "expected `split LAPTOP... | LAPTOP...`, with no laptop named twice"
   faults              | "expected `network loss 0-99 repeat 0-100 delay 0-100`"
   number              | "expected a whole number from 0 to 2^56"
@@ -136,6 +137,8 @@ fn name(word: Str) -> Text {
     fail SyntaxError.bad_name
   }
 
+  // A report would print such a name with U+FFFD, so a plan's line wouldn't run as printed.
+  if word.chars.any(char => char.is_unsafe_to_print()) { fail SyntaxError.unprintable_name }
   word
 }
 

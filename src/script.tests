@@ -1,3 +1,4 @@
+import printf
 import ./samples { assume, state }
 
 expect parse("  ") is none
@@ -41,6 +42,47 @@ test "each mistake gets its own message" {
     each("network loss 5", "network loss 100 repeat 0 delay 0", "network loss 0 repeat 101 delay 0")
   ) fails :faults
   expect parse(each("tick -1", "seed x", "tick 99999999999999999999")) fails :number
+}
+
+test "no command takes a name with a control character or a direction mark" {
+  line = each(
+    "laptops ann @",
+    "show @",
+    "crash @",
+    "restart @",
+    "split ann | @",
+    "explain @ a",
+    "explain ann @",
+    "@: state a: A",
+    "ann: state @: A",
+    "ann: assume @: A",
+    "ann: prove @ by p",
+    "ann: prove a by @",
+    "ann: prove a by p from b, @",
+    "ann: recheck @ by p",
+    "ann: recheck a by @/p",
+    "ann: retract a by bob/@",
+  )
+  mark = each("\u{0}", "\u{1b}", "\u{7f}", "\u{85}", "\u{200f}", "\u{2028}", "\u{202e}")
+  expect parse(line.replace("@", "x{mark}y")) fails :unprintable_name
+}
+
+test "a name that was already a mistake is still the same one" {
+  expect parse(each("ann: state a\tb: c", "laptops #\u{1b}", "show a/\u{200f}")) fails :bad_name
+}
+
+test "names are refused for just the characters that a report would replace" {
+  for code in 0..=0xffff {
+    char = Char.of(u32(code)) else continue
+    word = "a{char}b"
+    if char is ' ' | '\t' | '\n' | '\u{c}' | '\r' | '/' | '|' | ',' {
+      expect name(word) fails :bad_name
+    } else if printf.replace_control_chars(word) == word {
+      expect name(word) == word
+    } else {
+      expect name(word) fails :unprintable_name
+    }
+  }
 }
 
 test "the most delay is 100 ticks" {
