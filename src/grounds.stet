@@ -1,7 +1,7 @@
 // What one established result rests on, and what rests on it.
-import ./chains { Step, follows_without, has_no_repeats, has_premise, is_chain, lists }
+import ./chains { Basis, Step, follows_without, has_no_repeats, has_premise, is_chain, lists }
 import ./circles
-import ./paper { Paper }
+import ./paper { Paper, Proof, ProofId }
 import ./scope
 
 part proofs/grounds
@@ -29,6 +29,62 @@ pub fn steps_to(paper: Paper, steps: [Step], goal: Str) -> List<Step> {
   proof wanted_steps_stand(paper, steps, wanted)
   proof wanted_steps_end(steps, wanted, goal)
   steps.filter(step => wanted.has(step.name))
+}
+
+// Like `steps_to`, but the last step is by this proof. Returns none if the proof doesn't count.
+pub fn steps_by(paper: Paper, steps: [Step], id: ProofId) -> List<Step>? {
+  proved require is_chain(paper, steps), has_no_repeats(steps)
+
+  // `show` lists the form that's in its reading order first, even if the paper has another earlier.
+  if steps.any(step => step.basis is :proved_by(given) and paper.proofs[given].id() == id) {
+    return steps_to(paper, steps, id.name)
+  }
+
+  var route = steps_around(paper, steps, id.name)
+  earlier = chains.names(route)
+  position = try paper.proofs.find_where(form => form.id() == id and is_ready(paper, earlier, form))
+  route.push(Step { name: id.name, basis: :proved_by(position) })
+  steps_to(paper, route, id.name)
+}
+
+// A reading order of all that's established without one result, which stays close to `steps`.
+//
+// Each result takes its turn in that order, with the first of its proofs that's ready, starting
+// with the one given there. So nothing changes for a result whose steps already avoid that one. Any
+// that's passed over gets a second turn, in an order where it's sure to have a proof ready.
+fn steps_around(paper: Paper, steps: [Step], avoided: Str) -> List<Step> {
+  var trial = copy paper
+  turns = steps + order_without(edit trial, avoided)
+  choices = bases_by_result(paper, steps)
+  var route = List<Step>(), placed = Set<Text>()
+  for turn in turns {
+    if turn.name == avoided or placed.has(turn.name) { continue }
+    basis = choices[turn.name].first_where(choice => match choice {
+      :assumption => true
+      :proved_by(position) => is_ready(paper, placed, paper.proofs[position])
+    }) else continue
+
+    route.push(Step { name: turn.name, basis })
+    placed.add(turn.name)
+  }
+
+  route
+}
+
+// Each result's basis in `steps`, and then all of its proofs. That's the order of `show`.
+fn bases_by_result(paper: Paper, steps: [Step]) -> Map<Text, List<Basis>> {
+  var bases = Map<Text, List<Basis>>()
+  for step in steps { bases[step.name] = [step.basis] }
+  for position, argument in paper.proofs {
+    bases.get_or_insert(argument.proves.name, []).push(:proved_by(position))
+  }
+
+  bases
+}
+
+// Whether the proof can be read straight after these results.
+fn is_ready(paper: Paper, earlier: Set<Text>, argument: Proof) -> Bool {
+  paper.is_current(argument) and argument.premises.all(premise => earlier.has(premise.name))
 }
 
 // The other results whose rewording would take the goal's checkmark. `steps` is a reading order for

@@ -12,23 +12,73 @@ test "only the proof that's given for a result is followed" {
   expect order(paper, "open") == ""
 }
 
+fn check_stands_alone(paper: Paper, steps: [Step], goal: Text) {
+  var met = List<Text>(), used = Set.of([goal])
+  for step in steps {
+    if step.basis is :proved_by(position) {
+      argument = paper.proofs[position]
+      expect argument.proves.name == step.name and is_up_to_date(paper, argument)
+      expect argument.premises.all(premise => met.has(premise.name))
+      used.extend(argument.premise_names())
+    }
+
+    met.push(step.name)
+  }
+
+  expect met.last() == goal and met.sorted() == used.keys().sorted()
+}
+
 test "a result's reading order stands alone, and has nothing to spare" (sketch: Sketch) {
   paper = sketch.paper()
   for goal in paper.statements.keys().filter(name => follows(paper, name)) {
-    steps = steps_to(paper, chains.reading_order(paper), goal)
-    var met = List<Text>(), used = Set.of([goal])
-    for step in steps {
-      if step.basis is :proved_by(position) {
-        argument = paper.proofs[position]
-        expect argument.proves.name == step.name and is_up_to_date(paper, argument)
-        expect argument.premises.all(premise => met.has(premise.name))
-        used.extend(argument.premise_names())
-      }
+    check_stands_alone(paper, steps_to(paper, chains.reading_order(paper), goal), goal)
+  }
+}
 
-      met.push(step.name)
-    }
+// Each proved result is followed by the position of its proof.
+fn order_by(paper: Paper, chosen: Size) -> Text? {
+  steps = try steps_by(paper, chains.reading_order(paper), paper.proofs[chosen].id())
+  steps
+    .map(step => match step.basis {
+      :assumption => copy step.name
+      :proved_by(position) => "{step.name}/{position}"
+    })
+    .join(" ")
+}
 
-    expect met.last() == goal and met.sorted() == used.keys().sorted()
+test "a named proof is followed, unless it's suspended" {
+  paper = paper_of("ax zf", ["thm ax", "thm lem", "lem zf", "lem ax", "thm gap", "thm thm"])
+  expect order_by(paper, 0) == "ax thm/0"
+  expect order_by(paper, 1) == "zf lem/2 thm/1"
+  expect order_by(paper, each(4, 5)) is none
+}
+
+test "a lemma that's first proved from the result gets another proof, and keeps its place" {
+  paper = paper_of("ax", ["thm ax", "a thm", "b a", "c ax", "b ax", "a ax", "thm c b"])
+  expect order_by(paper, 6) == "ax a/5 b/2 c/3 thm/6"
+}
+
+test "such a lemma moves if its other proof uses a later result, and so does what needs it" {
+  paper = paper_of("ax", ["thm ax", "a thm", "b a", "late ax", "a late", "thm b"])
+  expect order_by(paper, 5) == "ax late/3 a/4 b/2 thm/5"
+}
+
+test "following a proof of an assumption keeps the others in order" {
+  expect order_by(paper_of("a b c d", ["a d c b"]), 0) == "b c d a/0"
+  expect order_by(paper_of("a b", ["lem a", "lem b", "a lem"]), 2) == "b lem/1 a/2"
+}
+
+test "every sound proof, and no other, has a reading order that ends in it" (sketch: Sketch) {
+  paper = sketch.paper()
+  for position, argument in paper.proofs {
+    goal = argument.proves.name
+    found = steps_by(paper, chains.reading_order(paper), argument.id())
+    expect (found is not none)
+      == (is_up_to_date(paper, argument)
+        and argument.premises.all(premise => follows(paper, premise.name, [goal])))
+    steps = found else continue
+    check_stands_alone(paper, steps, goal)
+    expect steps.last()?.basis == :proved_by(position)
   }
 }
 
