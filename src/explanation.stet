@@ -41,12 +41,7 @@ pub fn Explanation.of(paper: Paper, goal: Str) -> Explanation {
   steps = chains.reading_order(paper)
   established = chains.names(steps)
   if established.has(goal) {
-    reading_order = grounds.steps_to(paper, steps, goal)
-    return :established(Support {
-      reading_order,
-      needed: grounds.needed(paper, reading_order, goal),
-      dependents: grounds.dependents(paper, established, goal),
-    })
+    return :established(Support.of(paper, established, grounds.steps_to(paper, steps, goal), goal))
   }
 
   open = scope.results_behind(paper, goal, leaving_out: established)
@@ -56,6 +51,23 @@ pub fn Explanation.of(paper: Paper, goal: Str) -> Explanation {
     unproved: unproved(paper, open),
     plan: plans.find(paper, goal),
   })
+}
+
+// Explains the proof's result by way of that proof. Returns none if the proof doesn't count.
+pub fn Explanation.by_proof(paper: Paper, id: ProofId) -> Explanation? {
+  steps = chains.reading_order(paper)
+  reading_order = try grounds.steps_by(paper, steps, id)
+  :established(Support.of(paper, chains.names(steps), reading_order, id.name))
+}
+
+fn Support.of(paper: Paper, established: Set<Text>, take steps: List<Step>, goal: Str) -> Support {
+  proved require grounds.stands_alone(paper, steps, goal)
+
+  Support {
+    needed: grounds.needed(paper, steps, goal),
+    dependents: grounds.dependents(paper, established, goal),
+    reading_order: steps,
+  }
 }
 
 // Say that one result is given words that no proof was written for. Each list foretells exactly

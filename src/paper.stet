@@ -55,6 +55,11 @@ pub fn Paper.is_current(self, argument: Proof) -> Bool {
   @has_version(argument.proves) and argument.premises.all(premise => @has_version(premise))
 }
 
+// A disputed proof is still in the paper, but a retracted one isn't.
+pub fn Paper.has_proof(self, id: ProofId) -> Bool {
+  @proofs.any(form => form.id() == id) or @disputes.any(dispute => dispute.id == id)
+}
+
 // Every form of every proof, including those that a side of a dispute kept.
 pub fn Paper.forms(self) -> List<Proof> {
   claim every form: Proof { result.has(form) == is_written(self, form) }

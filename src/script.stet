@@ -8,6 +8,7 @@ pub type Command =
   | write(author: Text, Request)
   | show(Text)
   | explain(laptop: Text, goal: Text)
+  | explain_by(laptop: Text, ProofId)
   | crash(Text)
   | restart(Text)
   | split(List<List<Text>>)
@@ -45,6 +46,8 @@ pub fn parse(bytes: [u8]) -> Command? {
     ["laptops", _, ..] => :laptops(names(rest))
     ["show", laptop] => :show(name(laptop))
     ["explain", laptop, goal] => :explain(name(laptop), name(goal))
+    ["explain", laptop, _, "by", _] =>
+      :explain_by(name(laptop), proof_id(laptop, first_word(rest).1))
     ["crash", laptop] => :crash(name(laptop))
     ["restart", laptop] => :restart(name(laptop))
     ["split", ..] => :split(groups(rest))

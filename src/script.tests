@@ -24,6 +24,8 @@ test "a proof is the author's own unless another is named" {
   id = ProofId { name: "a", author: "ann", label: "p" }
   expect parse("ann: recheck a by p") == :write("ann", :recheck(id))
   expect parse("bob: retract a by ann/p") == :write("bob", :retract(id))
+  expect parse("explain\tann  a by p") == :explain_by("ann", id)
+  expect parse("explain bob a by ann/p") == :explain_by("bob", id)
 }
 
 test "each mistake gets its own message" {
@@ -44,6 +46,11 @@ test "each mistake gets its own message" {
   expect parse(each("tick -1", "seed x", "tick 99999999999999999999")) fails :number
 }
 
+test "explain takes just one proof, after by" {
+  expect parse("explain ann a {each("by", "by p q", "from p")}") fails :command
+  expect parse("explain ann a by {each("/p", "bob/", "bob/p/q")}") fails :bad_name
+}
+
 test "no command takes a name with a control character or a direction mark" {
   line = each(
     "laptops ann @",
@@ -53,6 +60,10 @@ test "no command takes a name with a control character or a direction mark" {
     "split ann | @",
     "explain @ a",
     "explain ann @",
+    "explain @ a by bob/p",
+    "explain ann @ by p",
+    "explain ann a by @",
+    "explain ann a by @/p",
     "@: state a: A",
     "ann: state @: A",
     "ann: assume @: A",

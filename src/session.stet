@@ -2,6 +2,7 @@
 import ./chains
 import ./draft { Refusal }
 import ./explanation { Explanation }
+import ./paper { ProofId }
 import ./report
 import ./review { Review }
 import ./script { Command, SyntaxError }
@@ -11,6 +12,9 @@ import ./world { LaptopError, World, max_laptops }
 pub type Session { pub readonly world: World, last_shown: Map<Text, Set<Text>> }
 
 pub data Mistake { message: Text }
+
+// `explain` was asked to follow a proof that's suspended or disputed.
+type UncountedProof { id: ProofId }
 
 pub fn Session.new() -> Session { Session { world: World(), last_shown: Map() } }
 
@@ -24,6 +28,7 @@ pub fn Session.run_line(edit self, line: [u8]) -> Text {
       SyntaxError(error) => error.message
       LaptopError(error) => laptop_message(error)
       Refusal(refusal) => refusal_message(refusal)
+      UncountedProof { id } => "{id.name} by {id.author}/{id.label} doesn't count on this laptop"
     }
 
     fail Mistake { message }
@@ -36,6 +41,7 @@ fn Session.run(edit self, command: Command) -> Text {
     :write(author, request) => @world.write(author, request)
     :show(name) => return @show(name)
     :explain(name, goal) => return @explain(name, goal)
+    :explain_by(name, id) => return @explain_by(name, id)
     :crash(name) => @world.crash(name)
     :restart(name) => @world.restart(name)
     :split(groups) => @world.split(groups)
@@ -76,6 +82,15 @@ fn Session.explain(self, name: Str, goal: Str) -> Text {
   if not paper.statements.has(goal) { fail Refusal.unknown_result(goal) }
   answer = report.explain(paper, Explanation.of(paper, goal), author: name)
   "== {goal} on {name}'s laptop ==\n{answer}\n"
+}
+
+fn Session.explain_by(self, name: Str, id: ProofId) -> Text {
+  paper = @world.paper(name)
+  if not paper.statements.has(id.name) { fail Refusal.unknown_result(id.name) }
+  if not paper.has_proof(id) { fail Refusal.unknown_proof(id) }
+  explanation = Explanation.by_proof(paper, id) else fail UncountedProof { id }
+  answer = report.explain(paper, explanation, author: name)
+  "== {id.name} by {id.author}/{id.label} on {name}'s laptop ==\n{answer}\n"
 }
 
 fn laptop_message(error: LaptopError) -> Text {
