@@ -3,7 +3,7 @@
 import ./improvise { Options }
 import ./ledger { id_of }
 import ./paper { Proof }
-import ./session { Session }
+import ./session { Mistake, Session }
 
 fn Session.printed(self, line: Str) -> Text {
   var trial = copy self
@@ -144,4 +144,112 @@ test "explaining after every edit changes nothing that the script prints" (seed:
       _ = curious.run_line("explain {author} {goal}")
     }
   }
+}
+
+// One established result as it's printed, with the lines under it, less any "also".
+data Entry { name: Text, checkmark: Text, lines: List<Text> }
+
+fn entries(output: Str) -> List<Entry> {
+  var found = List<Entry>()
+  for line in output.lines()[2..] {
+    if names_after("✓", line) is [name] {
+      found.push(Entry { name, checkmark: line, lines: [] })
+    } else if line.starts_with("      ") and edit found.last() is some(entry) {
+      entry.lines.push(line.trim().trim_prefix("also "))
+    } else {
+      break
+    }
+  }
+
+  found
+}
+
+fn used_by(line: Str) -> List<Text> {
+  premises = line.cut_text(" from ").1 else return []
+  premises.split_text(", ").map(name => copy name)
+}
+
+// These results, what their first lines use, and so on, each with just its first line.
+fn first_lines(shown: [Entry], names: [Text]) -> List<Entry> {
+  var wanted = Set.of(names)
+  for _ in shown {
+    for entry in shown {
+      if wanted.has(entry.name) { wanted.extend(used_by(entry.lines[0])) }
+    }
+  }
+
+  shown
+    .filter(entry => wanted.has(entry.name))
+    .map(entry => Entry { ..entry, lines: entry.lines[..1] })
+}
+
+// `line` is the one that `show` has for the named proof. Returns the kind of answer that it met.
+fn check_route(shown: [Entry], goal: Entry, line: Text, answer: Str) -> Text {
+  var earlier = entries(answer)
+  expect earlier.pop() == Entry { ..goal, lines: [line] }
+  as_shown = first_lines(shown, used_by(line))
+  if as_shown.all(entry => entry.name != goal.name) {
+    expect earlier == as_shown
+    return if line == goal.lines[0] { "the given proof" } else { "another proof" }
+  }
+
+  expect earlier == first_lines(earlier, used_by(line))
+  var met = Set<Text>()
+  for entry in earlier {
+    expect shown.any(other => other.name == entry.name and other.lines.has(entry.lines[0]))
+    expect used_by(entry.lines[0]).all(name => met.has(name))
+    expect entry.name != goal.name and met.add(entry.name)
+    behind = first_lines(shown, [entry.name])
+    if behind.all(other => other.name != goal.name) {
+      expect first_lines(earlier, [entry.name]) == behind
+    }
+  }
+
+  expect used_by(line).all(name => met.has(name))
+  "a way around"
+}
+
+// Names every proof that the first laptop has. Returns the kinds of answer that came up.
+fn check_named_proofs(seed: Size) -> Set<Text> {
+  var session = Session(), met = Set<Text>()
+  for line in improvise.script(Options { seed, results: 4, steps: 100 }) {
+    _ = session.run_line(line)
+  }
+
+  shown = entries(session.printed("show author1"))
+  for id in every_form(session.world.paper("author1")).map(id_of) {
+    source = "by {id.author}/{id.label}"
+    command = "explain author1 {id.name} {source}"
+    if shown.first_where(entry => entry.name == id.name) is some(goal)
+        and goal.lines.first_where(other => other.cut_text(" from ").0 == source) is some(line) {
+      answer = session.printed(command)
+      met.add(check_route(shown, goal, line, answer))
+
+      // Only the reading order may differ, and not even that for the proof that's given anyway.
+      plain = session.printed("explain author1 {id.name}")
+      is_given = line == goal.lines[0]
+      expect answer.lines()[1..].filter(other => is_given or not other.starts_with(" "))
+        == plain.lines()[1..].filter(other => is_given or not other.starts_with(" "))
+    } else {
+      expect session.printed(command) fails Mistake {
+        message: "{id.name} {source} doesn't count on this laptop",
+      }
+
+      met.add("doesn't count")
+    }
+  }
+
+  met
+}
+
+test "a named proof's answer is made of the lines that show prints" (seed: Size) {
+  _ = check_named_proofs(seed)
+}
+
+test "the improvised papers reach every kind of answer for a named proof" {
+  set_time_limit(120s)
+  var met = Set<Text>()
+  for seed in 0..100 { met.add_all(check_named_proofs(seed)) }
+  expect met.keys().sorted()
+    == ["a way around", "another proof", "doesn't count", "the given proof"]
 }

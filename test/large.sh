@@ -67,6 +67,23 @@ expect_lines 2001 '✓'
 expect_names 2000 "Can't do without"
 expect_names 98000 'Rewording it would unsettle'
 
+# The whole chain is first proved from a theorem, so a proof of that from the chain needs a way
+# around. That starts from a lemma which `show` has last, so every result has to move.
+{
+  chain 100000 axiom
+  cat <<'END'
+ann: assume theorem: T
+ann: state zeta: Z
+ann: prove zeta by direct from axiom
+ann: prove r1 by forward from theorem
+ann: prove r1 by other from zeta
+ann: prove theorem by back from r2000
+END
+} | explain_to_bob 'theorem by ann/back'
+expect_lines 2003 '✓'
+expect_lines 0 'from theorem'
+expect_lines 1 'by ann/back from r2000'
+
 # Every proof needs a recheck, and running the plan brings back every checkmark.
 {
   chain 2000 axiom
