@@ -57,6 +57,12 @@ pub spec fn has_assumptions(paper: Paper, steps: [Step]) -> Bool {
   }
 }
 
+pub spec fn proves_no_assumption(paper: Paper, steps: [Step]) -> Bool {
+  every step in steps {
+    if is_assumed(paper, step.name) { step.basis is :assumption }
+  }
+}
+
 pub spec fn is_closed(paper: Paper, steps: [Step]) -> Bool {
   every argument in paper.proofs {
     if is_up_to_date(paper, argument)
@@ -86,6 +92,7 @@ pub fn reading_order(paper: Paper) -> List<Step> {
   // A current proof counts whenever all that it uses is established.
   claim has_assumptions(paper, result) and is_closed(paper, result)
   claim has_no_repeats(result)
+  claim proves_no_assumption(paper, result)
   claim terminates
 
   var steps = assumptions(paper)
@@ -95,6 +102,7 @@ pub fn reading_order(paper: Paper) -> List<Step> {
   while ready.pop() is some(attempt) {
     invariant is_chain(paper, steps)
     invariant has_assumptions(paper, steps) and has_no_repeats(steps)
+    invariant proves_no_assumption(paper, steps)
     invariant every name: Text { established.has(name) == lists(steps, name) }
     invariant every other in ready { is_accurate(paper, established, other) }
     invariant every _, others in waiting {

@@ -55,6 +55,13 @@ pub fn Explanation.of(paper: Paper, goal: Str) -> Explanation {
 
 // Explains the proof's result by way of that proof. Returns none if the proof doesn't count.
 pub fn Explanation.by_proof(paper: Paper, id: ProofId) -> Explanation? {
+  claim (result is not none) == grounds.counts(paper, id)
+  claim if result is some(explanation) {
+    explanation is :established(support)
+      and grounds.stands_alone(paper, support.reading_order, id.name)
+      and grounds.ends_by(paper, support.reading_order, id)
+  }
+
   steps = chains.reading_order(paper)
   reading_order = try grounds.steps_by(paper, steps, id)
   :established(Support.of(paper, chains.names(steps), reading_order, id.name))
@@ -67,6 +74,23 @@ fn Support.of(paper: Paper, established: Set<Text>, take steps: List<Step>, goal
     needed: grounds.needed(paper, steps, goal),
     dependents: grounds.dependents(paper, established, goal),
     reading_order: steps,
+  }
+}
+
+// Naming a proof never changes the two lists, and naming the one that's given anyway changes
+// nothing.
+pub proof fn naming_changes_only_the_route(paper: Paper, id: ProofId) {
+  claim if Explanation.of(paper, id.name) returns explanation
+      and Explanation.by_proof(paper, id) returns some(:established(named)) {
+    explanation is :established(plain)
+      and named.needed == plain.needed
+      and named.dependents == plain.dependents
+  }
+
+  claim if Explanation.of(paper, id.name) returns :established(plain)
+      and grounds.ends_by(paper, plain.reading_order, id)
+      and Explanation.by_proof(paper, id) returns named {
+    named == :established(plain)
   }
 }
 

@@ -1,6 +1,7 @@
 // What one established result rests on, and what rests on it.
 import ./chains { Basis, Step, follows_without, has_no_repeats, has_premise, is_chain, lists }
 import ./circles
+import ./draft { is_named }
 import ./paper { Paper, Proof, ProofId }
 import ./scope
 
@@ -33,7 +34,18 @@ pub fn steps_to(paper: Paper, steps: [Step], goal: Str) -> List<Step> {
 
 // Like `steps_to`, but the last step is by this proof. Returns none if the proof doesn't count.
 pub fn steps_by(paper: Paper, steps: [Step], id: ProofId) -> List<Step>? {
-  proved require is_chain(paper, steps), has_no_repeats(steps)
+  proved require chains.is_full_chain(paper, steps), has_no_repeats(steps)
+  proved require chains.proves_no_assumption(paper, steps)
+  claim (result is not none) == counts(paper, id)
+  claim if result is some(route) {
+    stands_alone(paper, route, id.name) and ends_by(paper, route, id)
+  }
+
+  claim if any step in steps { is_by(paper, step, id) } {
+    result == steps_to(paper, steps, id.name)
+  }
+
+  proof given_proofs_are_valid(paper, steps)
 
   // `show` lists the form that's in its reading order first, even if the paper has another earlier.
   if steps.any(step => step.basis is :proved_by(given) and paper.proofs[given].id() == id) {
@@ -53,12 +65,28 @@ pub fn steps_by(paper: Paper, steps: [Step], id: ProofId) -> List<Step>? {
 // with the one given there. So nothing changes for a result whose steps already avoid that one. Any
 // that's passed over gets a second turn, in an order where it's sure to have a proof ready.
 fn steps_around(paper: Paper, steps: [Step], avoided: Str) -> List<Step> {
+  proved require chains.is_full_chain(paper, steps), has_no_repeats(steps)
+  proved require chains.proves_no_assumption(paper, steps)
+  claim is_chain(paper, result) and has_no_repeats(result)
+  claim every name: Text { lists(result, name) == follows_without(paper, name, avoided) }
+
   var trial = copy paper
   turns = steps + order_without(edit trial, avoided)
+  prove is_chain(paper, turns[steps.size..])
   choices = bases_by_result(paper, steps)
   var route = List<Step>(), placed = Set<Text>()
-  for turn in turns {
+  for at, turn in turns {
+    invariant is_chain(paper, route) and has_no_repeats(route) and not placed.has(avoided)
+    invariant every name: Text { placed.has(name) == lists(route, name) }
+    invariant every done in steps.size..at { placed.has(turns[done].name) }
+
     if turn.name == avoided or placed.has(turn.name) { continue }
+    prove if at >= steps.size {
+      chains.is_justified(paper, route, turn) and offers(choices, turn.name, turn.basis)
+    } by {
+      second_turn_is_justified(paper, turns, steps.size, at, route)
+    }
+
     basis = choices[turn.name].first_where(choice => match choice {
       :assumption => true
       :proved_by(position) => is_ready(paper, placed, paper.proofs[position])
@@ -73,8 +101,18 @@ fn steps_around(paper: Paper, steps: [Step], avoided: Str) -> List<Step> {
 
 // Each result's basis in `steps`, and then all of its proofs. That's the order of `show`.
 fn bases_by_result(paper: Paper, steps: [Step]) -> Map<Text, List<Basis>> {
+  proved require is_chain(paper, steps)
+  claim every step in steps { offers(result, step.name, step.basis) }
+  claim every position, argument in paper.proofs {
+    offers(result, argument.proves.name, :proved_by(position))
+  }
+
+  claim every name, choices in result {
+    every basis in choices { is_basis_for(paper, name, basis) }
+  }
+
   var bases = Map<Text, List<Basis>>()
-  for step in steps { bases[step.name] = [step.basis] }
+  for step in steps { bases.get_or_insert(step.name, []).push(step.basis) }
   for position, argument in paper.proofs {
     bases.get_or_insert(argument.proves.name, []).push(:proved_by(position))
   }
@@ -125,6 +163,7 @@ pub fn dependents(paper: Paper, established: Set<Text>, goal: Str) -> Set<Text> 
 // The statement is taken out and put back, which saves copying the paper for each try.
 fn order_without(edit paper: Paper, name: Str) -> List<Step> {
   claim is_same_paper(paper, old paper)
+  claim is_chain(old paper, result)
   claim every other: Text {
     lists(result, other) == follows_without(old paper, other, name)
   }
@@ -144,6 +183,21 @@ pub spec fn stands_alone(paper: Paper, steps: [Step], goal: Str) -> Bool {
     and has_no_repeats(steps)
     and steps.last() is some(step)
     and step.name == goal
+}
+
+pub spec fn is_by(paper: Paper, step: Step, id: ProofId) -> Bool {
+  step.basis is :proved_by(position)
+    and paper.proofs.get(position) is some(form)
+    and is_named(form, id)
+}
+
+pub spec fn ends_by(paper: Paper, steps: [Step], id: ProofId) -> Bool {
+  steps.last() is some(step) and is_by(paper, step, id)
+}
+
+// A form of this proof is valid, which is when `show` lists it as "by" or "also by".
+pub spec fn counts(paper: Paper, id: ProofId) -> Bool {
+  any form in paper.proofs { is_named(form, id) and chains.is_valid(paper, form) }
 }
 
 // Every chain for `name` goes through this other result.

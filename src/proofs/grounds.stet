@@ -50,3 +50,35 @@ spec fn is_same_paper(one: Paper, other: Paper) -> Bool {
   one.proofs == other.proofs
     and every name: Text { one.statements.get(name) == other.statements.get(name) }
 }
+
+spec fn offers(bases: Map<Text, List<Basis>>, name: Str, basis: Basis) -> Bool {
+  bases.get(name) is some(choices) and choices.has(basis)
+}
+
+spec fn is_basis_for(paper: Paper, name: Str, basis: Basis) -> Bool {
+  match basis {
+    :assumption => chains.is_assumed(paper, name)
+    :proved_by(position) => paper.proofs.get(position) is some(form) and form.proves.name == name
+  }
+}
+
+proof fn given_proofs_are_valid(paper: Paper, steps: [Step]) {
+  require is_chain(paper, steps), has_no_repeats(steps)
+
+  claim every at, step in steps {
+    if step.basis is :proved_by(position) {
+      paper.proofs.get(position) is some(form) and chains.is_valid(paper, form)
+    }
+  } by {
+    chains.earlier_follows_without(paper, steps, at, step.name)
+  }
+}
+
+proof fn second_turn_is_justified(paper: Paper, turns: [Step], start: Int, at: Int, route: [Step]) {
+  require 0 <= start <= at < turns.size, is_chain(paper, turns[start..])
+  require every done in start..at { lists(route, turns[done].name) }
+
+  claim chains.is_justified(paper, route, turns[at])
+
+  prove chains.is_justified(paper, turns[start..][..at - start], turns[start..][at - start])
+}
