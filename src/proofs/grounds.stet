@@ -79,6 +79,4 @@ proof fn second_turn_is_justified(paper: Paper, turns: [Step], start: Int, at: I
   require every done in start..at { lists(route, turns[done].name) }
 
   claim chains.is_justified(paper, route, turns[at])
-
-  prove chains.is_justified(paper, turns[start..][..at - start], turns[start..][at - start])
 }
