@@ -42,5 +42,5 @@
 - "No proof yet" leaves out disputed statements, and results whose only proofs are suspended or disputed.
 - A plan may settle a disputed proof, and needn't be the shortest. Its lines are in order of result, author and label. Laptops that have the same edits give the same rechecks.
 - `explain ... by` follows any proof that `show` lists under the established result, even an assumed one. If it's listed twice, that's the form that `show` prints first. After the laptop and the result are checked, a missing or retracted proof is `this laptop has no proof of ...`, and a suspended or disputed one `... doesn't count on this laptop`.
-- The results before mine are in the order of `show`, each with its first line there, unless those lines lead back to my result. In that case each gets the first of its lines that needs neither my result nor a later one, and any that has no such line moves to after those that do.
+- The results before mine are in the order of `show`, each with its first line there, unless those lines lead back to my result. In that case they still take turns in that order, and each gets the first of its lines that uses only results which already have a place. Any that has no such line gets another turn, after the rest.
 - The disks are simulated, so nothing is kept from one run to the next.

@@ -52,6 +52,7 @@ A script has a command on each line. Blank lines, and those that start with `#`,
 | `bob: retract NAME by ann/LABEL` | Removes the proof. |
 | `show ann` | Prints the paper as that laptop sees it. |
 | `explain ann NAME` | Says what that result rests on, or what's left to do for it, on that laptop. |
+| `explain ann NAME by bob/LABEL` | Says what that result rests on by way of that proof. For a proof by the laptop's own author, leave out the author. |
 | `tick N` | Lets N ticks pass. |
 | `sync` | Ticks until running laptops that can reach each other have saved the same edits. |
 | `crash ann`, `restart ann` | Loses a laptop's memory, and starts it from its disk. |
@@ -124,12 +125,41 @@ These rechecks would establish it:
 
 `explain` changes nothing, and doesn't count as showing the laptop.
 
+### Choosing the proof
+Name any proof that `show` lists under an established result, as "by" or "also by", and the reading order follows it:
+
+```sh
+tmp/main run <<'END'
+laptops ann
+ann: assume choice: The axiom of choice.
+ann: assume zf: The axioms of ZF.
+ann: state csb: Sets that inject into each other are in bijection.
+ann: prove csb by order from choice, zf
+ann: prove csb by tarski from zf
+explain ann csb by tarski
+END
+```
+
+```text
+== csb by ann/tarski on ann's laptop ==
+Established, in reading order:
+  ✓ zf: The axioms of ZF.
+      assumed
+  ✓ csb: Sets that inject into each other are in bijection.
+      by ann/tarski from zf
+Can't do without: zf
+```
+
+Your result comes last, with that proof, even if it's also assumed. The two lists are the same as for plain `explain`. Naming a proof that's missing, retracted, suspended or disputed is a mistake.
+
+The results before yours are in the order of `show`, each with the first line that it has there. The exception is when those lines lead back to your result, as they can when two results are each proved from the other. To avoid a circle, some then get one of their "also by" proofs, and may come later than in `show`.
+
 ## How it works
 On each tick a laptop tells its peers which edits it has, and they reply with some that it lacks (src/laptop.stet). It takes an edit only after all that the edit's author had seen (src/history.stet), and an edit replaces only what its author had seen (src/register.stet). Checkmarks are never stored or sent. They're worked out afresh from the merged paper (src/chains.stet), and so is each proof's verdict (src/review.stet, src/circles.stet). `explain` tries out rewordings and rechecks on a copy of the part of the paper that the result's proofs lead to (src/scope.stet, src/grounds.stet, src/plans.stet).
 
 A paper of 100,000 results on three laptops takes a second or two. These cost more:
 - **Results that all lead to each other.** For each established one with a proof that uses a later one, or one that isn't established, `show` goes over all of the group's proofs and wordings. A chain of 3,000 that's proved in both directions takes four seconds, and 300 that are each proved from every other take eight.
-- **Explaining the end of a long chain.** `explain` goes over its part of the paper once for each result in the reading order that it prints, or for each recheck in its first draft of a plan. So twice the chain takes at least four times as long: 2,000 results take half a second, 5,000 three seconds, 10,000 fifteen and 20,000 a minute, and 100,000 would take half an hour or more. If every proof needs a recheck, it's about two thirds of that. The rest of the paper costs about what it does for `show`, so the 2,000th result of 100,000 takes a second.
+- **Explaining the end of a long chain.** `explain` goes over its part of the paper once for each result in the reading order that it prints, or for each recheck in its first draft of a plan. So twice the chain takes at least four times as long: 2,000 results take half a second, 5,000 three seconds, 10,000 fifteen and 20,000 a minute, and 100,000 would take half an hour or more. If every proof needs a recheck, it's about two thirds of that. The rest of the paper costs about what it does for `show`, so the 2,000th result of 100,000 takes a second. Naming a proof costs about the same.
 - **Restarts.** Each replays every edit on the disk, so `improvise --steps 40000` takes ten seconds.
 - **Laptops.** Every pair talks on every tick, and messages pile up while they wait. With 50 authors, a delay of 100 and every message repeated, syncing 2,000 edits takes five seconds and 250 MB.
 - **Long wordings.** Each proof holds a copy of the wordings that it's tied to. 10,000 proofs from a statement of 10 KB take 500 MB on three laptops.
@@ -177,6 +207,11 @@ The rules are numbered as in NOTES.md. `stet prove --list-claims` has the claims
 - There's no plan only if no rechecks that the laptop would accept establish the result.
 - An explanation is worked out from the paper alone, so laptops that have the same edits give the same one.
 
+**Choosing the proof (rules 9, 10, 12 and 13),** in any paper:
+- A named proof is followed exactly when one of its forms is valid.
+- The reading order ends in your result, by that proof. It uses only current proofs, and has each result once, after all that it uses.
+- The two lists are those of plain `explain`. If you name the proof that it gives, so is the reading order.
+
 **Crashes and the network (rules 5 and 6):**
 - An edit that a laptop has taken from its author is on that laptop's disk, with all that it had seen. Every edit that's on any laptop or in a message is on its author's disk. Nothing takes an edit off a disk.
 - When a laptop hears from a peer that lacks any of its edits, its reply starts with one that the peer can take. A laptop takes a reply's first edit whenever it can.
@@ -198,6 +233,7 @@ A restart panics unless it takes every edit from the disk, and the search for ci
 - Which reason a refusal gives, and the order of a proof's premises. The same model checks those.
 - That an edit which puts a proof back had itself seen the retraction or correction, and not just a later edit that had. The same sessions check that.
 - That the reading order of `explain` has nothing to spare and keeps the order of `show`, that its other sections are cut down to the open results, and that a plan's printed lines read back as its rechecks. Improvised sessions run those lines, and make the rewordings (src/explanation.tests).
+- That a named proof's reading order has nothing to spare, and keeps the order and the first lines of `show` unless they lead back to your result. Improvised sessions compare it with what `show` prints. Examples check which form is followed if a proof is listed twice, and which mistake a proof gets.
 - How circular proofs are grouped into numbered arguments.
 - Reading scripts, with their rules for names and their limit on delay, and carrying out their commands, printing reports, the list of withdrawn checkmarks, the network's faults and splits, and `improvise`.
 
