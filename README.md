@@ -167,61 +167,63 @@ A paper of 100,000 results on three laptops takes a second or two. These cost mo
 ## What's proved
 The rules are numbered as in NOTES.md. `stet prove --list-claims` has the claims themselves.
 
+A proof is *current* if its result and its premises still have the words that it was written for. An edit has *seen* all the edits that its author's laptop had at the time, whether or not `show` had printed them. A proof usually has one *form*. It has several if coauthors, apart, kept it with the same premises, but for different wordings or in a different order.
+
 **Checkmarks (rules 1 and 3),** in any paper:
-- A result is established exactly when it has a chain of current proofs that ends in assumptions and has no circle. The reading order has it once, after all that the proof given for it uses. Working that out always ends.
-- A result is established exactly when it's assumed, or has a proof that's called valid.
+- A result is established exactly when it has a chain of current proofs that ends in assumptions and has no circle. The reading order has it once, after everything that its proof there uses.
+- A result is established exactly when it's assumed, or has a proof whose verdict is valid.
 
 **Changing a statement (rules 2 and 3):**
 - An `assume` or a `state`, yours or a coauthor's, leaves every proof and every other statement as it was. Yours takes effect on your laptop at once.
 - Whatever the change, a result that had a chain without that statement keeps its checkmark.
-- The statement itself has one exactly if it's now assumed, or if a current proof of it uses only such results.
-- If it has none, or has words that no proof was written for, every other result that needed it loses its checkmark, and none gains one.
-- If it has a checkmark both before and after, with the same words, the same results are established. So old words bring back all that they supported, if the rest of the paper is as it was.
+- The changed statement has a checkmark exactly when it's now assumed, or has a current proof whose premises are all established without it.
+- If it has no checkmark, or has words that no proof was written for, every other result that needed it loses its checkmark, and no other result gains one.
+- If it gets back both its old words and its checkmark, the same results are established as before, provided that the rest of the paper is as it was.
 
-**Verdicts (rule 4).** Each proof that isn't disputed gets exactly one:
+**Verdicts (rule 4).** Each form of a proof that isn't disputed gets exactly one verdict, so a proof with two forms can be both valid and suspended:
 - It needs another look if a wording that it was written for isn't current. The verdict names just those wordings.
 - Otherwise it's valid if all that it uses is established without its own result.
-- Otherwise it's circular if something that it uses leads back to its result, by current proofs, through results that aren't established without that one. The verdict names just those premises.
+- Otherwise it's circular if current proofs lead from one of its premises back to its own result, and nothing along the way is established without that result. The verdict names just those premises.
 - Otherwise it's waiting, and the verdict names just its premises that aren't established.
 
 **Requests:**
-- A new or rechecked proof is tied to the wordings that its author's laptop showed, for its result and for every premise. No premise is dropped or added, and a recheck covers every form of the proof.
+- A new or rechecked proof is tied to the wordings that the laptop has at that moment, for its result and for every premise. Those may be newer than its last `show`. No premise is dropped or added, and a recheck covers every form of the proof.
 - A running laptop refuses a request exactly when it needs a proof that the laptop's paper lacks, or a result that's missing or disputed there, or when it rechecks a proof that was kept with different premises. A refusal leaves the laptop as it was.
 
 **Merging (rules 3, 5 and 6):**
-- A laptop's paper is made of just those of its edits that no other edit to the same statement or proof had seen. An edit has seen just what its author's laptop had. So a proof, suspended or not, stays until someone who has seen it retracts, rechecks or rewrites it.
-- A statement is disputed exactly when those edits word it differently, and then has each author's words and no others. It's assumed exactly when they agree and all assume it.
+- A laptop's paper is made of just its *latest* edits: those that no other edit to the same statement or proof had seen. So a proof, suspended or not, stays until someone who has seen it retracts, rechecks or rewrites it.
+- A statement is disputed exactly when its latest edits word it differently, and then has each author's words and no others. It's assumed exactly when they agree and all assume it.
 - Laptops that have the same edits have the same paper and the same disputes, in the same order, however the edits arrived.
 
 **Disputed proofs (rules 7 and 8):**
-- A proof is disputed exactly when one of those edits retracts it and another keeps it, or two keep it with different premises. It's then left out of the proofs that checkmarks, circles and verdicts are worked out from.
-- The paper lists each such proof once, in order of result, author and label. It has a side for each of those edits and no other, in order of author, with what that edit left of the proof.
+- A proof is disputed exactly when one of its latest edits retracts it and another keeps it, or two keep it with different premises. It's then left out of the proofs that checkmarks, circles and verdicts are worked out from.
+- The paper lists each such proof once, in order of result, author and label. It says what each of those edits did, in order of author, and has no other edit.
 - Your own `prove`, `recheck` or `retract` takes effect on your laptop at once, and ends the dispute there.
-- If you retracted a proof or changed its premises, it never counts with the old premises on a laptop that has your edit, unless an edit that came after yours kept it with them. That edit had seen yours, or had seen one that had, and so on.
+- If you retracted a proof or changed its premises, it never counts with the old premises on a laptop that has your edit, unless a later edit put them back. Later means that it had seen yours, or had seen one that had, and so on.
 
 **Explanations (rules 9 to 11),** in any paper:
 - A result is explained as established exactly when it has a checkmark. Its reading order ends in it, uses only current proofs, and has each result once, after all that it uses.
-- If a result is given words that no proof was written for, another loses its checkmark exactly when the first was under its "Can't do without". If the first was established, those that lose theirs are exactly the ones under its "Rewording it would unsettle".
-- The open results, and those with no proof yet, are exactly the ones described above.
+- "Can't do without" names exactly the other results whose rewording would take this one's checkmark. "Rewording it would unsettle" names exactly the others that would lose theirs if this one were reworded. Rewording here means giving words that no proof was written for.
+- The open results, and those with no proof yet, are exactly the ones described under "Explaining one result".
 - If a plan's rechecks are made in turn, none is refused and the result gets its checkmark. With any of them left out, it doesn't. They're in order of result, author and label.
-- There's no plan only if no rechecks that the laptop would accept establish the result.
+- There's a plan whenever rechecks that the laptop would accept can establish the result.
 - An explanation is worked out from the paper alone, so laptops that have the same edits give the same one.
 
 **Choosing the proof (rules 9, 10, 12 and 13),** in any paper:
-- A named proof is followed exactly when one of its forms is valid.
+- A named proof is followed exactly when one of its forms is valid. The command's earlier checks, that the result and the proof exist, are only tested.
 - The reading order ends in your result, by that proof. It uses only current proofs, and has each result once, after all that it uses.
-- The two lists are those of plain `explain`. If you name the proof that it gives, so is the reading order.
+- The two lists are those of plain `explain`. If you name the proof that plain `explain` gives, the reading order is the same too.
 
 **Crashes and the network (rules 5 and 6):**
-- An edit that a laptop has taken from its author is on that laptop's disk, with all that it had seen. Every edit that's on any laptop or in a message is on its author's disk. Nothing takes an edit off a disk.
+- Your own edit is on your laptop's disk at once, with all that it had seen. Every edit that's on any laptop or in a message is on its author's disk. Nothing takes an edit off a disk. A crash can still cost your laptop a coauthor's edit that it hadn't saved, until that's sent again.
 - When a laptop hears from a peer that lacks any of its edits, its reply starts with one that the peer can take. A laptop takes a reply's first edit whenever it can.
 - If `sync` ends, running laptops that can reach each other have saved the same edits.
 
-**Limits.** There are never more than 50 laptops, and a new name is refused only when there are 50.
+**Limits.** There are never more than 50 laptops, and a valid, unused name is refused only when there are 50.
 
 ### Where the proofs stop
-- They begin at a parsed request, and end at the reading order, the verdicts, the disputes and the explanations, before those are printed.
-- Apart from the reading order, nothing is proved to end, or not to panic.
+- They cover working out the answers. Reading a script's line, handing it to the proved code and printing the answer are only tested.
+- Only working out the checkmarks, with the reading order of `show`, is proved to end. Nothing is proved not to panic.
 - The network's own code says who can reach whom, and the program's own code numbers the edits. The claims take both as given.
 - The disks are simulated, and a save never fails or is torn.
 
@@ -235,6 +237,6 @@ A restart panics unless it takes every edit from the disk, and the search for ci
 - That the reading order of `explain` has nothing to spare and keeps the order of `show`, that its other sections are cut down to the open results, and that a plan's printed lines read back as its rechecks. Improvised sessions run those lines, and make the rewordings (src/explanation.tests).
 - That a named proof's reading order has nothing to spare, and keeps the order and the first lines of `show` unless they lead back to your result. Improvised sessions compare it with what `show` prints. Examples check which form is followed if a proof is listed twice, and which mistake a proof gets.
 - How circular proofs are grouped into numbered arguments.
-- Reading scripts, with their rules for names and their limit on delay, and carrying out their commands, printing reports, the list of withdrawn checkmarks, the network's faults and splits, and `improvise`.
+- Reading scripts, with their rules for names and their limit on delay, and carrying out their commands, printing reports, the list of withdrawn checkmarks, the delivery of messages, the network's faults and splits, and `improvise`.
 
 The program takes an author's word that a proof is correct. It checks no mathematics.
