@@ -48,3 +48,24 @@ I saw each of these. They follow the tickets or the written rules, but could hur
 - **Odd text:** 22 control, direction and invisible characters in names and wordings, malformed commands, invalid UTF-8, a byte-order mark, and CR LF or CR line ends.
 - **Files:** missing, a folder, a link, pipes, a last line cut short, the same script twice, a report fed back as a script, and output to a full disk.
 - **Limits:** 100,000 results, a proof with 100,000 premises, a plan of 2,000 rechecks, 50 laptops on the worst networks, and the edges of `improvise`'s options. Nothing panicked.
+
+## 2027-01-08, a second review, at 61a63e3
+I looked where the first review didn't, and found no new bug. Its no-break space bug is still there.
+
+### For the owner to decide
+I saw each of these. None breaks a written rule, but each could hurt a user.
+1. **Mending a typo can turn a lemma back into an assumption.** Ann assumes `lem`, and later restates it as needing proof. After a `sync`, Bob adds a full stop with `bob: assume lem: L.`. Ann's `? lem` becomes `✓ lem`, "assumed", with no warning. `show` names the checkmarks that were withdrawn. Should it name new assumptions too?
+2. **A clash of names loses a coauthor's words.** Bob states `lem2`. After a `sync`, but no `show`, Ann states a different lemma as `lem2`. That counts as a rewording, so there's no dispute, and Bob's own `show` has no trace of his words if no proof used them.
+3. **A missing space adds a statement in place of rewording one.** `ann: assume ax:f: X -> Y is onto`, meant for `ax`, assumes a new `ax:f`, and what used `ax` keeps its checkmark. README.md doesn't say that a name may have a colon in it.
+4. **A plan can tell me to bring back a proof that I retracted.** Ann retracts `lem by p` while Bob, apart, rechecks it. `explain ann thm` lists the dispute, and then gives `ann: recheck lem by ann/p` like any other line to paste. Should such a line be marked?
+5. **"Synced" doesn't say who was left out.** After `ann: retract lem by p` and `crash ann`, `sync` prints its usual line, and `show bob` has a checkmark by the retracted proof.
+6. **A comment can swallow commands.** With a line separator (U+2028) between `# fix it` and `ann: retract lem by p`, the retraction is skipped. A script with CR line ends that starts with a comment does nothing at all. Both exit with 0.
+7. **A script that's rewritten in place while it runs is read as a mix.** One run took 189 edits from the old file and 29,811 from the new, with no warning. Replacing it by a rename is safe, and emptying it is an error.
+8. **`sync` can take minutes at two limits at once.** Laptops `a1` to `a50` each make an edit, and sync. After `split a49 a50`, `network loss 99 repeat 0 delay 3` and 1,000 edits by `a49`, `sync` took 207 s. With `a1` and `a2` in their place it took 20 s, for more ticks. I don't count it as a bug, since it takes 3 s with ten laptops, and 1 s with the usual loss.
+
+### What I tried
+- **How circular arguments are grouped and numbered,** and the list of withdrawn checkmarks. A separate model agreed on 34,867 reports from `show` and `explain`. Of those, 14,643 had several circles, 1,669 had ten or more, and 1,296 had withdrawn checkmarks.
+- **The network,** in 3,000 random sessions with late joiners, crashes, and splits of up to four sides. In 121,673 `show`s, no edit crossed a split or came too soon, no author lost their own, and all survived a crash after the last `sync`.
+- **`improvise`,** with 5,000 mixes of options, and seeds up to the limit. Every script ran, printed the same twice, and ended with the laptops agreeing.
+- **Other large shapes:** 50,000 results in a ring, a star, pairs or proofs from themselves, 50,000 proofs of one result, 100,000 rewordings made apart, 50,000 `sync`s, a proof with 49 forms, and a plan for 2,000 results with up to 11 premises each. Each took under 2 s. Bringing 49 new laptops up to 50,000 results took 16 s. Nothing panicked.
+- **Input:** a line at a time through an open pipe, a closed standard input, output appended to the script, LaTeX in wordings, colons in names, and comments after a command.
