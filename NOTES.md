@@ -1,8 +1,5 @@
 # Notes
 
-## Open questions
-- What should `explain ... by` print when the first lines of `show` lead back to the result being explained? Say that `show` has `a` "also by ann/q from b", and `b` first "by ann/p from a" and then "also by ann/q from ax". The ticket asks for the first line under `b`, which would prove each from the other. Rule 9 outranks that, so today `b` gets its other line. The alternative is to refuse such a proof, though `show` lists it.
-
 ## Rules that must always hold
 1. A result has a checkmark only through a chain of current proofs that ends in assumptions and has no circle. Reading the list from the top, I never meet a result before what it uses.
 2. Changing a statement unsettles exactly the results left without another valid proof.
