@@ -41,6 +41,53 @@ test "a direction mark is a mistake in a name, but not in a wording" with scenar
   })
 }
 
+// A script's first four lines, after which t rests on ax, and what `show` then prints.
+const small_script = "laptops ann\nann: assume ax: A\nann: state t: T\nann: prove t by p from ax\n"
+
+const small_paper = "== ann's laptop ==\nEstablished, in reading order:\n"
+  + "  ✓ ax: A\n      assumed\n  ✓ t: T\n      by ann/p from ax\n\n"
+
+fn stopped_at(line: Int, mistake: Str, stdout: Str = "") -> CommandResult {
+  CommandResult { exit_code: 1, stdout, stderr: "lemmas: line {line}: {mistake}\n" }
+}
+
+const invisible = "a name can't have an unusual space or an invisible character"
+
+test "no-break spaces around from don't give a circle checkmarks" with scenarios {
+  with_tool(() => {
+    input = "laptops ann\nann: state lem: L\nann: state thm: T\nann: prove thm by p from lem\n"
+      + "ann: prove lem by q\u{a0}from\u{a0}thm\nshow ann\n"
+    expect run_command("run", input: input) == stopped_at(5, "{invisible} (U+00A0)")
+  })
+}
+
+test "a rewording can't add a look-alike of its statement" with scenarios {
+  (char, code) = each(("\u{a0}", "00A0"), ("\u{200b}", "200B"), ("\u{202f}", "202F"))
+  with_tool(() => {
+    input = "{small_script}show ann\nann: assume ax{char}: B\nshow ann\n"
+    expect run_command("run", input: input) == stopped_at(6, "{invisible} (U+{code})", small_paper)
+  })
+}
+
+test "the mistake gives a name's first invisible character" with scenarios {
+  with_tool(() => {
+    expect run_command("run", input: "laptops ann b\u{200b}o\u{ad}b\nshow ann\n")
+      == stopped_at(1, "{invisible} (U+200B)")
+  })
+}
+
+test "comments and wordings may have unusual spaces, and a name a non-joiner" with scenarios {
+  with_tool(() => {
+    input = "# Note\u{a0}: this is fine\nlaptops ann\n"
+      + "ann: assume ax:choix : Soit\u{a0}X\u{202f}; alors\u{200b} Y\nann: state théorème: T\n"
+      + "ann: prove théorème by p\u{200c}q from ax:choix\nshow ann\n"
+    stdout = "== ann's laptop ==\nEstablished, in reading order:\n"
+      + "  ✓ ax:choix: Soit\u{a0}X\u{202f}; alors\u{200b} Y\n      assumed\n"
+      + "  ✓ théorème: T\n      by ann/p\u{200c}q from ax:choix\n\n"
+    expect run_command("run", input: input) == CommandResult { stdout }
+  })
+}
+
 test "a reader that goes away ends the tool with 141" with scenarios {
   with_tool(() => {
     process = start_command("run in")
