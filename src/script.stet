@@ -3,6 +3,8 @@ import ./draft { Declaration, Request }
 import ./network { Delay, Faults, LossPercent, Percent }
 import ./paper { ProofId }
 
+part specs/script
+
 pub type Command =
   | laptops(List<Text>)
   | write(author: Text, Request)
@@ -37,6 +39,8 @@ pub table SyntaxError | message: Str {
 
 // Returns none for a blank line or a comment.
 pub fn parse(bytes: [u8]) -> Command? {
+  claim if succeeds and result is some(command) { has_visible_names(command) }
+
   line = (bytes.utf8() else fail SyntaxError.not_utf8).trim()
   if line.is_empty() or line.starts_with("#") { return none }
   (first, rest) = first_word(line)

@@ -1,5 +1,6 @@
 import printf
 import ./samples { assume, state }
+import ./session { Mistake, Session }
 
 expect parse("  ") is none
 expect parse(" # ann: state x: y") is none
@@ -51,8 +52,9 @@ test "explain takes just one proof, after by" {
   expect parse("explain ann a by {each("/p", "bob/", "bob/p/q")}") fails :bad_name
 }
 
-test "no command takes a name with a control character or a direction mark" {
-  line = each(
+// Each place that a name can have in a command, marked by @.
+fn each_place_for_a_name() -> Str {
+  each(
     "laptops ann @",
     "show @",
     "crash @",
@@ -74,8 +76,40 @@ test "no command takes a name with a control character or a direction mark" {
     "ann: recheck a by @/p",
     "ann: retract a by bob/@",
   )
+}
+
+test "no command takes a name with a control character or a direction mark" {
+  line = each_place_for_a_name()
   mark = each("\u{0}", "\u{1b}", "\u{7f}", "\u{85}", "\u{200f}", "\u{2028}", "\u{202e}")
   expect parse(line.replace("@", "x{mark}y")) fails :unprintable_name
+}
+
+const invisible_codes = "00A0 00AD 1680 180E 2000 2001 2002 2003 2004 2005 2006 2007 2008 2009 "
+  + "200A 200B 202F 205F 2060 2061 2062 2063 2064 3000 FEFF"
+
+fn char_of(code: Str) -> Char {
+  number = code.parse_digits(16) else panic("the code is hexadecimal")
+  Char.of(u32(number)) else panic("the code is a character's")
+}
+
+test "no command takes a name with an unusual space or an invisible character" {
+  line = each_place_for_a_name()
+  for code in invisible_codes.words() {
+    char = char_of(code)
+    expected = "a name can't have an unusual space or an invisible character (U+{code})"
+    for word in ["{char}", "{char}x", "x{char}", "é{char}y\u{2060}"] {
+      var session = Session()
+      expect session.run_line(line.replace("@", word)) fails Mistake { message }
+        and message == expected
+    }
+  }
+}
+
+test "a wording or a comment may have any of those" {
+  char = char_of(each(invisible_codes.words().list()))
+  text = "{char}A{char}B{char}"
+  expect parse("ann: state a: {text}") == :write("ann", state("a", text))
+  expect parse("#{text}") is none
 }
 
 test "a name that was already a mistake is still the same one" {
