@@ -14,6 +14,7 @@
 11. If I run a plan's lines next, none is refused and my result gets its checkmark. With any line left out, it doesn't. I'm told that rechecks can't establish it only when that's true.
 12. If I name a proof for `explain` to follow, that's the one printed for my result.
 13. Naming the proof that plain `explain` gives changes only the heading.
+14. No name has white space in it, of any kind.
 
 ## Other rules
 - A proof that uses nothing establishes its result.
@@ -31,7 +32,8 @@
 - A proof that was kept apart with the same premises, but for different wordings or in a different order, isn't disputed, and keeps each form under its one name. So it can be listed both as valid and as suspended. A later recheck, retraction or rewrite covers them all.
 - A proof listed as "also by" doesn't rest on its own result, but may use one that comes later in the reading order.
 - Statements can't be deleted or renamed. Names and wordings are compared byte for byte.
-- A tab, another control character or a direction mark in a wording is printed as U+FFFD. In the name of a laptop, a result or a label, in any command, it's the mistake `a name can't have a control character or a direction mark`. A name that's also wrong in another way gets that other mistake.
+- A tab, another control character or a direction mark in a wording is printed as U+FFFD. In the name of a laptop, a result or a label, in any command, it's the mistake `a name can't have a control character or a direction mark`.
+- A name that's wrong in several ways gets the first of these mistakes: `a name is one word ...`, a control character or a direction mark, and an unusual space or an invisible character.
 - A laptop saves its author's edits at once, and those from peers every five ticks. A crash loses the unsaved ones until a peer sends them again.
 - `show` ends with the results that had a checkmark when that laptop was last shown, and have none now.
 - `explain` changes nothing. It makes no edit, no time passes, and it doesn't count as showing the laptop.

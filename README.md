@@ -60,11 +60,14 @@ A script has a command on each line. Blank lines, and those that start with `#`,
 | `network loss 20 repeat 10 delay 3` | Sets the percent of messages lost (up to 99) and repeated, and the most ticks by which one is late (up to 100). These are the defaults. |
 | `seed N` | Chooses the network's luck. |
 
-The name of a laptop, a result or a label can't have a control character or a direction mark.
-
 The delay is at most 100 ticks. A script has at most 50 laptops, over all of its `laptops` lines and counting crashed ones, and `improvise --laptops` takes 1 to 50.
 
 A mistake in the script stops it, with the line's number and exit code 1. The code is 2 for a bad option or a file that can't be read, 101 if the output can't be written, and 102 if the program is refused memory.
+
+### Names
+The name of a laptop, a result or a label can't have a control character or a direction mark. Nor can it have an unusual space or an invisible character: U+00A0, U+00AD, U+1680, U+180E, U+2000 to U+200B, U+202F, U+205F to U+2064, U+3000 or U+FEFF. That mistake gives the first one in the name. Wordings and comments may have them.
+
+Other text that looks alike still differs, since names and wordings are compared byte for byte. `ax` with a Cyrillic `а`, or with a joiner (U+200C or U+200D), is another name, and `é` isn't `e` with a combining accent.
 
 ## Disputed proofs
 If Ann retracts a proof or changes its premises while Bob, apart, rechecks it as it was, the proof is disputed. It supports nothing, and `show` says what each of them did:
@@ -219,10 +222,13 @@ A proof is *current* if its result and its premises still have the words that it
 - When a laptop hears from a peer that lacks any of its edits, its reply starts with one that the peer can take. A laptop takes a reply's first edit whenever it can.
 - If `sync` ends, running laptops that can reach each other have saved the same edits.
 
+**Reading a line (rule 14):**
+- No name in a command has white space of any kind, or one of the characters listed under "Names".
+
 **Limits.** There are never more than 50 laptops, and a valid, unused name is refused only when there are 50.
 
 ### Where the proofs stop
-- They cover working out the answers. Reading a script's line, handing it to the proved code and printing the answer are only tested.
+- They cover working out the answers. Apart from what's under "Reading a line", reading a script's line, handing it to the proved code and printing the answer are only tested.
 - Only working out the checkmarks, with the reading order of `show`, is proved to end. Nothing is proved not to panic.
 - The network's own code says who can reach whom, and the program's own code numbers the edits. The claims take both as given.
 - The disks are simulated, and a save never fails or is torn.
@@ -237,6 +243,7 @@ A restart panics unless it takes every edit from the disk, and the search for ci
 - That the reading order of `explain` has nothing to spare and keeps the order of `show`, that its other sections are cut down to the open results, and that a plan's printed lines read back as its rechecks. Improvised sessions run those lines, and make the rewordings (src/explanation.tests).
 - That a named proof's reading order has nothing to spare, and keeps the order and the first lines of `show` unless they lead back to your result. Improvised sessions compare it with what `show` prints. Examples check which form is followed if a proof is listed twice, and which mistake a proof gets.
 - How circular proofs are grouped into numbered arguments.
-- Reading scripts, with their rules for names and their limit on delay, and carrying out their commands, printing reports, the list of withdrawn checkmarks, the delivery of messages, the network's faults and splits, and `improvise`.
+- Reading scripts: which names are accepted, which mistake a line gets, and the limit on delay.
+- Carrying out commands, printing reports, the list of withdrawn checkmarks, the delivery of messages, the network's faults and splits, and `improvise`.
 
 The program takes an author's word that a proof is correct. It checks no mathematics.

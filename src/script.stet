@@ -37,6 +37,14 @@ pub table SyntaxError | message: Str {
   number              | "expected a whole number from 0 to 2^56"
 }
 
+// A name has this unusual space or invisible character.
+pub data InvisibleInName { char: Char }
+
+pub fn InvisibleInName.message(self) -> Text {
+  code = Int(@char).hex(4).upper_ascii()
+  "a name can't have an unusual space or an invisible character (U+{code})"
+}
+
 // Returns none for a blank line or a comment.
 pub fn parse(bytes: [u8]) -> Command? {
   claim if succeeds and result is some(command) { has_visible_names(command) }
@@ -133,20 +141,33 @@ fn delay_ticks(word: Str) -> Delay {
 
 // One or more names, with spaces or commas between them.
 fn names(text: Str) -> List<Text> {
+  claim if succeeds { are_visible(result) }
+
   found = text.replace(",", " ").words().map(word => name(word))
   if found.is_empty() { fail SyntaxError.bad_name }
   found
 }
 
 fn name(word: Str) -> Text {
-  has_separator = word.bytes.any(byte => byte.is_space() or byte is '/' | '|' | ',')
+  claim if succeeds { is_visible(result) }
+
+  chars = word.char_list()
+  has_separator = chars.any(char => char is ' ' | '\t' | '\n' | '\u{c}' | '\r' | '/' | '|' | ',')
   if word.is_empty() or has_separator or word.starts_with("#") or word.ends_with(":") {
     fail SyntaxError.bad_name
   }
 
   // A report would print such a name with U+FFFD, so a plan's line wouldn't run as printed.
-  if word.chars.any(char => char.is_unsafe_to_print()) { fail SyntaxError.unprintable_name }
+  if chars.any(char => char.is_unsafe_to_print()) { fail SyntaxError.unprintable_name }
+  if chars.first_where(is_invisible) is some(char) { fail InvisibleInName { char } }
   word
+}
+
+// These would let a name pass for another, or for several words. The joiners U+200C and U+200D
+// aren't among them, since some languages spell with those.
+fn is_invisible(char: Char) -> Bool {
+  char is '\u{a0}' | '\u{ad}' | '\u{1680}' | '\u{180e}' | '\u{2000}'..='\u{200b}' | '\u{202f}'
+    | '\u{205f}'..='\u{2064}' | '\u{3000}' | '\u{feff}'
 }
 
 fn number(word: Str) -> Size {

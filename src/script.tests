@@ -96,8 +96,14 @@ test "no command takes a name with an unusual space or an invisible character" {
   line = each_place_for_a_name()
   for code in invisible_codes.words() {
     char = char_of(code)
-    expected = "a name can't have an unusual space or an invisible character (U+{code})"
     for word in ["{char}", "{char}x", "x{char}", "é{char}y\u{2060}"] {
+      // A side of a split that's blank has no name at all.
+      expected = if line.starts_with("split") and word.is_blank() {
+        "expected `split LAPTOP... | LAPTOP...`, with no laptop named twice"
+      } else {
+        "a name can't have an unusual space or an invisible character (U+{code})"
+      }
+
       var session = Session()
       expect session.run_line(line.replace("@", word)) fails Mistake { message }
         and message == expected
@@ -114,14 +120,19 @@ test "a wording or a comment may have any of those" {
 
 test "a name that was already a mistake is still the same one" {
   expect parse(each("ann: state a\tb: c", "laptops #\u{1b}", "show a/\u{200f}")) fails :bad_name
+  expect parse(each("ann: state a\u{a0} b: c", "laptops #\u{ad}", "show \u{feff}:")) fails :bad_name
+  expect parse("show a\u{a0}b\u{200f}") fails :unprintable_name
 }
 
-test "names are refused for just the characters that a report would replace" {
+test "names are refused for just the characters that are invisible, or that a report replaces" {
+  invisible = Set.of(invisible_codes.words().map(char_of))
   for code in 0..=0xffff {
     char = Char.of(u32(code)) else continue
     word = "a{char}b"
     if char is ' ' | '\t' | '\n' | '\u{c}' | '\r' | '/' | '|' | ',' {
       expect name(word) fails :bad_name
+    } else if invisible.has(char) {
+      expect name(word) fails InvisibleInName(error) and error.char == char
     } else if printf.replace_control_chars(word) == word {
       expect name(word) == word
     } else {
@@ -141,5 +152,5 @@ test "the most delay is 100 ticks" {
 test "no line causes a panic" (rest: Text) {
   start =
     each("", "ann: ", "ann: state ", "ann: prove a by p from ", "ann: retract a by ", "split ")
-  _ = parse("{start}{rest}") catch SyntaxError(_) { none }
+  _ = parse("{start}{rest}") catch _ { none }
 }

@@ -5,7 +5,7 @@ import ./explanation { Explanation }
 import ./paper { ProofId }
 import ./report
 import ./review { Review }
-import ./script { Command, SyntaxError }
+import ./script { Command, InvisibleInName, SyntaxError }
 import ./world { LaptopError, World, max_laptops }
 
 // `last_shown` has the results that were established when each laptop was last shown.
@@ -26,6 +26,7 @@ pub fn Session.run_line(edit self, line: [u8]) -> Text {
   } catch e {
     message: Text = match e {
       SyntaxError(error) => error.message
+      InvisibleInName(error) => error.message()
       LaptopError(error) => laptop_message(error)
       Refusal(refusal) => refusal_message(refusal)
       UncountedProof { id } => "{id.name} by {id.author}/{id.label} doesn't count on this laptop"
