@@ -88,6 +88,39 @@ test "comments and wordings may have unusual spaces, and a name a non-joiner" wi
   })
 }
 
+const bad_break = "a line break must be LF or CR LF"
+
+test "a comment doesn't swallow the next command" with scenarios {
+  with_tool(() => {
+    input = "{small_script}# fix it\u{2028}ann: retract t by p\nshow ann\n"
+    expect run_command("run", input: input) == stopped_at(5, bad_break)
+  })
+}
+
+test "a wording doesn't swallow the next command" with scenarios {
+  gap = each("\u{2028}", " \u{85} ")
+  with_tool(() => {
+    input = "{small_script}show ann\nann: state u: U{gap}ann: retract t by p\nshow ann\n"
+    expect run_command("run", input: input) == stopped_at(6, bad_break, small_paper)
+  })
+}
+
+test "a script with CR line ends isn't one long comment" with scenarios {
+  with_tool(() => {
+    input = "# a story\n{small_script}show ann\n".replace("\n", "\r")
+    expect run_command("run", input: input) == stopped_at(1, bad_break)
+  })
+}
+
+test "CR LF ends a line, and another break may stand at its edge" with scenarios {
+  with_tool(() => {
+    input = "# a story\u{2028}\n\u{c}\n{small_script}ann: assume ax:f: X -> Y is onto\nshow ann\n"
+    stdout = "== ann's laptop ==\nEstablished, in reading order:\n  ✓ ax: A\n      assumed\n"
+      + "  ✓ ax:f: X -> Y is onto\n      assumed\n  ✓ t: T\n      by ann/p from ax\n\n"
+    expect run_command("run", input: input.replace("\n", "\r\n")) == CommandResult { stdout }
+  })
+}
+
 test "a reader that goes away ends the tool with 141" with scenarios {
   with_tool(() => {
     process = start_command("run in")
