@@ -25,6 +25,7 @@ const commands_expected = "expected `AUTHOR: EDIT`, `laptops LAPTOP...`, `show L
 
 pub table SyntaxError | message: Str {
   not_utf8            | "the line isn't UTF-8"
+  line_break          | "a line break must be LF or CR LF"
   command             | commands_expected
   request             | "expected `assume`, `state`, `prove`, `recheck` or `retract` after the author"
   declaration         | "expected `NAME: WORDING` after `assume` or `state`"
@@ -48,6 +49,9 @@ pub fn InvisibleInName.message(self) -> Text {
 // Returns none for a blank line or a comment.
 pub fn parse(bytes: [u8]) -> Command? {
   claim if succeeds and result is some(command) { has_visible_names(command) }
+  claim if bytes.utf8() is some(decoded) {
+    (fails SyntaxError(:line_break)) == looks_like_several_lines(decoded.chars.remaining())
+  }
 
   line = (bytes.utf8() else fail SyntaxError.not_utf8).trim()
   if line.is_empty() or line.starts_with("#") { return none }

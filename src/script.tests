@@ -141,6 +141,32 @@ test "names are refused for just the characters that are invisible, or that a re
   }
 }
 
+fn each_line_break() -> Str {
+  each("\r", "\u{b}", "\u{c}", "\u{85}", "\u{2028}", "\u{2029}")
+}
+
+test "a break inside a line comes before any mistake but invalid UTF-8" {
+  line = each(
+    "#@#",
+    "@# a \u{a0}@@\u{3000} sync@",
+    "# a@\u{200b}",
+    "ann: state a: A@sync",
+    "show@ann",
+    "show a@b",
+    "laptops a/b @ c",
+    "laptops a\u{a0}b @ c",
+    "dance@sync",
+  ).replace("@", each_line_break())
+  expect parse(line) fails :line_break
+  expect parse(concat([line, [0xff]])) fails :not_utf8
+}
+
+test "a break with only white space on one side of it hides nothing" {
+  mark = each_line_break()
+  expect parse("\r\u{c}# a{mark}\u{a0} {mark}") is none
+  expect parse("ann: state a: A{mark}\u{a0}") == :write("ann", state("a", "A{mark}\u{a0}"))
+}
+
 test "the most delay is 100 ticks" {
   start = "network loss 20 repeat 10 delay"
   expect parse("{start} 100") == :faults(Faults { loss: 20, repeat: 10, delay: 100 })

@@ -32,3 +32,12 @@ spec fn has_visible_names(command: Command) -> Bool {
     :faults(_) | :seed(_) | :tick(_) | :sync => true
   }
 }
+
+// There's a line break other than LF, with something besides white space on each side of it.
+spec fn looks_like_several_lines(chars: [Char]) -> Bool {
+  any at, char in chars {
+    Int(char) is 0xb | 0xc | 0xd | 0x85 | 0x2028 | 0x2029
+      and (any before in 0..at { not chars[before].is_space() })
+      and (any after in at + 1..chars.size { not chars[after].is_space() })
+  }
+}
