@@ -15,6 +15,7 @@
 12. If I name a proof for `explain` to follow, that's the one printed for my result.
 13. Naming the proof that plain `explain` gives changes only the heading.
 14. No name has white space in it, of any kind.
+15. Text after a line break is never silently taken as part of the comment or command before it.
 
 ## Other rules
 - A proof that uses nothing establishes its result.

@@ -64,6 +64,9 @@ The delay is at most 100 ticks. A script has at most 50 laptops, over all of its
 
 A mistake in the script stops it, with the line's number and exit code 1. The code is 2 for a bad option or a file that can't be read, 101 if the output can't be written, and 102 if the program is refused memory.
 
+### Line breaks
+A line ends at LF or CR LF. Any line, even a comment, is refused if it has CR, U+000B, U+000C, U+0085, U+2028 or U+2029 with something other than white space both before and after it, since an editor may show that as two lines. The mistake is `a line break must be LF or CR LF`, and comes before any other on that line except invalid UTF-8.
+
 ### Names
 The name of a laptop, a result or a label can't have a control character or a direction mark. Nor can it have an unusual space or an invisible character: U+00A0, U+00AD, U+1680, U+180E, U+2000 to U+200B, U+202F, U+205F to U+2064, U+3000 or U+FEFF. That mistake gives the first one in the name. Wordings and comments may have them.
 
@@ -222,8 +225,9 @@ A proof is *current* if its result and its premises still have the words that it
 - When a laptop hears from a peer that lacks any of its edits, its reply starts with one that the peer can take. A laptop takes a reply's first edit whenever it can.
 - If `sync` ends, running laptops that can reach each other have saved the same edits.
 
-**Reading a line (rule 14):**
+**Reading a line (rules 14 and 15):**
 - No name in a command has white space of any kind, or one of the characters listed under "Names".
+- A line of valid UTF-8 is refused for a line break exactly when "Line breaks" says so.
 
 **Limits.** There are never more than 50 laptops, and a valid, unused name is refused only when there are 50.
 
@@ -243,7 +247,7 @@ A restart panics unless it takes every edit from the disk, and the search for ci
 - That the reading order of `explain` has nothing to spare and keeps the order of `show`, that its other sections are cut down to the open results, and that a plan's printed lines read back as its rechecks. Improvised sessions run those lines, and make the rewordings (src/explanation.tests).
 - That a named proof's reading order has nothing to spare, and keeps the order and the first lines of `show` unless they lead back to your result. Improvised sessions compare it with what `show` prints. Examples check which form is followed if a proof is listed twice, and which mistake a proof gets.
 - How circular proofs are grouped into numbered arguments.
-- Reading scripts: which names are accepted, which mistake a line gets, and the limit on delay.
+- Reading scripts: dividing them into lines, which names are accepted, the other mistakes, and the limit on delay.
 - Carrying out commands, printing reports, the list of withdrawn checkmarks, the delivery of messages, the network's faults and splits, and `improvise`.
 
 The program takes an author's word that a proof is correct. It checks no mathematics.

@@ -53,7 +53,9 @@ pub fn parse(bytes: [u8]) -> Command? {
     (fails SyntaxError(:line_break)) == looks_like_several_lines(decoded.chars.remaining())
   }
 
-  line = (bytes.utf8() else fail SyntaxError.not_utf8).trim()
+  text = bytes.utf8() else fail SyntaxError.not_utf8
+  if has_inner_break(text) { fail SyntaxError.line_break }
+  line = text.trim()
   if line.is_empty() or line.starts_with("#") { return none }
   (first, rest) = first_word(line)
   if first.strip_suffix(":") is some(author) { return :write(name(author), request(author, rest)) }
@@ -74,6 +76,23 @@ pub fn parse(bytes: [u8]) -> Command? {
     ["sync"] => :sync
     else => fail SyntaxError.command
   }
+}
+
+// An editor may show what follows such a break as a line of its own.
+fn has_inner_break(text: Str) -> Bool {
+  claim result == looks_like_several_lines(text.chars.remaining())
+
+  // Nearly every line stops here, without being copied.
+  if not text.chars.any(is_line_break) { return false }
+
+  chars = text.char_list()
+  first = chars.find_where(char => not char.is_space()) else return false
+  last = chars.find_last_where(char => not char.is_space()) else return false
+  chars[first..last].any(is_line_break)
+}
+
+fn is_line_break(char: Char) -> Bool {
+  char is '\r' | '\u{b}' | '\u{c}' | '\u{85}' | '\u{2028}' | '\u{2029}'
 }
 
 fn request(author: Str, text: Str) -> Request {

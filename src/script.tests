@@ -80,7 +80,7 @@ fn each_place_for_a_name() -> Str {
 
 test "no command takes a name with a control character or a direction mark" {
   line = each_place_for_a_name()
-  mark = each("\u{0}", "\u{1b}", "\u{7f}", "\u{85}", "\u{200f}", "\u{2028}", "\u{202e}")
+  mark = each("\u{0}", "\u{1b}", "\u{7f}", "\u{200f}", "\u{202e}")
   expect parse(line.replace("@", "x{mark}y")) fails :unprintable_name
 }
 
@@ -159,6 +159,14 @@ test "a break inside a line comes before any mistake but invalid UTF-8" {
   ).replace("@", each_line_break())
   expect parse(line) fails :line_break
   expect parse(concat([line, [0xff]])) fails :not_utf8
+}
+
+test "no command takes a name with a line break" {
+  expect parse(each_place_for_a_name().replace("@", "x{each_line_break()}y")) fails :line_break
+}
+
+test "a break that ends both a name and its line is a control character" {
+  expect parse("show ann{each("\u{b}", "\u{85}", "\u{2028}", "\u{2029}")}") fails :unprintable_name
 }
 
 test "a break with only white space on one side of it hides nothing" {
