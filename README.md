@@ -72,6 +72,8 @@ The name of a laptop, a result or a label can't have a control character or a di
 
 Other text that looks alike still differs, since names and wordings are compared byte for byte. `ax` with a Cyrillic `а`, or with a joiner (U+200C or U+200D), is another name, and `é` isn't `e` with a combining accent.
 
+In `assume` and `state`, the name ends at the first colon that has a space after it. So a name can have a colon in it, as `lem:zorn` does. The limit is that a missed space can go unnoticed: `ann: assume ax:f: X -> Y is onto` adds `ax:f` and doesn't reword `ax`, so what used `ax` keeps its checkmark. To reword it, write `ann: assume ax: f: X -> Y is onto`.
+
 ## Disputed proofs
 If Ann retracts a proof or changes its premises while Bob, apart, rechecks it as it was, the proof is disputed. It supports nothing, and `show` says what each of them did:
 

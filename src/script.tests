@@ -19,6 +19,11 @@ test "a wording is the rest of its line, whatever that holds" {
   expect parse("sync: state Erdős: by from") == :write("sync", state("Erdős", "by from"))
 }
 
+test "a statement's name ends at the first colon that has a space after it" {
+  expect parse("ann: assume ax: f: X -> Y") == :write("ann", assume("ax", "f: X -> Y"))
+  expect parse("ann: assume ax:f: X -> Y") == :write("ann", assume("ax:f", "X -> Y"))
+}
+
 test "a proof is the author's own unless another is named" {
   expect parse("ann: prove a by p") == :write("ann", :write_proof("a", "p", []))
   expect parse("ann: prove a by p from b, c") == :write("ann", :write_proof("a", "p", ["b", "c"]))
