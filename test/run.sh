@@ -47,6 +47,16 @@ echo 'crash cat' >> script
 expect_exit 1 "$PROGRAM" run script
 expect_text err 'line 11'
 
+# The output is far more than a pipe holds, so the run can't get far until the new script is saved.
+awk 'BEGIN {
+  print "laptops ann"
+  for (i = 1; i <= 30000; i++) print "ann: assume ax: old\nshow ann"
+}' > script
+sed 's/old/new/' script > saved
+"$PROGRAM" run script | { read -r _; cat saved 1<> script; cat; } > out
+found=$(grep -c 'ax: old' out)
+[ "$found" = 30000 ] || { echo "only $found of 30000 wordings came from the old script"; exit 1; }
+
 expect_exit 2 "$PROGRAM" run missing
 expect_text err 'no such file or folder'
 
