@@ -1,5 +1,6 @@
 // These tests run the real main on a simulated machine.
-import server/scenarios { CommandResult, run_command, start_command }
+import sim
+import server/scenarios { CommandResult, becomes_true, run_command, start_command, write_file }
 
 fn with_tool(scene: fn()) {
   scenarios.run(main, autostart: false, files: [("in", "laptops ann\r\nshow ann")], scene)
@@ -118,6 +119,54 @@ test "CR LF ends a line, and another break may stand at its edge" with scenarios
     stdout = "== ann's laptop ==\nEstablished, in reading order:\n  ✓ ax: A\n      assumed\n"
       + "  ✓ ax:f: X -> Y is onto\n      assumed\n  ✓ t: T\n      by ann/p from ax\n\n"
     expect run_command("run", input: input.replace("\n", "\r\n")) == CommandResult { stdout }
+  })
+}
+
+// Comments make this too long to be read in one piece.
+fn long_script(wording: Str) -> Text {
+  "laptops ann\n" + "ann: assume ax: {wording}\nshow ann\n{"#".repeat(3000)}\n".repeat(10)
+}
+
+test "whenever a script is saved, the run is all of one version" with scenarios {
+  saved = each(long_script("new"), long_script("newer"), long_script("n"), "")
+  operation = each(1..=12)
+  with_tool(() => {
+    write_file("script", long_script("old"))
+    process = start_command("run script")
+    (exit_code, had_begun) = sim.pause_at_file_operation(
+      operation,
+      1m,
+      () => process.wait_for_exit(1m),
+      _ => {
+        write_file("script", saved)
+        process.stdout() != ""
+      },
+    )
+    if operation == 12 { expect had_begun is none }  // So no operation was left out.
+
+    expect exit_code == 0
+    expect process.stdout() == run_command("run", input: long_script("old")).stdout
+      or (had_begun == false and process.stdout() == run_command("run", input: saved).stdout)
+  })
+}
+
+test "a file is divided into the same lines as standard input" with scenarios {
+  start = each("", "\u{feff}", "\u{feff}\u{feff}", "\u{feff}\r", "\n\u{feff}")
+  gap = each("\n", "\r\n", "\r\r\n", "\n\r\n", "\r")
+  script = "{start}laptops ann{gap}show ann{gap}show {each("ann", "bob")}{each("", "\r", "\n")}"
+  with_tool(() => {
+    write_file("script", script)
+    expect run_command("run script") == run_command("run", input: script)
+  })
+}
+
+test "standard input runs a line at a time" with scenarios {
+  with_tool(() => {
+    process = start_command(each("run", "run -"))
+    process.type_text("laptops ann\nshow ann\n")
+    expect becomes_true(1s, () => process.stdout() == empty_paper)
+    process.close_input()
+    expect process.wait_for_exit(1m) == 0
   })
 }
 

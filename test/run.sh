@@ -57,6 +57,14 @@ sed 's/old/new/' script > saved
 found=$(grep -c 'ax: old' out)
 [ "$found" = 30000 ] || { echo "only $found of 30000 wordings came from the old script"; exit 1; }
 
+# A named pipe runs a line at a time, so a mistake ends the run while the pipe is still open.
+mkfifo pipe
+{
+  printf 'laptops ann\nshow bob\n' >&3
+  expect_exit 1 timeout 30 "$PROGRAM" run pipe
+} 3<> pipe
+expect_text err 'line 2'
+
 expect_exit 2 "$PROGRAM" run missing
 expect_text err 'no such file or folder'
 
