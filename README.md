@@ -62,6 +62,8 @@ A script has a command on each line. Blank lines, and those that start with `#`,
 
 The delay is at most 100 ticks. A script has at most 50 laptops, over all of its `laptops` lines and counting crashed ones, and `improvise --laptops` takes 1 to 50.
 
+An ordinary file that's named on the command line is read whole before its first line runs, so saving it after that doesn't change the run. Standard input and pipes run a line at a time, even with `run < FILE`.
+
 A mistake in the script stops it, with the line's number and exit code 1. The code is 2 for a bad option or a file that can't be read, 101 if the output can't be written, and 102 if the program is refused memory.
 
 ### Line breaks
@@ -250,6 +252,7 @@ A restart panics unless it takes every edit from the disk, and the search for ci
 - That a named proof's reading order has nothing to spare, and keeps the order and the first lines of `show` unless they lead back to your result. Improvised sessions compare it with what `show` prints. Examples check which form is followed if a proof is listed twice, and which mistake a proof gets.
 - How circular proofs are grouped into numbered arguments.
 - Reading scripts: dividing them into lines, which names are accepted, the other mistakes, and the limit on delay.
+- That saving a script doesn't change its run. A test saves it before each of the run's file operations.
 - Carrying out commands, printing reports, the list of withdrawn checkmarks, the delivery of messages, the network's faults and splits, and `improvise`.
 
 The program takes an author's word that a proof is correct. It checks no mathematics.

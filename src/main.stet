@@ -5,6 +5,8 @@ import system
 import ./improvise
 import ./session { Mistake, Session }
 
+const byte_order_mark = "\u{feff}"
+
 // Simulates coauthors' laptops as they merge a paper's results and proofs.
 type Command =
   | run(script: cli.FileOrDash?)  // carry out a script, or standard input
@@ -12,9 +14,22 @@ type Command =
 
 Command is cli.Cli
 
+// An ordinary file is read whole before any line is handled, so that saving it can't change the
+// run. Anything else is handled as it arrives.
+fn each_line<E>(script: cli.FileOrDash?, handle: fn([u8]) fails E) {
+  path = script?.path() else return io.stdin().each_line(handle)
+  file = io.open(path)
+  if file.stat().kind is not :file { return file.into_reader().each_line(handle) }
+
+  contents = file.read_all()
+  for line in (contents.strip_prefix(byte_order_mark) else contents).split('\n') {
+    handle(line.strip_suffix("\r") else line)
+  }
+}
+
 fn run(script: cli.FileOrDash?) {
   var session = Session(), line_number = 0
-  io.reader_or_stdin(script?.path()).each_line(line => {
+  each_line(script, line => {
     line_number += 1
     output = session.run_line(line) catch e {
       fail Mistake { message: "line {line_number}: {e.message}" }
