@@ -141,9 +141,7 @@ pub fn World.sync(edit self) {
 }
 
 fn World.is_synced(self) -> Bool {
-  claim if result {
-    every name, machine in @machines { matches_peers(self, name, machine) }
-  }
+  claim result == every name, machine in @machines { matches_peers(self, name, machine) }
 
   for name, machine in @machines {
     invariant every done, earlier in @machines {

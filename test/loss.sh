@@ -36,3 +36,11 @@ check_sync() {
 
 apart 'a49 a50' a49 |
   check_sync 'Synced at tick 8450. Messages so far: 19093145 sent, 18874128 lost, 2888 repeated.'
+apart 'a1 a2' a1 |
+  check_sync 'Synced at tick 11345. Messages so far: 25630052 sent, 25346171 lost, 2888 repeated.'
+apart 'a49 a50' 'a49 a50' |
+  check_sync 'Synced at tick 9770. Messages so far: 22073756 sent, 21824837 lost, 2888 repeated.'
+apart 'a25 a50' a50 |
+  check_sync 'Synced at tick 4215. Messages so far: 9530440 sent, 9406878 lost, 2888 repeated.'
+{ apart 'a48 a49 a50' a50; echo 'crash a1'; echo 'crash a48'; } |
+  check_sync 'Synced at tick 5010. Messages so far: 10635559 sent, 10501031 lost, 2888 repeated.'
