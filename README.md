@@ -172,6 +172,7 @@ A paper of 100,000 results on three laptops takes a second or two. These cost mo
 - **Explaining the end of a long chain.** `explain` goes over its part of the paper once for each result in the reading order that it prints, or for each recheck in its first draft of a plan. So twice the chain takes at least four times as long: 2,000 results take half a second, 5,000 three seconds, 10,000 fifteen and 20,000 a minute, and 100,000 would take half an hour or more. If every proof needs a recheck, it's about two thirds of that. The rest of the paper costs about what it does for `show`, so the 2,000th result of 100,000 takes a second. Naming a proof costs about the same.
 - **Restarts.** Each replays every edit on the disk, so `improvise --steps 40000` takes ten seconds.
 - **Laptops.** Every pair talks on every tick, and messages pile up while they wait. With 50 authors, a delay of 100 and every message repeated, syncing 2,000 edits takes five seconds and 250 MB.
+- **Heavy loss.** An edit arrives only if a summary and its reply both get through, and a reply has at most 32 edits. At 99% loss, that happens once in about 10,000 ticks between two laptops, so 1,000 edits take about 300,000 ticks if no others can pass them on. The rest keep talking meanwhile, so with 50 laptops that `sync` takes about 25 seconds, whichever two are apart.
 - **Long wordings.** Each proof holds a copy of the wordings that it's tied to. 10,000 proofs from a statement of 10 KB take 500 MB on three laptops.
 
 ## What's proved
@@ -246,6 +247,7 @@ A restart panics unless it takes every edit from the disk, and the search for ci
 
 ## What's only tested
 - That `sync` ends, so that laptops do come to agree. Generated sessions try that with crashes, splits and network faults. They make every kind of request, and after each turn compare the laptop's whole paper with a slow model's (src/ledger.tests).
+- That `sync` costs about what its ticks do, whoever is apart (test/loss.sh).
 - Which reason a refusal gives, and the order of a proof's premises. The same model checks those.
 - That an edit which puts a proof back had itself seen the retraction or correction, and not just a later edit that had. The same sessions check that.
 - That the reading order of `explain` has nothing to spare and keeps the order of `show`, that its other sections are cut down to the open results, and that a plan's printed lines read back as its rechecks. Improvised sessions run those lines, and make the rewordings (src/explanation.tests).

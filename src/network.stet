@@ -16,7 +16,10 @@ pub data Packet<T> { sender: Text, receiver: Text, message: T }
 
 pub data Tally { sent: Int = 0, lost: Int = 0, repeated: Int = 0 }
 
-// `in_flight` is by the tick of arrival. Laptops that aren't in `sides` are on one side together.
+// The number of a split's group. Laptops that are in none are on one side together.
+pub type Side = Int?
+
+// `in_flight` is by the tick of arrival.
 pub type Network<T> {
   pub faults: Faults,
   pub readonly now: Int,
@@ -47,7 +50,9 @@ pub fn Network.split(edit self, groups: [List<Text>]) {
   }
 }
 
-pub fn Network.connects(self, one: Str, other: Str) -> Bool { @sides.get(one) == @sides.get(other) }
+pub fn Network.side(self, name: Str) -> Side { @sides.get(name) }
+
+pub fn Network.connects(self, one: Str, other: Str) -> Bool { @side(one) == @side(other) }
 
 pub fn Network.send<T: Copy + Owned>(edit self, packet: Packet<T>) {
   claim every other: Packet<T> {

@@ -2,8 +2,9 @@
 import ./draft { Edit, Request }
 import ./history { has_counted, is_in }
 import ./laptop { Laptop, Message, starts_with }
-import ./network { Faults, Network, Packet }
+import ./network { Faults, Network, Packet, Side }
 import ./paper { Paper }
+import ./progress { Progress }
 
 part proofs/world
 
@@ -140,25 +141,35 @@ pub fn World.sync(edit self) {
   proof same_progress_same_edits(self)
 }
 
+// This runs on every tick of a sync, so it compares each laptop with just the first on its side.
 fn World.is_synced(self) -> Bool {
   claim result == every name, machine in @machines { matches_peers(self, name, machine) }
 
+  var firsts = Map<Side, read Progress>()
   for name, machine in @machines {
     invariant every done, earlier in @machines {
-      _rest.has(done) or matches_peers(self, done, earlier)
+      if not _rest.has(done) and earlier is :running(peer) {
+        peer.is_saved()
+          and firsts.get(@network.side(done)) is some(first)
+          and first == peer.history.progress
+      }
+    }
+
+    invariant every known, first in firsts {
+      any done, earlier in @machines {
+        earlier is :running(peer)
+          and @network.side(done) == known
+          and first == peer.history.progress
+      }
     }
 
     :running(laptop) = machine else continue
     if not laptop.is_saved() { return false }
-    for peer_name, other in @machines {
-      invariant every done, earlier in @machines {
-        _rest.has(done) or matches_peer(self, name, laptop, done, earlier)
-      }
-
-      :running(peer) = other else continue
-      if @network.connects(name, peer_name) and peer.history.progress != laptop.history.progress {
-        return false
-      }
+    side = @network.side(name)
+    if firsts.get(side) is some(progress) {
+      if progress != laptop.history.progress { return false }
+    } else {
+      firsts[side] = laptop.history.progress
     }
   }
 
