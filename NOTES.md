@@ -35,6 +35,7 @@
 - Statements can't be deleted or renamed. Names and wordings are compared byte for byte.
 - A tab, another control character or a direction mark in a wording is printed as U+FFFD. In the name of a laptop, a result or a label, in any command, it's the mistake `a name can't have a control character or a direction mark`.
 - A name that's wrong in several ways gets the first of these mistakes: `a name is one word ...`, a control character or a direction mark, and an unusual space or an invisible character.
+- A side of a `split` that has only white space, U+200B to U+200D, U+2060 or U+FEFF is empty. It gets the mistake for a bad `split`, and not one about a name.
 - A laptop saves its author's edits at once, and those from peers every five ticks. A crash loses the unsaved ones until a peer sends them again.
 - `show` ends with the results that had a checkmark when that laptop was last shown, and have none now.
 - `explain` changes nothing. It makes no edit, no time passes, and it doesn't count as showing the laptop.

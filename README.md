@@ -231,13 +231,13 @@ A proof is *current* if its result and its premises still have the words that it
 - If `sync` ends, running laptops that can reach each other have saved the same edits.
 
 **Reading a line (rules 14 and 15):**
-- No name in a command has white space of any kind, or one of the characters listed under "Names".
+- No name in a command has white space of any kind, or one of the invisible characters that "Names" rules out.
 - A line of valid UTF-8 is refused for a line break exactly when "Line breaks" says so.
 
 **Limits.** There are never more than 50 laptops, and a valid, unused name is refused only when there are 50.
 
 ### Where the proofs stop
-- They cover working out the answers. Apart from what's under "Reading a line", reading a script's line, handing it to the proved code and printing the answer are only tested.
+- They cover working out the answers, and the two rules under "Reading a line". The rest of reading a script's line, handing it to the proved code and printing the answer are only tested.
 - Only working out the checkmarks, with the reading order of `show`, is proved to end. Nothing is proved not to panic.
 - The network's own code says who can reach whom, and the program's own code numbers the edits. The claims take both as given.
 - The disks are simulated, and a save never fails or is torn.
