@@ -247,12 +247,12 @@ A restart panics unless it takes every edit from the disk, and the search for ci
 
 ## What's only tested
 - That `sync` ends, so that laptops do come to agree. Generated sessions try that with crashes, splits and network faults. They make every kind of request, and after each turn compare the laptop's whole paper with a slow model's (src/ledger.tests).
-- That `sync` costs about what its ticks do, whoever is apart (test/loss.sh).
 - Which reason a refusal gives, and the order of a proof's premises. The same model checks those.
 - That an edit which puts a proof back had itself seen the retraction or correction, and not just a later edit that had. The same sessions check that.
 - That the reading order of `explain` has nothing to spare and keeps the order of `show`, that its other sections are cut down to the open results, and that a plan's printed lines read back as its rechecks. Improvised sessions run those lines, and make the rewordings (src/explanation.tests).
 - That a named proof's reading order has nothing to spare, and keeps the order and the first lines of `show` unless they lead back to your result. Improvised sessions compare it with what `show` prints. Examples check which form is followed if a proof is listed twice, and which mistake a proof gets.
 - How circular proofs are grouped into numbered arguments.
+- That `sync` costs about what its ticks do, whoever is apart (test/loss.sh).
 - Reading scripts: dividing them into lines, which names are accepted, the other mistakes, and the limit on delay.
 - That saving a script doesn't change its run. A test saves it before each of the run's file operations.
 - Carrying out commands, printing reports, the list of withdrawn checkmarks, the delivery of messages, the network's faults and splits, and `improvise`.
