@@ -206,13 +206,13 @@ A proof is *current* if its result and its premises still have the words that it
 - A statement is disputed exactly when its latest edits word it differently, and then has each author's words and no others. It's assumed exactly when they agree and all assume it.
 - Laptops that have the same edits have the same paper and the same disputes, in the same order, however the edits arrived.
 
-**Disputed proofs (rules 7 and 8):**
+**Disputed proofs (rules 3, 4 and 7):**
 - A proof is disputed exactly when one of its latest edits retracts it and another keeps it, or two keep it with different premises. It's then left out of the proofs that checkmarks, circles and verdicts are worked out from.
 - The paper lists each such proof once, in order of result, author and label. It says what each of those edits did, in order of author, and has no other edit.
 - Your own `prove`, `recheck` or `retract` takes effect on your laptop at once, and ends the dispute there.
 - If you retracted a proof or changed its premises, it never counts with the old premises on a laptop that has your edit, unless a later edit put them back. Later means that it had seen yours, or had seen one that had, and so on.
 
-**Explanations (rules 9 to 11),** in any paper:
+**Explanations (rules 8 to 10),** in any paper:
 - A result is explained as established exactly when it has a checkmark. Its reading order ends in it, uses only current proofs, and has each result once, after all that it uses.
 - "Can't do without" names exactly the other results whose rewording would take this one's checkmark. "Rewording it would unsettle" names exactly the others that would lose theirs if this one were reworded. Rewording here means giving words that no proof was written for.
 - The open results, and those with no proof yet, are exactly the ones described under "Explaining one result".
@@ -220,7 +220,7 @@ A proof is *current* if its result and its premises still have the words that it
 - There's a plan whenever rechecks that the laptop would accept can establish the result.
 - An explanation is worked out from the paper alone, so laptops that have the same edits give the same one.
 
-**Choosing the proof (rules 9, 10, 12 and 13),** in any paper:
+**Choosing the proof (rules 8 and 9),** in any paper:
 - A named proof is followed exactly when one of its forms is valid. The command's earlier checks, that the result and the proof exist, are only tested.
 - The reading order ends in your result, by that proof. It uses only current proofs, and has each result once, after all that it uses.
 - The two lists are those of plain `explain`. If you name the proof that plain `explain` gives, the reading order is the same too.
@@ -230,7 +230,7 @@ A proof is *current* if its result and its premises still have the words that it
 - When a laptop hears from a peer that lacks any of its edits, its reply starts with one that the peer can take. A laptop takes a reply's first edit whenever it can.
 - If `sync` ends, running laptops that can reach each other have saved the same edits.
 
-**Reading a line (rules 14 and 15):**
+**Reading a line (rules 11 and 12):**
 - No name in a command has white space of any kind, or one of the invisible characters that "Names" rules out.
 - A line of valid UTF-8 is refused for a line break exactly when "Line breaks" says so.
 

@@ -1,5 +1,6 @@
-// A slow model of merging, written from NOTES.md. It lists all that any coauthor has done, with
-// what their laptop had at the time, and has no version vectors or registers.
+// A slow model of merging, written from the rules in README.md and NOTES.md. It lists all that any
+// coauthor has done, with what their laptop had at the time, and has no version vectors or
+// registers.
 import ./draft { Declaration, Refusal, Request }
 import ./paper { Dispute, Paper, Proof, ProofId, Rival, Side, Statement, Version }
 
