@@ -19,8 +19,11 @@ test "each exit code" with scenarios {
         stderr: "lemmas: line 4: no `laptops` line has named bob\n",
       }
 
-    expect run_command("run x")
-      == CommandResult { exit_code: 2, stderr: "lemmas: \"x\": no such file or folder\n" }
+    expect run_command("run missing.lemmas") == CommandResult {
+      exit_code: 2,
+      stderr: "lemmas: \"missing.lemmas\": no such file or folder\n",
+    }
+
     expect run_command("--help").stdout.contains("usage")
   })
 }
@@ -150,6 +153,19 @@ test "whenever a script is saved, the run is all of one version" with scenarios 
   })
 }
 
+test "a file may have a byte-order mark, CR LF and no last line end" with scenarios {
+  with_tool(() => {
+    write_file(
+      "paper.lemmas",
+      "\u{feff}laptops ann\r\n\r\nann: assume ax: A\tB.\r\nshow ann\r\nrestart ann",
+    )
+    stdout = "== ann's laptop ==\nEstablished, in reading order:\n"
+      + "  ✓ ax: A\u{fffd}B.\n      assumed\n\n"
+    expect run_command("run paper.lemmas")
+      == stopped_at(5, "ann's laptop is already running", stdout)
+  })
+}
+
 test "a file is divided into the same lines as standard input" with scenarios {
   start = each("", "\u{feff}", "\u{feff}\u{feff}", "\u{feff}\r", "\n\u{feff}")
   gap = each("\n", "\r\n", "\r\r\n", "\n\r\n", "\r")
@@ -184,6 +200,47 @@ test "an improvised script can be run" with scenarios {
     played = run_command("run", input: script)
     expect played.exit_code == 0 and played.stdout.count("'s laptop ==") == 2
     expect run_command("improvise --laptops 0").exit_code == 2
+  })
+}
+
+test "a seed always gives the same script" with scenarios {
+  script = """
+    seed 20
+    laptops author1 author2
+    author1: assume axiom: What everyone takes for granted.
+    sync
+    author2: state lemma1: Wording 2.
+    author1: state lemma1: Wording 2.
+    author1: prove lemma1 by idea1 from axiom
+    author2: prove lemma1 by idea2 from axiom
+    author2: prove lemma1 by idea1 from axiom
+    author1: recheck lemma1 by author1/idea1
+    tick 5
+    split author2
+    author2: prove lemma1 by idea1 from axiom
+    heal
+    author2: prove lemma1 by idea1 from axiom
+    author2: retract lemma1 by author2/idea1
+    author1: retract lemma1 by author2/idea2
+    tick 4
+    heal
+    crash author2
+    restart author2
+    author1: prove lemma1 by idea1 from axiom
+    author2: state lemma1: Wording 1.
+    author1: recheck lemma1 by author1/idea1
+    tick 3
+    author2: recheck lemma1 by author1/idea1
+    tick 4
+    tick 5
+    heal
+    sync
+    show author1
+    show author2
+    """
+  with_tool(() => {
+    expect run_command("improvise --seed 20 --laptops 2 --results 2 --steps 24")
+      == CommandResult { stdout: "{script}\n" }
   })
 }
 

@@ -933,3 +933,144 @@ test "results that are each proved from the other aren't explained in a circle" 
     Can't do without: ax
     """
 }
+
+test "a circular proof is listed even beside a sound one, with each of its ways back" {
+  var session = Session()
+  _ = session.play("laptops ann; ann: assume ax: A.; ann: state a: Aa.; ann: state b: B.")
+  _ = session.play("ann: state c: C.; ann: state lem: L.; ann: state thm: T.")
+  _ = session.play("ann: prove a by p from a, b, c; ann: prove b by p from a")
+  _ = session.play("ann: prove c by p from a; ann: prove lem by back from thm")
+  _ = session.play("ann: prove lem by p from ax; ann: prove thm by p from lem")
+  _ = session.play("ann: prove thm by q from lem, ax")
+  expect session.answer("show ann") == """
+    == ann's laptop ==
+    Established, in reading order:
+      ✓ ax: A.
+          assumed
+      ✓ lem: L.
+          by ann/p from ax
+      ✓ thm: T.
+          by ann/p from lem
+          also by ann/q from lem, ax
+    Not established:
+      ? a: Aa.
+      ? b: B.
+      ? c: C.
+    Circular arguments:
+      1. a by ann/p uses a itself, and b, c, which lead back to a
+         b by ann/p uses a, which leads back to b
+         c by ann/p uses a, which leads back to c
+      2. lem by ann/back uses thm, which leads back to lem
+    """
+}
+
+test "a reworded assumption keeps its checkmark, and its old words bring back the others" {
+  var session = Session()
+  _ = session.play("laptops ann; ann: assume choice: C.; ann: state zorn: Z.; ann: state basis: B.")
+  _ = session.play("ann: prove zorn by p from choice; ann: prove basis by p from zorn")
+  established = """
+    == ann's laptop ==
+    Established, in reading order:
+      ✓ choice: C.
+          assumed
+      ✓ zorn: Z.
+          by ann/p from choice
+      ✓ basis: B.
+          by ann/p from zorn
+    """
+  expect session.answer("show ann") == established
+
+  _ = session.play("ann: assume choice: Countable C.")
+  expect session.answer("show ann") == """
+    == ann's laptop ==
+    Established, in reading order:
+      ✓ choice: Countable C.
+          assumed
+    Not established:
+      ? basis: B.
+      ? zorn: Z.
+    Proofs needing another look:
+      zorn by ann/p
+          choice was: C.
+          choice now: Countable C.
+    Proofs waiting for support:
+      basis by ann/p waits for zorn
+    Checkmarks withdrawn since last shown: zorn, basis
+    """
+
+  _ = session.play("ann: assume choice: C.")
+  expect session.answer("show ann") == established
+}
+
+test "a crash loses news that was only shown, but not news that was synced" {
+  var session = on_perfect_network()
+  _ = session.play("ann: assume ax: A.; tick 2")
+  established = """
+    == bob's laptop ==
+    Established, in reading order:
+      ✓ ax: A.
+          assumed
+    """
+  expect session.answer("show bob") == established
+
+  _ = session.play("crash bob; restart bob")
+  expect session.answer("show bob") == """
+    == bob's laptop ==
+    The paper is empty.
+    Checkmarks withdrawn since last shown: ax
+    """
+
+  expect session.answer("sync") == "Synced at tick 5. Messages so far: 13 sent, 0 lost, 0 repeated."
+  _ = session.play("crash bob; restart bob")
+  expect session.answer("show bob") == established
+}
+
+test "of statements made apart, the same words need proof, and different words are disputed" {
+  var session = on_perfect_network()
+  session.apart(
+    "ann: assume lem: L.; bob: state lem: L.; ann: state thm: T.; bob: state thm: T, stronger."
+  )
+  expect session.answer("show ann") == """
+    == ann's laptop ==
+    Not established:
+      ? lem: L.
+      ? thm is disputed, until someone states it again
+          ann wrote: T.
+          bob wrote: T, stronger.
+    """
+
+  expect session.play("ann: prove thm by p from lem") fails Mistake {
+    message: "thm is disputed, so state it again first",
+  }
+}
+
+test "a lemma that's first proved from the result is explained by its other proof" {
+  var session = Session()
+  _ = session.play("laptops ann; ann: assume choice: C.; ann: state tukey: T.; ann: state zorn: Z.")
+  _ = session.play("ann: prove tukey by direct from choice; ann: prove tukey by maximal from zorn")
+  _ = session.play("ann: prove zorn by chains from tukey; ann: prove zorn by recursion from choice")
+  expect session.answer("show ann") == """
+    == ann's laptop ==
+    Established, in reading order:
+      ✓ choice: C.
+          assumed
+      ✓ tukey: T.
+          by ann/direct from choice
+          also by ann/maximal from zorn
+      ✓ zorn: Z.
+          by ann/chains from tukey
+          also by ann/recursion from choice
+    """
+
+  expect session.answer("explain ann tukey by maximal") == """
+    == tukey by ann/maximal on ann's laptop ==
+    Established, in reading order:
+      ✓ choice: C.
+          assumed
+      ✓ zorn: Z.
+          by ann/recursion from choice
+      ✓ tukey: T.
+          by ann/maximal from zorn
+    Can't do without: choice
+    """
+}
