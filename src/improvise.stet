@@ -117,7 +117,7 @@ fn Improviser.old_proof(edit self, author: Str, verb: Str) -> Text? {
 
   if forms.any(form => touches_dispute(paper, form)) { return none }
   if verb == "recheck" and not have_same_premises(forms) { return none }
-  "{author}: {verb} {argument.proves.name} by {argument.author}/{argument.label}"
+  "{author}: {verb} {argument.id()}"
 }
 
 // Disputed proofs are among them, so that authors sometimes settle one.

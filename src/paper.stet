@@ -9,6 +9,15 @@ pub data ProofId { name: Text, author: Text, label: Text }
 
 ProofId is Ordered
 
+// A proof's name prints as NAME by AUTHOR/LABEL. That's also how a script names it, which plans and
+// improvised scripts rely on.
+pub ProofId is Shown {
+  fn text(self) -> Text { "{@name} by {@source()}" }
+}
+
+// What tells this proof from the others of its result.
+pub fn ProofId.source(self) -> Text { "{@author}/{@label}" }
+
 pub data Proof { author: Text, label: Text, proves: Version, premises: List<Version> }
 
 pub fn Proof.id(self) -> ProofId {

@@ -38,7 +38,7 @@ fn problems(paper: Paper, review: Review, is_wanted: fn(Str) -> Bool) -> Text {
 
 fn rechecks(plan: List<ProofId>?, author: Str) -> Text {
   ids = plan else return "Rechecks alone can't establish it.\n"
-  lines = ids.map(id => "{author}: recheck {id.name} by {id.author}/{id.label}")
+  lines = ids.map(id => "{author}: recheck {id}")
   section("These rechecks would establish it", lines)
 }
 
@@ -85,7 +85,7 @@ fn basis(paper: Paper, step: Step) -> Text {
 }
 
 fn citation(argument: Proof) -> Text {
-  source = "by {argument.author}/{argument.label}"
+  source = "by {argument.id().source()}"
   if argument.premises.is_empty() {
     source
   } else {
@@ -114,7 +114,7 @@ fn disputed_proofs(paper: Paper, is_wanted: fn(Str) -> Bool) -> List<Text> {
   var lines = List<Text>()
   for dispute in paper.disputes {
     if not is_wanted(dispute.id.name) { continue }
-    lines.push("{dispute.id.name} by {dispute.id.author}/{dispute.id.label}")
+    lines.push("{dispute.id}")
     for side in dispute.sides { lines.push("    {side.author} {what_was_done(side)}") }
   }
 
@@ -159,7 +159,7 @@ fn circular_proof(argument: Proof, found: Circularity) -> Text {
     ways_back.push("{others.join(", ")}, which {verb} back to {name}")
   }
 
-  "{title(argument)} uses {ways_back.join(", and ")}"
+  "{argument.id()} uses {ways_back.join(", and ")}"
 }
 
 fn stale_proofs(paper: Paper, review: Review, is_wanted: fn(Str) -> Bool) -> List<Text> {
@@ -167,7 +167,7 @@ fn stale_proofs(paper: Paper, review: Review, is_wanted: fn(Str) -> Bool) -> Lis
   for position, verdict in review.verdicts {
     :stale(outdated) = verdict else continue
     if not is_wanted(paper.proofs[position].proves.name) { continue }
-    lines.push(title(paper.proofs[position]))
+    lines.push("{paper.proofs[position].id()}")
     for version in outdated { lines.append(what_changed(paper, version)) }
   }
 
@@ -185,12 +185,8 @@ fn waiting_proofs(paper: Paper, review: Review, is_wanted: fn(Str) -> Bool) -> L
   for position, verdict in review.verdicts {
     :waiting(lacking) = verdict else continue
     if not is_wanted(paper.proofs[position].proves.name) { continue }
-    lines.push("{title(paper.proofs[position])} waits for {lacking.join(", ")}")
+    lines.push("{paper.proofs[position].id()} waits for {lacking.join(", ")}")
   }
 
   lines
-}
-
-fn title(argument: Proof) -> Text {
-  "{argument.proves.name} by {argument.author}/{argument.label}"
 }

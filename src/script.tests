@@ -34,6 +34,20 @@ test "a proof is the author's own unless another is named" {
   expect parse("explain bob a by ann/p") == :explain_by("bob", id)
 }
 
+fn each_awkward_name() -> Str { each("a", "by", "from", "lem:zorn", "Erdős") }
+
+test "a proof's printed name reads back as that proof" {
+  id = ProofId {
+    name: each_awkward_name(),
+    author: each_awkward_name(),
+    label: each_awkward_name(),
+  }
+
+  expect parse("ann: recheck {id}") == :write("ann", :recheck(id))
+  expect parse("ann: retract {id}") == :write("ann", :retract(id))
+  expect parse("explain ann {id}") == :explain_by("ann", id)
+}
+
 test "each mistake gets its own message" {
   expect parse([0xff]) fails :not_utf8
   expect parse(each("dance", "show", "show ann bob", "laptops", "sync now")) fails :command

@@ -29,7 +29,7 @@ pub fn Session.run_line(edit self, line: [u8]) -> Text {
       InvisibleInName(error) => error.message()
       LaptopError(error) => laptop_message(error)
       Refusal(refusal) => refusal_message(refusal)
-      UncountedProof { id } => "{id.name} by {id.author}/{id.label} doesn't count on this laptop"
+      UncountedProof { id } => "{id} doesn't count on this laptop"
     }
 
     fail Mistake { message }
@@ -91,7 +91,7 @@ fn Session.explain_by(self, name: Str, id: ProofId) -> Text {
   if not paper.has_proof(id) { fail Refusal.unknown_proof(id) }
   explanation = Explanation.by_proof(paper, id) else fail UncountedProof { id }
   answer = report.explain(paper, explanation, author: name)
-  "== {id.name} by {id.author}/{id.label} on {name}'s laptop ==\n{answer}\n"
+  "== {id} on {name}'s laptop ==\n{answer}\n"
 }
 
 fn laptop_message(error: LaptopError) -> Text {
@@ -108,8 +108,7 @@ fn refusal_message(refusal: Refusal) -> Text {
   match refusal {
     :unknown_result(name) => "this laptop has no statement of {name}"
     :disputed_result(name) => "{name} is disputed, so state it again first"
-    :unknown_proof(id) => "this laptop has no proof of {id.name} by {id.author}/{id.label}"
-    :disputed_proof(id) =>
-      "{id.name} by {id.author}/{id.label} is disputed, so its author must prove it again first"
+    :unknown_proof(id) => "this laptop has no proof of {id}"
+    :disputed_proof(id) => "{id} is disputed, so its author must prove it again first"
   }
 }
