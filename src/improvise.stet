@@ -77,8 +77,8 @@ fn Improviser.next_line(edit self, author: Str) -> Text {
   match Move.all[chosen] {
     :declare => @declaration(author)
     :write_proof => @new_proof(author) else @declaration(author)
-    :recheck => @old_proof(author, "recheck") else @declaration(author)
-    :retract => @old_proof(author, "retract") else @declaration(author)
+    :recheck => @recheck(author) else @declaration(author)
+    :retract => @retraction(author) else @declaration(author)
     :wait => "tick {@rng.between(1, 5)}"
     :crash => {
       @down.add(author)
@@ -105,25 +105,30 @@ fn Improviser.new_proof(edit self, author: Str) -> Text? {
   "{author}: prove {name} by idea{@rng.between(1, 2)} from {premises.join(", ")}"
 }
 
-fn Improviser.old_proof(edit self, author: Str, verb: Str) -> Text? {
-  paper = @paper(author)
-  choices = all_forms(paper)
-  argument = try @rng.choice(choices)
-  forms = choices.filter(other => {
-    other.proves.name == argument.proves.name
-      and other.author == argument.author
-      and other.label == argument.label
-  })
-
-  if forms.any(form => touches_dispute(paper, form)) { return none }
-  if verb == "recheck" and not have_same_premises(forms) { return none }
-  "{author}: {verb} {argument.id()}"
+fn Improviser.recheck(edit self, author: Str) -> Text? {
+  forms = try @choose_proof(author)
+  if have_same_premises(forms) { "{author}: recheck {forms[0].id()}" } else { none }
 }
 
-// Disputed proofs are among them, so that authors sometimes settle one.
-fn all_forms(paper: Paper) -> List<Proof> {
-  disputed = paper.disputes.flat_map(dispute => dispute.sides.flat_map(side => side.forms))
-  (paper.proofs + Set.of(disputed).keys()).sorted_by(form => form.id())
+fn Improviser.retraction(edit self, author: Str) -> Text? {
+  forms = try @choose_proof(author)
+  "{author}: retract {forms[0].id()}"
+}
+
+// Returns all the forms of a random proof, or none if the choice touches a disputed statement.
+fn Improviser.choose_proof(edit self, author: Str) -> List<Proof>? {
+  paper = @paper(author)
+  choices = candidates(paper)
+  id = (try @rng.choice(choices)).id()
+  forms = choices.filter(form => form.id() == id)
+  if forms.any(form => touches_dispute(paper, form)) { none } else { forms }
+}
+
+// Disputed proofs are among them, so that authors sometimes settle one. Unlike `Paper.forms`, this
+// has each form once, however many coauthors kept it, and is in order of name. Changing either
+// would change the script that a seed gives.
+fn candidates(paper: Paper) -> List<Proof> {
+  (paper.proofs + Set.of(paper.disputed_forms()).keys()).sorted_by(form => form.id())
 }
 
 fn touches_dispute(paper: Paper, argument: Proof) -> Bool {

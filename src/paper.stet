@@ -73,7 +73,12 @@ pub fn Paper.has_proof(self, id: ProofId) -> Bool {
 pub fn Paper.forms(self) -> List<Proof> {
   claim every form: Proof { result.has(form) == is_written(self, form) }
 
-  @proofs + @disputes.flat_map(dispute => dispute.sides.flat_map(side => side.forms))
+  @proofs + @disputed_forms()
+}
+
+// A form is here once for each side that kept it.
+pub fn Paper.disputed_forms(self) -> List<Proof> {
+  @disputes.flat_map(dispute => dispute.sides.flat_map(side => side.forms))
 }
 
 pub spec fn is_written(paper: Paper, form: Proof) -> Bool {
