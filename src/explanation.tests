@@ -3,17 +3,12 @@
 import ./improvise { Options }
 import ./ledger { id_of }
 import ./paper { Proof }
+import ./printout { names_marked }
 import ./session { Mistake, Session }
 
 fn Session.printed(self, line: Str) -> Text {
   var trial = copy self
   trial.run_line(line)
-}
-
-fn names_after(mark: Str, output: Str) -> List<Text> {
-  output.lines()
-    .filter_map(line => line.strip_prefix("  {mark} "))
-    .map(line => copy line.cut(' ').0.trim_suffix(":"))
 }
 
 fn list_after(heading: Str, output: Str) -> List<Text> {
@@ -24,7 +19,7 @@ fn list_after(heading: Str, output: Str) -> List<Text> {
 fn Session.checkmarks_after(self, laptop: Str, lines: [Text]) -> List<Text> {
   var trial = copy self
   for line in lines { _ = trial.run_line(line) }
-  names_after("✓", trial.run_line("show {laptop}"))
+  names_marked("✓", trial.run_line("show {laptop}"))
 }
 
 fn every_form(paper: Paper) -> List<Proof> {
@@ -56,7 +51,7 @@ fn check_open(paper: Paper, established: [Text], goal: Text, answer: Str) {
   }
 
   names = open.keys().sorted()
-  expect names_after("?", answer) == names
+  expect names_marked("?", answer) == names
   expect list_after("No proof yet:", answer) == names.filter(name => {
     paper.statements[name] is not :disputed(_) and forms.all(form => form.proves.name != name)
   })
@@ -152,7 +147,7 @@ data Entry { name: Text, checkmark: Text, lines: List<Text> }
 fn entries(output: Str) -> List<Entry> {
   var found = List<Entry>()
   for line in output.lines()[2..] {
-    if names_after("✓", line) is [name] {
+    if names_marked("✓", line) is [name] {
       found.push(Entry { name, checkmark: line, lines: [] })
     } else if line.starts_with("      ") and edit found.last() is some(entry) {
       entry.lines.push(line.trim().trim_prefix("also "))

@@ -1,4 +1,5 @@
 import ./paper { Dispute, ProofId, Rival }
+import ./printout { names_marked }
 import ./samples { Sketch, follows, paper_of }
 
 fn report(paper: Paper) -> Text { render(paper, Review.of(paper)).trim_end() }
@@ -89,22 +90,14 @@ test "every proof is listed exactly once" (sketch: Sketch) {
   }
 }
 
-// The lines under each heading, without their indentation.
+// The lines under each heading.
 fn sections(text: Str) -> Map<Text, List<Text>> {
   var found = Map<Text, List<Text>>(), heading = ""
   for line in text.lines() {
-    if line.starts_with(" ") {
-      found.get_or_insert(heading, []).push(line.trim())
-    } else {
-      heading = line
-    }
+    if line.starts_with(" ") { found.get_or_insert(heading, []).push(line) } else { heading = line }
   }
 
   found
-}
-
-fn marked(lines: [Text], mark: Str) -> List<Text> {
-  lines.filter_map(line => line.strip_prefix(mark)).map(line => copy line.cut(':').0.cut(' ').0)
 }
 
 // The results that a line of a circular argument says that its proof uses.
@@ -121,14 +114,17 @@ test "checkmarks are printed for just what follows, each after what its proof us
   printed = sections(report(paper))
   lines = printed.get("Established, in reading order:") else []
   names = paper.statements.keys()
-  expect marked(lines, "✓ ").sorted() == names.filter(name => follows(paper, name)).sorted()
-  expect marked(printed.get("Not established:") else [], "? ")
+  expect names_marked("✓", lines.join("\n")).sorted()
+    == names.filter(name => follows(paper, name)).sorted()
+  expect names_marked("?", (printed.get("Not established:") else []).join("\n"))
     == names.filter(name => not follows(paper, name))
 
   for at, line in lines {
-    citation = line.strip_prefix("by ") else continue
+    citation = line.strip_prefix("      by ") else continue
     premises = citation.cut_text(" from ").1 else continue
-    for premise in premises.split_text(", ") { expect marked(lines[..at - 1], "✓ ").has(premise) }
+    for premise in premises.split_text(", ") {
+      expect names_marked("✓", lines[..at - 1].join("\n")).has(premise)
+    }
   }
 }
 
@@ -170,13 +166,13 @@ test "a proof is printed under its verdict's heading, with the results that it n
         lines = printed["Established, in reading order:"]
         at = lines.find_where(line => line.contains("{source} from ")) else panic("it isn't there")
         expect lines[at].ends_with(" from {argument.premise_names().join(", ")}")
-        expect marked(lines[..at], "✓ ").last() == goal
+        expect names_marked("✓", lines[..at].join("\n")).last() == goal
       }
       :stale(outdated) => {
         lines = printed["Proofs needing another look:"]
-        at = lines.find("{goal} {source}") else panic("it isn't there")
+        at = lines.find("  {goal} {source}") else panic("it isn't there")
         for index, version in outdated {
-          expect lines[at + 1 + 2 * index] == "{version.name} was: old"
+          expect lines[at + 1 + 2 * index] == "      {version.name} was: old"
         }
       }
       :circular(found) => {
@@ -186,7 +182,7 @@ test "a proof is printed under its verdict's heading, with the results that it n
         expect Set.of(named_premises(paper, line)) == Set.of(found.leading_back)
       }
       :waiting(lacking) => expect printed["Proofs waiting for support:"].has(
-        "{goal} {source} waits for {lacking.join(", ")}"
+        "  {goal} {source} waits for {lacking.join(", ")}"
       )
     }
   }
@@ -195,7 +191,8 @@ test "a proof is printed under its verdict's heading, with the results that it n
 // For each numbered argument, what its lines say that each result uses.
 fn printed_circles(paper: Paper) -> List<Map<Text, List<Text>>> {
   var found = List<Map<Text, List<Text>>>()
-  for line in sections(report(paper)).get("Circular arguments:") else [] {
+  for indented in sections(report(paper)).get("Circular arguments:") else [] {
+    line = indented.trim()
     if line.starts_with("{found.size + 1}. ") { found.push(Map()) }
     name = line.trim_prefix("{found.size}. ").cut(' ').0
     found[found.size - 1].get_or_insert(name, []).append(named_premises(paper, line))

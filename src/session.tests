@@ -1,28 +1,7 @@
-// Runs commands that have semicolons between them, and returns what the last one prints.
-fn Session.play(edit self, commands: Str) -> Text {
-  var output = ""
-  for line in commands.split(';') { output = @run_line(line) }
-  output
-}
-
-fn Session.checkmarks(edit self, laptop: Str) -> Text {
-  output = @run_line("show {laptop}")
-  output.lines()
-    .filter_map(line => line.strip_prefix("  ✓ "))
-    .map(line => line.cut(':').0)
-    .join(" ")
-}
-
-// Both laptops have an axiom, and a lemma and a theorem with no proofs.
-fn start(seed: u16) -> Session {
-  var session = Session()
-  _ = session.play("seed {seed}; network loss 50 repeat 30 delay 8; laptops ann bob")
-  _ = session.play("ann: assume axiom: A; ann: state lemma: L; bob: state theorem: T; sync")
-  session
-}
+import ./stories/helpers { TestSession, on_bad_network, on_perfect_network, with_two_proofs }
 
 test "a circle made apart is suspended, until a proof breaks into it" (seed: u16) {
-  var session = start(seed)
+  var session = on_bad_network(seed)
   _ = session.play("split ann | bob; ann: prove lemma by p from theorem; tick 9")
   _ = session.play("bob: prove theorem by p from lemma; crash bob; heal; tick 9; restart bob; sync")
   for laptop in ["ann", "bob"] {
@@ -39,7 +18,7 @@ test "a circle made apart is suspended, until a proof breaks into it" (seed: u16
 }
 
 test "a proof written for words that changed meanwhile loses its checkmark" (seed: u16) {
-  var session = start(seed)
+  var session = on_bad_network(seed)
   _ = session.play("ann: prove lemma by p from axiom; ann: prove theorem by p from lemma")
   _ = session.play("bob: assume axiom: weaker")
   expect session.checkmarks("ann") == "axiom lemma theorem"
@@ -61,7 +40,7 @@ test "a proof written for words that changed meanwhile loses its checkmark" (see
 }
 
 test "a dispute withdraws checkmarks until someone settles it" (seed: u16) {
-  var session = start(seed)
+  var session = on_bad_network(seed)
   _ = session.play(
     "ann: assume axiom: A1; ann: prove lemma by p from axiom; bob: assume axiom: A2; sync"
   )
@@ -75,7 +54,7 @@ test "a dispute withdraws checkmarks until someone settles it" (seed: u16) {
 }
 
 test "a proof that was kept apart with different premises can't be rechecked" {
-  var session = start(0)
+  var session = on_bad_network(0)
   _ = session.play("ann: prove theorem by p from axiom; sync")
   _ = session.play("ann: prove theorem by p from lemma; bob: recheck theorem by ann/p; sync")
   expect session.play("{each("ann", "bob")}: recheck theorem by ann/p") fails Mistake {
@@ -86,7 +65,7 @@ test "a proof that was kept apart with different premises can't be rechecked" {
 }
 
 test "each author is told once of the checkmarks that were withdrawn" {
-  var session = start(0)
+  var session = on_bad_network(0)
   _ = session.play("ann: prove lemma by p from axiom; ann: prove theorem by p from lemma; sync")
   _ = session.play("show ann; show bob; bob: state lemma: stronger; sync")
   for laptop in ["ann", "bob"] {
@@ -114,7 +93,7 @@ test "a split keeps each side's edits from the others, until it heals" {
     .filter(group => not group.is_empty())
 
   // Each author assumes a result with their own name.
-  var session = Session()
+  var session = TestSession()
   _ = session.play("laptops {everyone}; split ann")
   _ = session.play(if groups.is_empty() { "heal" } else { "split {groups.join(" | ")}" })
   for laptop, _ in sides { _ = session.play("{laptop}: assume {laptop}: A") }
@@ -125,13 +104,6 @@ test "a split keeps each side's edits from the others, until it heals" {
 
   _ = session.play("heal; sync")
   for laptop, _ in sides { expect session.checkmarks(laptop) == everyone }
-}
-
-// An edit takes two ticks to arrive: one for the peer's summary, and one for the reply.
-fn on_perfect_network() -> Session {
-  var session = Session()
-  _ = session.play("network loss 0 repeat 0 delay 0; laptops ann bob")
-  session
 }
 
 test "news arrives on the second tick, and is saved on the fifth" {
@@ -146,7 +118,7 @@ test "news arrives on the second tick, and is saved on the fifth" {
 
 // What `sync` prints after two laptops have swapped summaries for 500 ticks.
 fn traffic(setup: Str) -> Text {
-  var session = Session()
+  var session = TestSession()
   session.play("{setup}; laptops ann bob; tick 500; sync")
 }
 
@@ -159,23 +131,6 @@ test "the script chooses the network's faults and its luck" {
   expect traffic("seed 1") == traffic("seed 1; network loss 20 repeat 10 delay 3")
   expect traffic("seed 1") != traffic("seed 2")
 }
-
-// What `show` prints below the laptop's name.
-fn Session.report(edit self, laptop: Str) -> Text {
-  @run_line("show {laptop}").trim_prefix("== {laptop}'s laptop ==\n").trim_end()
-}
-
-// Both laptops have a lemma that's proved from an axiom, and a theorem that's proved from the
-// lemma.
-fn with_two_proofs() -> Session {
-  var session = on_perfect_network()
-  _ = session.play("ann: assume ax: A.; ann: state lem: L.; ann: state thm: T.")
-  _ = session.play("ann: prove lem by p from ax; ann: prove thm by q from lem; tick 20")
-  session
-}
-
-// Makes the edits while no laptop can reach another, and then lets them all hear.
-fn Session.apart(edit self, edits: Str) { _ = @play("split ann | bob; {edits}; heal; tick 20") }
 
 test "a retraction and a recheck made apart suspend the proof, until it's rechecked" {
   var session = with_two_proofs()
@@ -268,8 +223,7 @@ test "two rechecks are no dispute, and nor are two retractions" {
 }
 
 test "a disputed proof is in no circle, and is disputed again if it's settled in two ways" {
-  var session = Session()
-  _ = session.play("laptops cat bob ann; network loss 0 repeat 0 delay 0")
+  var session = on_perfect_network("cat bob ann")
   _ = session.play("ann: state lem: L.; ann: state thm: T.; ann: state cor: C.")
   _ = session.play("ann: prove lem by p from thm; ann: prove thm by q from lem")
   _ = session.play("ann: prove cor by r; tick 20; bob: prove cor by s")
@@ -361,7 +315,7 @@ test "an edit that had seen only one side doesn't settle a dispute" {
 }
 
 fn mistake_in(commands: Str) -> Text? {
-  var session = start(0)
+  var session = on_bad_network(0)
   _ = session.play(commands) catch e { return e.message }
   none
 }
@@ -389,14 +343,8 @@ test "there can be 50 laptops over all of the lines, counting those that have cr
   expect mistake_in("{full}; laptops bob") == "bob already has a laptop"
 }
 
-// What a command prints, without the blank line that it has to end with.
-fn Session.answer(edit self, command: Str) -> Text {
-  output = @run_line(command)
-  output.strip_suffix("\n\n") else panic("no blank line ends {output}")
-}
-
 test "a laptop explains a result after a restart, but not while it's crashed" {
-  var session = Session()
+  var session = TestSession()
   _ = session.play("laptops ann; ann: assume ax: A.; crash ann; restart ann")
   expect session.answer("explain ann ax") == """
     == ax on ann's laptop ==
@@ -416,7 +364,7 @@ expect mistake_in("explain ann nothing") == "this laptop has no statement of not
 expect mistake_in("explain ann") is some(message) and message.contains("`explain LAPTOP NAME`")
 
 test "a second proof lets a theorem do without the axiom of choice" {
-  var session = Session()
+  var session = TestSession()
   _ = session.play("laptops ann; ann: assume zf: Z.; ann: assume choice: C.; ann: assume spare: S.")
   _ = session.play("ann: state key: K.; ann: state left: L.; ann: state right: R.")
   _ = session.play("ann: state thm: T.; ann: state cor: Co.; ann: prove key by p from zf")
@@ -474,7 +422,7 @@ test "a second proof lets a theorem do without the axiom of choice" {
 }
 
 test "a circular proof spares a result nothing, and assuming a lemma spares it the axiom" {
-  var session = Session()
+  var session = TestSession()
   _ = session.play("laptops ann; ann: assume ax: A.; ann: state lem: L.; ann: state thm: T.")
   _ = session.play("ann: state easy: E.; ann: prove easy by p; ann: prove lem by p from ax")
   _ = session.play("ann: prove thm by p from lem, easy; ann: prove lem by back from thm")
@@ -518,8 +466,8 @@ test "a circular proof spares a result nothing, and assuming a lemma spares it t
 }
 
 test "a plan brings a checkmark back, and explaining doesn't count as showing" {
-  var session = Session()
-  _ = session.play("laptops ann bob; network loss 0 repeat 0 delay 0; ann: assume ax: A.")
+  var session = on_perfect_network()
+  _ = session.play("ann: assume ax: A.")
   _ = session.play("ann: state lem: L.; ann: state mid: M.; ann: state side: S.")
   _ = session.play("ann: state thm: T.; ann: state gap: G.; ann: prove lem by p from ax")
   _ = session.play("ann: prove side by p from lem; ann: prove thm by p from mid; tick 20")
@@ -621,7 +569,7 @@ test "a plan brings a checkmark back, and explaining doesn't count as showing" {
 }
 
 test "rechecks can't establish a circle, until a proof breaks into it" {
-  var session = Session()
+  var session = TestSession()
   _ = session.play("laptops ann; ann: assume ax: A.; ann: state a: Aa.; ann: state b: B.")
   _ = session.play("ann: state lem: L.; ann: state thm: T.; ann: prove a by p from b")
   _ = session.play("ann: prove b by p from a; ann: prove lem by p from thm")
@@ -676,13 +624,15 @@ test "rechecks can't establish a circle, until a proof breaks into it" {
 }
 
 test "a plan settles a disputed proof, unless it was kept with different premises" {
-  var session = Session()
-  _ = session.play("laptops ann bob; network loss 0 repeat 0 delay 0; ann: assume ax: A.")
+  var session = on_perfect_network()
+  _ = session.play("ann: assume ax: A.")
   _ = session.play("ann: state gap: G.; ann: state lem: L.; ann: state thm: T.")
   _ = session.play("ann: state other: O.; ann: prove lem by p from ax")
   _ = session.play("ann: prove other by p from ax; ann: prove thm by q from lem; tick 20")
-  _ = session.play("split ann | bob; ann: retract lem by p; bob: recheck lem by ann/p")
-  _ = session.play("ann: prove other by p from ax, gap; bob: recheck other by ann/p; heal; tick 20")
+  session.apart(
+    "ann: retract lem by p; bob: recheck lem by ann/p; "
+      + "ann: prove other by p from ax, gap; bob: recheck other by ann/p"
+  )
   expect session.answer("explain bob thm") == """
     == thm on bob's laptop ==
     Not established:
@@ -713,10 +663,10 @@ test "a plan settles a disputed proof, unless it was kept with different premise
 }
 
 test "there's no plan through a disputed statement" {
-  var session = Session()
-  _ = session.play("laptops ann bob; network loss 0 repeat 0 delay 0; ann: assume ax: A.")
-  _ = session.play("ann: state thm: T.; ann: prove thm by p from ax; tick 20; split ann | bob")
-  _ = session.play("ann: assume ax: A1.; bob: assume ax: A2.; heal; tick 20")
+  var session = on_perfect_network()
+  _ = session.play("ann: assume ax: A.")
+  _ = session.play("ann: state thm: T.; ann: prove thm by p from ax; tick 20")
+  session.apart("ann: assume ax: A1.; bob: assume ax: A2.")
   expect session.answer("explain ann thm") == """
     == thm on ann's laptop ==
     Not established:
@@ -755,7 +705,7 @@ test "there's no plan through a disputed statement" {
 }
 
 test "a laptop can only explain a result that has reached it" {
-  var session = Session()
+  var session = TestSession()
   _ = session.play("laptops ann bob; ann: state thm: T.")
   expect session.answer("explain ann thm") == """
     == thm on ann's laptop ==
@@ -771,7 +721,7 @@ test "a laptop can only explain a result that has reached it" {
 }
 
 // Ann has proved csb from the axiom of choice, and Bob without it.
-fn with_two_routes() -> Session {
+fn with_two_routes() -> TestSession {
   var session = on_perfect_network()
   _ = session.play("ann: assume choice: The axiom of choice.; ann: assume zf: The axioms of ZF.")
   _ = session.play("ann: state fix: A monotone map on a power set has a fixed point.")
@@ -820,7 +770,7 @@ test "naming the proof that's given anyway changes only the heading" {
 }
 
 test "a named proof can be of an assumption, or use nothing" {
-  var session = Session()
+  var session = TestSession()
   _ = session.play("laptops ann; ann: assume ax: A.; ann: assume extra: B.; ann: state thm: T.")
   _ = session.play("ann: prove extra by p from ax; ann: prove thm by p from ax")
   _ = session.play("ann: prove thm by direct")
@@ -935,7 +885,7 @@ test "results that are each proved from the other aren't explained in a circle" 
 }
 
 test "a circular proof is listed even beside a sound one, with each of its ways back" {
-  var session = Session()
+  var session = TestSession()
   _ = session.play("laptops ann; ann: assume ax: A.; ann: state a: Aa.; ann: state b: B.")
   _ = session.play("ann: state c: C.; ann: state lem: L.; ann: state thm: T.")
   _ = session.play("ann: prove a by p from a, b, c; ann: prove b by p from a")
@@ -965,7 +915,7 @@ test "a circular proof is listed even beside a sound one, with each of its ways 
 }
 
 test "a reworded assumption keeps its checkmark, and its old words bring back the others" {
-  var session = Session()
+  var session = TestSession()
   _ = session.play("laptops ann; ann: assume choice: C.; ann: state zorn: Z.; ann: state basis: B.")
   _ = session.play("ann: prove zorn by p from choice; ann: prove basis by p from zorn")
   established = """
@@ -1045,7 +995,7 @@ test "of statements made apart, the same words need proof, and different words a
 }
 
 test "a lemma that's first proved from the result is explained by its other proof" {
-  var session = Session()
+  var session = TestSession()
   _ = session.play("laptops ann; ann: assume choice: C.; ann: state tukey: T.; ann: state zorn: Z.")
   _ = session.play("ann: prove tukey by direct from choice; ann: prove tukey by maximal from zorn")
   _ = session.play("ann: prove zorn by chains from tukey; ann: prove zorn by recursion from choice")
