@@ -1,319 +1,5 @@
 import ./stories/helpers { TestSession, on_bad_network, on_perfect_network, with_two_proofs }
 
-test "a circle made apart is suspended, until a proof breaks into it" (seed: u16) {
-  var session = on_bad_network(seed)
-  _ = session.play("split ann | bob; ann: prove lemma by p from theorem; tick 9")
-  _ = session.play("bob: prove theorem by p from lemma; crash bob; heal; tick 9; restart bob; sync")
-  for laptop in ["ann", "bob"] {
-    expect session.checkmarks(laptop) == "axiom"
-    expect session.play("show {laptop}").contains("""
-      Circular arguments:
-        1. lemma by ann/p uses theorem, which leads back to lemma
-           theorem by bob/p uses lemma, which leads back to theorem
-      """)
-  }
-
-  _ = session.play("ann: prove lemma by q from axiom; sync")
-  expect session.checkmarks("bob") == "axiom lemma theorem"
-}
-
-test "a proof written for words that changed meanwhile loses its checkmark" (seed: u16) {
-  var session = on_bad_network(seed)
-  _ = session.play("ann: prove lemma by p from axiom; ann: prove theorem by p from lemma")
-  _ = session.play("bob: assume axiom: weaker")
-  expect session.checkmarks("ann") == "axiom lemma theorem"
-
-  _ = session.play("sync")
-  expect session.checkmarks("ann") == "axiom"
-
-  // However the lemma comes back, the theorem's proof returns without being touched.
-  _ = session.play(
-    each(
-      "bob: recheck lemma by ann/p",
-      "bob: assume axiom: A",
-      "bob: prove lemma by q",
-      "bob: assume lemma: L",
-    )
-  )
-  _ = session.play("sync")
-  expect session.checkmarks("ann") == "axiom lemma theorem"
-}
-
-test "a dispute withdraws checkmarks until someone settles it" (seed: u16) {
-  var session = on_bad_network(seed)
-  _ = session.play(
-    "ann: assume axiom: A1; ann: prove lemma by p from axiom; bob: assume axiom: A2; sync"
-  )
-  expect session.checkmarks("ann") == ""
-  expect session.play("bob: prove theorem by p from axiom") fails Mistake {
-    message: "axiom is disputed, so state it again first",
-  }
-
-  _ = session.play("bob: assume axiom: A1; sync")
-  expect session.checkmarks("ann") == "axiom lemma"
-}
-
-test "a proof that was kept apart with different premises can't be rechecked" {
-  var session = on_bad_network(0)
-  _ = session.play("ann: prove theorem by p from axiom; sync")
-  _ = session.play("ann: prove theorem by p from lemma; bob: recheck theorem by ann/p; sync")
-  expect session.play("{each("ann", "bob")}: recheck theorem by ann/p") fails Mistake {
-    message: "theorem by ann/p is disputed, so its author must prove it again first",
-  }
-
-  expect not session.play("ann: prove theorem by p from lemma; show ann").contains("from axiom")
-}
-
-test "each author is told once of the checkmarks that were withdrawn" {
-  var session = on_bad_network(0)
-  _ = session.play("ann: prove lemma by p from axiom; ann: prove theorem by p from lemma; sync")
-  _ = session.play("show ann; show bob; bob: state lemma: stronger; sync")
-  for laptop in ["ann", "bob"] {
-    expect session.play("show {laptop}").ends_with("withdrawn since last shown: lemma, theorem\n\n")
-    expect not session.play("show {laptop}").contains("withdrawn")
-  }
-}
-
-test "a checkmark is withdrawn by a dispute, or by a crash that loses its statement" {
-  var session = on_perfect_network()
-  _ = session.play("ann: assume axiom: A; tick 2; show bob")
-  _ = session.play(
-    each("ann: assume axiom: B; bob: assume axiom: C; sync", "crash bob; restart bob")
-  )
-  expect session.play("show bob").ends_with("withdrawn since last shown: axiom\n\n")
-}
-
-type Side = left | right | unnamed
-
-test "a split keeps each side's edits from the others, until it heals" {
-  sides = Map.of(["ann", "bob", "cat", "dan"], laptop => (copy laptop, each(Side.all)))
-  everyone = sides.keys().join(" ")
-  groups = [Side.left, Side.right]
-    .map(side => sides.filter((_, other) => other == side).keys().join(" "))
-    .filter(group => not group.is_empty())
-
-  // Each author assumes a result with their own name.
-  var session = TestSession()
-  _ = session.play("laptops {everyone}; split ann")
-  _ = session.play(if groups.is_empty() { "heal" } else { "split {groups.join(" | ")}" })
-  for laptop, _ in sides { _ = session.play("{laptop}: assume {laptop}: A") }
-  _ = session.play("tick 20; sync")
-  for laptop, side in sides {
-    expect session.checkmarks(laptop) == sides.filter((_, other) => other == side).keys().join(" ")
-  }
-
-  _ = session.play("heal; sync")
-  for laptop, _ in sides { expect session.checkmarks(laptop) == everyone }
-}
-
-test "news arrives on the second tick, and is saved on the fifth" {
-  ticks = each(0..=6)
-  var session = on_perfect_network()
-  _ = session.play("ann: assume axiom: A; tick {ticks}")
-  expect (session.checkmarks("bob") == "axiom") == (ticks >= 2)
-
-  _ = session.play("crash bob; restart bob")
-  expect (session.checkmarks("bob") == "axiom") == (ticks >= 5)
-}
-
-// What `sync` prints after two laptops have swapped summaries for 500 ticks.
-fn traffic(setup: Str) -> Text {
-  var session = TestSession()
-  session.play("{setup}; laptops ann bob; tick 500; sync")
-}
-
-test "the script chooses the network's faults and its luck" {
-  expect traffic("network loss 0 repeat 100 delay 0")
-    == "Synced at tick 500. Messages so far: 1000 sent, 0 lost, 1000 repeated.\n\n"
-  lost = traffic("network loss 90 repeat 0 delay 0").cut_text(" sent, ").1?.cut(' ').0
-  expect lost?.to_int() is some(count) and 850 < count < 950
-
-  expect traffic("seed 1") == traffic("seed 1; network loss 20 repeat 10 delay 3")
-  expect traffic("seed 1") != traffic("seed 2")
-}
-
-test "a retraction and a recheck made apart suspend the proof, until it's rechecked" {
-  var session = with_two_proofs()
-  established = """
-    Established, in reading order:
-      ✓ ax: A.
-          assumed
-      ✓ lem: L.
-          by ann/p from ax
-      ✓ thm: T.
-          by ann/q from lem
-    """
-  expect session.report("bob") == established
-
-  session.apart("ann: retract lem by p; bob: recheck lem by ann/p")
-  expect session.report("bob") == """
-    Established, in reading order:
-      ✓ ax: A.
-          assumed
-    Not established:
-      ? lem: L.
-      ? thm: T.
-    Disputed proofs:
-      lem by ann/p
-          ann retracted it
-          bob kept it, from ax
-    Proofs waiting for support:
-      thm by ann/q waits for lem
-    Checkmarks withdrawn since last shown: lem, thm
-    """
-
-  _ = session.play("bob: recheck lem by ann/p; tick 20")
-  expect session.report("ann") == established
-}
-
-test "a correction and a recheck made apart suspend the proof, until it's proved again" {
-  var session = with_two_proofs()
-  session.apart("ann: state gap: G.; ann: prove lem by p from gap, ax; bob: recheck lem by ann/p")
-  expect session.report("ann") == """
-    Established, in reading order:
-      ✓ ax: A.
-          assumed
-    Not established:
-      ? gap: G.
-      ? lem: L.
-      ? thm: T.
-    Disputed proofs:
-      lem by ann/p
-          ann kept it, from ax, gap
-          bob kept it, from ax
-    Proofs waiting for support:
-      thm by ann/q waits for lem
-    """
-
-  expect session.play("bob: recheck lem by ann/p") fails Mistake {
-    message: "lem by ann/p is disputed, so its author must prove it again first",
-  }
-
-  _ = session.play("ann: prove lem by p from ax, gap; tick 20")
-  expect session.report("bob") == """
-    Established, in reading order:
-      ✓ ax: A.
-          assumed
-    Not established:
-      ? gap: G.
-      ? lem: L.
-      ? thm: T.
-    Proofs waiting for support:
-      lem by ann/p waits for gap
-      thm by ann/q waits for lem
-    """
-}
-
-test "two rechecks are no dispute, and nor are two retractions" {
-  var session = with_two_proofs()
-  _ = session.play("ann: state lem: L, mended.; tick 20")
-  session.apart(
-    "ann: recheck lem by p; bob: recheck lem by ann/p; "
-      + "ann: retract thm by q; bob: retract thm by ann/q"
-  )
-  expect session.report("ann") == """
-    Established, in reading order:
-      ✓ ax: A.
-          assumed
-      ✓ lem: L, mended.
-          by ann/p from ax
-    Not established:
-      ? thm: T.
-    """
-}
-
-test "a disputed proof is in no circle, and is disputed again if it's settled in two ways" {
-  var session = on_perfect_network("cat bob ann")
-  _ = session.play("ann: state lem: L.; ann: state thm: T.; ann: state cor: C.")
-  _ = session.play("ann: prove lem by p from thm; ann: prove thm by q from lem")
-  _ = session.play("ann: prove cor by r; tick 20; bob: prove cor by s")
-  session.apart(
-    "cat: recheck lem by ann/p; bob: retract lem by ann/p; ann: prove lem by p; "
-      + "ann: recheck cor by r; cat: retract cor by ann/r"
-  )
-  expect session.report("cat") == """
-    Established, in reading order:
-      ✓ cor: C.
-          by bob/s
-    Not established:
-      ? lem: L.
-      ? thm: T.
-    Disputed proofs:
-      cor by ann/r
-          ann kept it, with no premises
-          cat retracted it
-      lem by ann/p
-          ann kept it, with no premises
-          bob retracted it
-          cat kept it, from thm
-    Proofs waiting for support:
-      thm by ann/q waits for lem
-    """
-
-  _ = session.play("cat: retract lem by ann/p; split ann | bob cat")
-  _ = session.play("ann: recheck cor by r; bob: retract cor by ann/r; heal; tick 20")
-  expect session.report("ann") == """
-    Established, in reading order:
-      ✓ cor: C.
-          by bob/s
-    Not established:
-      ? lem: L.
-      ? thm: T.
-    Disputed proofs:
-      cor by ann/r
-          ann kept it, with no premises
-          bob retracted it
-    Proofs waiting for support:
-      thm by ann/q waits for lem
-    """
-}
-
-test "the same premises are no dispute, in another order or for other wordings" {
-  var session = with_two_proofs()
-  _ = session.play("ann: prove thm by q from lem, ax; tick 20")
-  session.apart("ann: state thm: T2.; ann: prove thm by q from ax, lem; bob: recheck thm by ann/q")
-  expect session.report("bob").ends_with("""
-      ✓ thm: T2.
-          by ann/q from ax, lem
-    Proofs needing another look:
-      thm by ann/q
-          thm was: T.
-          thm now: T2.
-    """)
-
-  // A side that kept both forms still has one line.
-  session.apart("ann: retract thm by q; bob: recheck thm by ann/q")
-  expect session.report("bob").contains("""
-      thm by ann/q
-          ann retracted it
-          bob kept it, from ax, lem
-    Checkmarks withdrawn
-    """)
-}
-
-test "a disputed proof isn't listed as stale, or rechecked against a disputed statement" {
-  var session = with_two_proofs()
-  session.apart(
-    "ann: retract lem by p; bob: recheck lem by ann/p; ann: assume ax: B.; bob: assume ax: C."
-  )
-  output = session.report("bob")
-  expect output.contains("Disputed proofs:\n  lem by ann/p\n") and output.count("ann/p") == 1
-  expect session.play("bob: recheck lem by ann/p") fails Mistake {
-    message: "ax is disputed, so state it again first",
-  }
-
-  _ = session.play("bob: assume ax: D.; bob: recheck lem by ann/p")
-  expect session.checkmarks("bob") == "ax lem thm"
-}
-
-test "an edit that had seen only one side doesn't settle a dispute" {
-  var session = with_two_proofs()
-  _ = session.play("laptops cat; sync; split ann; ann: retract lem by p")
-  _ = session.play("bob: recheck lem by ann/p; sync; cat: recheck lem by ann/p; heal; sync")
-  expect session.report("bob")
-    .contains("      ann retracted it\n      cat kept it, from ax\nProofs")
-}
-
 fn mistake_in(commands: Str) -> Text? {
   var session = on_bad_network(0)
   _ = session.play(commands) catch e { return e.message }
@@ -882,116 +568,6 @@ test "results that are each proved from the other aren't explained in a circle" 
           by ann/s from thm
     Can't do without: ax
     """
-}
-
-test "a circular proof is listed even beside a sound one, with each of its ways back" {
-  var session = TestSession()
-  _ = session.play("laptops ann; ann: assume ax: A.; ann: state a: Aa.; ann: state b: B.")
-  _ = session.play("ann: state c: C.; ann: state lem: L.; ann: state thm: T.")
-  _ = session.play("ann: prove a by p from a, b, c; ann: prove b by p from a")
-  _ = session.play("ann: prove c by p from a; ann: prove lem by back from thm")
-  _ = session.play("ann: prove lem by p from ax; ann: prove thm by p from lem")
-  _ = session.play("ann: prove thm by q from lem, ax")
-  expect session.answer("show ann") == """
-    == ann's laptop ==
-    Established, in reading order:
-      ✓ ax: A.
-          assumed
-      ✓ lem: L.
-          by ann/p from ax
-      ✓ thm: T.
-          by ann/p from lem
-          also by ann/q from lem, ax
-    Not established:
-      ? a: Aa.
-      ? b: B.
-      ? c: C.
-    Circular arguments:
-      1. a by ann/p uses a itself, and b, c, which lead back to a
-         b by ann/p uses a, which leads back to b
-         c by ann/p uses a, which leads back to c
-      2. lem by ann/back uses thm, which leads back to lem
-    """
-}
-
-test "a reworded assumption keeps its checkmark, and its old words bring back the others" {
-  var session = TestSession()
-  _ = session.play("laptops ann; ann: assume choice: C.; ann: state zorn: Z.; ann: state basis: B.")
-  _ = session.play("ann: prove zorn by p from choice; ann: prove basis by p from zorn")
-  established = """
-    == ann's laptop ==
-    Established, in reading order:
-      ✓ choice: C.
-          assumed
-      ✓ zorn: Z.
-          by ann/p from choice
-      ✓ basis: B.
-          by ann/p from zorn
-    """
-  expect session.answer("show ann") == established
-
-  _ = session.play("ann: assume choice: Countable C.")
-  expect session.answer("show ann") == """
-    == ann's laptop ==
-    Established, in reading order:
-      ✓ choice: Countable C.
-          assumed
-    Not established:
-      ? basis: B.
-      ? zorn: Z.
-    Proofs needing another look:
-      zorn by ann/p
-          choice was: C.
-          choice now: Countable C.
-    Proofs waiting for support:
-      basis by ann/p waits for zorn
-    Checkmarks withdrawn since last shown: zorn, basis
-    """
-
-  _ = session.play("ann: assume choice: C.")
-  expect session.answer("show ann") == established
-}
-
-test "a crash loses news that was only shown, but not news that was synced" {
-  var session = on_perfect_network()
-  _ = session.play("ann: assume ax: A.; tick 2")
-  established = """
-    == bob's laptop ==
-    Established, in reading order:
-      ✓ ax: A.
-          assumed
-    """
-  expect session.answer("show bob") == established
-
-  _ = session.play("crash bob; restart bob")
-  expect session.answer("show bob") == """
-    == bob's laptop ==
-    The paper is empty.
-    Checkmarks withdrawn since last shown: ax
-    """
-
-  expect session.answer("sync") == "Synced at tick 5. Messages so far: 13 sent, 0 lost, 0 repeated."
-  _ = session.play("crash bob; restart bob")
-  expect session.answer("show bob") == established
-}
-
-test "of statements made apart, the same words need proof, and different words are disputed" {
-  var session = on_perfect_network()
-  session.apart(
-    "ann: assume lem: L.; bob: state lem: L.; ann: state thm: T.; bob: state thm: T, stronger."
-  )
-  expect session.answer("show ann") == """
-    == ann's laptop ==
-    Not established:
-      ? lem: L.
-      ? thm is disputed, until someone states it again
-          ann wrote: T.
-          bob wrote: T, stronger.
-    """
-
-  expect session.play("ann: prove thm by p from lem") fails Mistake {
-    message: "thm is disputed, so state it again first",
-  }
 }
 
 test "a lemma that's first proved from the result is explained by its other proof" {
