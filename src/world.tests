@@ -45,12 +45,47 @@ test "an edit is passed on while its author is down, on the worst network" {
   expect world.paper("cat").statements["lemma"] == :stated("L")
 }
 
-type Topic = lemma | theorem
-type Move = reword(Topic) | write_proof(Topic) | retract(Topic) | toggle_power | leave | heal | tick
+// The sessions below are compared with two models, each of which has its own kinds of work. What
+// happens to the laptops in between is the same for both.
+type Event = toggle_power | leave | heal | tick
+type Turn<Work> = work(Work) | event(Event)
 
-// The model knows nothing of edits or messages. Each wording and each label is used once, and has
-// to last unless its replacer or retracter had it on their screen.
-data Model { written: Set<Text> = Set(), removed: Set<Text> = Set(), down: Set<Text> = Set() }
+data Stage { world: World, down: Set<Text> = Set() }
+
+fn Stage.new(seed: Int) -> Stage {
+  var world = three_laptops()
+  world.seed(seed)
+  Stage { world }
+}
+
+fn Stage.play(edit self, author: Str, event: Event) {
+  match event {
+    :toggle_power => if @down.add(author) {
+      @world.crash(author)
+    } else {
+      @down.swap_remove(author)
+      @world.restart(author)
+    }
+    :leave => @world.split([[author]])
+    :heal => @world.split([])
+    :tick => for _ in 0..3 { @world.tick() }
+  }
+}
+
+// Restarts and reconnects every laptop, and waits for them to agree.
+fn Stage.recover(edit self) {
+  for name in @down { @world.restart(name) }
+  @down.clear()
+  @world.split([])
+  @world.sync()
+}
+
+type Topic = lemma | theorem
+type Move = reword(Topic) | write_proof(Topic) | retract(Topic)
+
+// The first model knows nothing of edits or messages. Each wording and each label is used once, and
+// has to last unless its replacer or retracter had it on their screen.
+data Model { written: Set<Text> = Set(), removed: Set<Text> = Set() }
 
 fn wordings(paper: Paper, topic: Topic) -> List<Text> {
   statement = paper.statements.get(topic.name) else return []
@@ -60,51 +95,45 @@ fn wordings(paper: Paper, topic: Topic) -> List<Text> {
   }
 }
 
-fn play(edit world: World, edit model: Model, author: Str, move: Move) {
-  if model.down.has(author) and move is :reword(_) | :write_proof(_) | :retract(_) { return }
-  fresh = "w{model.written.size}"
+fn Model.play(edit self, edit world: World, author: Str, move: Move) {
+  fresh = "w{@written.size}"
   match move {
     :reword(topic) => {
-      model.removed.extend(wordings(world.paper(author), topic))
-      model.written.add(fresh)
+      @removed.extend(wordings(world.paper(author), topic))
+      @written.add(fresh)
       world.write(author, state(topic.name, fresh))
     }
     :write_proof(topic) => if wordings(world.paper(author), topic).size == 1 {
-      model.written.add(fresh)
+      @written.add(fresh)
       world.write(author, :write_proof(topic.name, fresh, []))
     }
     :retract(topic) => {
       paper = world.paper(author)
       argument = paper.proofs.first_where(other => other.proves.name == topic.name) else return
-      model.removed.add(argument.label)
+      @removed.add(argument.label)
       world.write(author, :retract(ProofId {
         name: topic.name,
         author: argument.author,
         label: argument.label,
       }))
     }
-    :toggle_power => if model.down.add(author) {
-      world.crash(author)
-    } else {
-      model.down.swap_remove(author)
-      world.restart(author)
-    }
-    :leave => world.split([[author]])
-    :heal => world.split([])
-    :tick => for _ in 0..3 { world.tick() }
   }
 }
 
-fn check_session(seed: Int, moves: [(Author, Move)]) {
-  var world = three_laptops(), model = Model {}
-  world.seed(seed)
-  for (author, move) in moves { play(edit world, edit model, author.name, move) }
-  for name in model.down { world.restart(name) }
-  world.split([])
-  world.sync()
+fn check_session(seed: Int, turns: [(Author, Turn<Move>)]) {
+  var stage = Stage(seed), model = Model {}
+  for (author, turn) in turns {
+    match turn {
+      :work(move) => if not stage.down.has(author.name) {
+        model.play(edit stage.world, author.name, move)
+      }
+      :event(event) => stage.play(author.name, event)
+    }
+  }
 
-  paper = world.paper("ann")
-  for author in Author.all { expect "{world.paper(author.name)}" == "{paper}" }
+  stage.recover()
+  paper = stage.world.paper("ann")
+  for author in Author.all { expect "{stage.world.paper(author.name)}" == "{paper}" }
   kept = Topic.all.flat_map(topic => wordings(paper, topic))
     + paper.proofs.map(argument => copy argument.label)
   expect kept.sorted() == model.written.difference(model.removed).keys().sorted()
@@ -112,15 +141,19 @@ fn check_session(seed: Int, moves: [(Author, Move)]) {
 
 test "the laptops end up agreeing, and lose nothing unseen" (
   seed: Int,
-  moves: List<(Author, Move)>,
+  turns: List<(Author, Turn<Move>)>,
 ) {
-  check_session(seed, moves)
+  check_session(seed, turns)
 }
 
 test "the same holds in long sessions" {
-  var kinds: List<Move> = [:toggle_power, :leave, :heal, :tick, :tick, :tick]
+  var kinds = List<Turn<Move>>()
+  for event in [Event.toggle_power, :leave, :heal, :tick, :tick, :tick] {
+    kinds.push(:event(event))
+  }
+
   for topic in Topic.all {
-    kinds.extend([:reword(topic), :write_proof(topic), :retract(topic)])
+    kinds.extend([:work(:reword(topic)), :work(:write_proof(topic)), :work(:retract(topic))])
   }
 
   for seed in 0..100 {
@@ -132,29 +165,25 @@ test "the same holds in long sessions" {
   }
 }
 
-// The sessions below make every kind of request. They have few names, wordings and labels, so that
-// authors rewrite proofs and go back to old words.
+// The second model is the ledger, whose sessions make every kind of request. They have few names,
+// wordings and labels, so that authors rewrite proofs and go back to old words.
 type Name = a | b | c
 type Wording = first | second
 type Label = p | q
 
-type Turn =
+type Action =
   | assume(Name, Wording)
   | state(Name, Wording)
   | write_proof(Name, Label, premises: List<Name>)
   | recheck(choice: u8)
   | retract(choice: u8)
-  | toggle_power
-  | leave
-  | heal
-  | tick
 
 // `met` names the situations that came up, to show that the sessions reach the hard ones.
-data Trial { world: World, ledger: Ledger, down: Set<Text> = Set(), met: Set<Text> = Set() }
+data Trial { stage: Stage, ledger: Ledger, met: Set<Text> = Set() }
 
 // Which of the ledger's acts have reached this laptop. That's all that the model is told.
 fn Trial.known(self, name: Str) -> Set<Int> {
-  ids = @world.laptop(name).history.edits.map(made => made.stamp.id())
+  ids = @stage.world.laptop(name).history.edits.map(made => made.stamp.id())
   Set.of(ids.map(id => @ledger.acts_of(id.author)[id.index]))
 }
 
@@ -166,18 +195,18 @@ fn chosen_proof(paper: Paper, choice: u8) -> ProofId {
 }
 
 fn Trial.request(edit self, author: Str, request: Request) {
-  before = @world.paper(author)
+  before = @stage.world.paper(author)
   had = @known(author)
   @ledger.record(author, had, request) catch refusal {
-    expect @world.write(author, request) fails Refusal(given) and given == refusal
+    expect @stage.world.write(author, request) fails Refusal(given) and given == refusal
     @met.add(
       if refusal is :disputed_proof(_) { "a recheck that can't settle" } else { "a refusal" }
     )
     return
   }
 
-  @world.write(author, request)
-  after = @world.paper(author)
+  @stage.world.write(author, request)
+  after = @stage.world.paper(author)
   if after.disputes.size < before.disputes.size {
     @met.add(match request {
       :recheck(_) => "settled by a recheck"
@@ -197,24 +226,14 @@ fn Trial.request(edit self, author: Str, request: Request) {
   }
 }
 
-fn Trial.play(edit self, author: Str, turn: Turn) {
-  if @down.has(author) and turn is not (:toggle_power | :leave | :heal | :tick) { return }
-  match turn {
+fn Trial.play(edit self, author: Str, action: Action) {
+  match action {
     :assume(name, wording) => @request(author, assume(name.name, wording.name))
     :state(name, wording) => @request(author, state(name.name, wording.name))
     :write_proof(name, label, premises) =>
       @request(author, :write_proof(name.name, label.name, premises.map(other => copy other.name)))
-    :recheck(choice) => @request(author, :recheck(chosen_proof(@world.paper(author), choice)))
-    :retract(choice) => @request(author, :retract(chosen_proof(@world.paper(author), choice)))
-    :toggle_power => if @down.add(author) {
-      @world.crash(author)
-    } else {
-      @down.swap_remove(author)
-      @world.restart(author)
-    }
-    :leave => @world.split([[author]])
-    :heal => @world.split([])
-    :tick => for _ in 0..3 { @world.tick() }
+    :recheck(choice) => @request(author, :recheck(chosen_proof(@stage.world.paper(author), choice)))
+    :retract(choice) => @request(author, :retract(chosen_proof(@stage.world.paper(author), choice)))
   }
 }
 
@@ -223,7 +242,7 @@ fn Trial.check(edit self, name: Str) {
   expect known.has_all(Set.of(@ledger.acts_of(name))) and @ledger.is_whole(known)
 
   // Texts are compared, since `==` ignores the order of the statements.
-  paper = @world.paper(name)
+  paper = @stage.world.paper(name)
   expect "{paper}" == "{@ledger.paper(known)}"
   expect not paper.proofs.any(form => @ledger.is_withdrawn(known, form))
   review = Review.of(paper)
@@ -237,20 +256,21 @@ fn Trial.check(edit self, name: Str) {
 }
 
 // Returns the situations that came up.
-fn check_against_ledger(seed: Int, turns: [(Author, Turn)]) -> Set<Text> {
-  var trial = Trial { world: three_laptops(), ledger: Ledger() }
-  trial.world.seed(seed)
+fn check_against_ledger(seed: Int, turns: [(Author, Turn<Action>)]) -> Set<Text> {
+  var trial = Trial { stage: Stage(seed), ledger: Ledger() }
   trial.request("ann", assume("a", "first"))
   trial.request("bob", state("b", "first"))
-  trial.world.sync()
+  trial.stage.world.sync()
   for (author, turn) in turns {
-    trial.play(author.name, turn)
-    if not trial.down.has(author.name) { trial.check(author.name) }
+    match turn {
+      :work(action) => if not trial.stage.down.has(author.name) { trial.play(author.name, action) }
+      :event(event) => trial.stage.play(author.name, event)
+    }
+
+    if not trial.stage.down.has(author.name) { trial.check(author.name) }
   }
 
-  for name in trial.down { trial.world.restart(name) }
-  trial.world.split([])
-  trial.world.sync()
+  trial.stage.recover()
   for author in Author.all {
     expect trial.known(author.name) == trial.ledger.everything()
     trial.check(author.name)
@@ -261,28 +281,28 @@ fn check_against_ledger(seed: Int, turns: [(Author, Turn)]) -> Set<Text> {
 
 test "after each turn, a laptop shows just what the ledger says of the edits that it has" (
   seed: Int,
-  turns: List<(Author, Turn)>,
+  turns: List<(Author, Turn<Action>)>,
 ) {
   _ = check_against_ledger(seed, turns)
 }
 
-fn random_turn(edit rng: random.Rng) -> Turn {
+fn random_turn(edit rng: random.Rng) -> Turn<Action> {
   name = Name.all[rng.below(3)]
   wording = Wording.all[rng.below(2)]
   match rng.below(20) {
-    0 | 1 => :assume(name, wording)
-    2 | 3 => :state(name, wording)
-    4..=8 => :write_proof(
-      name,
-      Label.all[rng.below(2)],
-      List.filled_by(rng.below(4), _ => Name.all[rng.below(3)]),
-    )
-    9..=11 => :recheck(u8(rng.below(256)))
-    12 => :retract(u8(rng.below(256)))
-    13 => :toggle_power
-    14 => :leave
-    15 => :heal
-    else => :tick
+    0 | 1 => :work(:assume(name, wording))
+    2 | 3 => :work(:state(name, wording))
+    4..=8 => {
+      label = Label.all[rng.below(2)]
+      premises = List.filled_by(rng.below(4), _ => Name.all[rng.below(3)])
+      :work(:write_proof(name, label, premises))
+    }
+    9..=11 => :work(:recheck(u8(rng.below(256))))
+    12 => :work(:retract(u8(rng.below(256))))
+    13 => :event(:toggle_power)
+    14 => :event(:leave)
+    15 => :event(:heal)
+    else => :event(:tick)
   }
 }
 
