@@ -48,22 +48,37 @@ test "a proof's printed name reads back as that proof" {
   expect parse("explain ann {id}") == :explain_by("ann", id)
 }
 
-test "each mistake gets its own message" {
-  expect parse([0xff]) fails :not_utf8
-  expect parse(each("dance", "show", "show ann bob", "laptops", "sync now")) fails :command
-  expect parse(each("explain", "explain ann", "explain ann lem thm")) fails :command
-  expect parse(each("ann:", "ann: guess a")) fails :request
-  expect parse(each("ann: state a", "ann: assume a: ")) fails :declaration
-  expect parse(each("ann: prove a from b", "ann: prove a by p from")) fails :new_proof
-  expect parse("ann: recheck a") fails :old_proof
-  expect parse(
-    each("ann: state a b: c", "ann: prove a by p from ,", "ann: prove a by bob/p", "laptops #1")
-  ) fails :bad_name
-  expect parse(each("split", "split ann |", "split ann | ann")) fails :split
-  expect parse(
-    each("network loss 5", "network loss 100 repeat 0 delay 0", "network loss 0 repeat 101 delay 0")
-  ) fails :faults
-  expect parse(each("tick -1", "seed x", "tick 99999999999999999999")) fails :number
+// Each mistake gets its own message.
+test parse {
+  [0xff]                              => fails :not_utf8
+  "dance"                             => fails :command
+  "show"                              => fails :command
+  "show ann bob"                      => fails :command
+  "laptops"                           => fails :command
+  "sync now"                          => fails :command
+  "explain"                           => fails :command
+  "explain ann"                       => fails :command
+  "explain ann lem thm"               => fails :command
+  "ann:"                              => fails :request
+  "ann: guess a"                      => fails :request
+  "ann: state a"                      => fails :declaration
+  "ann: assume a: "                   => fails :declaration
+  "ann: prove a from b"               => fails :new_proof
+  "ann: prove a by p from"            => fails :new_proof
+  "ann: recheck a"                    => fails :old_proof
+  "ann: state a b: c"                 => fails :bad_name
+  "ann: prove a by p from ,"          => fails :bad_name
+  "ann: prove a by bob/p"             => fails :bad_name
+  "laptops #1"                        => fails :bad_name
+  "split"                             => fails :split
+  "split ann |"                       => fails :split
+  "split ann | ann"                   => fails :split
+  "network loss 5"                    => fails :faults
+  "network loss 100 repeat 0 delay 0" => fails :faults
+  "network loss 0 repeat 101 delay 0" => fails :faults
+  "tick -1"                           => fails :number
+  "seed x"                            => fails :number
+  "tick 99999999999999999999"         => fails :number
 }
 
 test "explain takes just one proof, after by" {
@@ -137,7 +152,7 @@ test "a wording or a comment may have any of those" {
   expect parse("#{text}") is none
 }
 
-test "a name that was already a mistake is still the same one" {
+test "a name is checked for being one word, then for control characters, then for invisible ones" {
   expect parse(each("ann: state a\tb: c", "laptops #\u{1b}", "show a/\u{200f}")) fails :bad_name
   expect parse(each("ann: state a\u{a0} b: c", "laptops #\u{ad}", "show \u{feff}:")) fails :bad_name
   expect parse("show a\u{a0}b\u{200f}") fails :unprintable_name
