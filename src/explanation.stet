@@ -6,6 +6,25 @@ import ./plans
 import ./review { Review }
 import ./scope
 
+// What `explain` is asked about: a result, or a result by way of one of its proofs.
+pub type Question = about(goal: Text) | by_proof(ProofId)
+
+pub fn Question.goal(self) -> Str {
+  match self {
+    :about(goal) => goal
+    :by_proof(id) => id.name
+  }
+}
+
+pub Question is Shown {
+  fn text(self) -> Text {
+    match self {
+      :about(goal) => goal
+      :by_proof(id) => "{id}"
+    }
+  }
+}
+
 pub data Support { reading_order: List<Step>, needed: Set<Text>, dependents: Set<Text> }
 
 // `review` is of the whole paper. `unproved` has the open results with no proof of any kind.

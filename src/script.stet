@@ -1,5 +1,6 @@
 // The language that drives a simulation, which has one command on each line. README.md lists them.
 import ./draft { Declaration, Request }
+import ./explanation { Question }
 import ./network { Delay, Faults, LossPercent, Percent }
 import ./paper { ProofId }
 
@@ -9,8 +10,7 @@ pub type Command =
   | laptops(List<Text>)
   | write(author: Text, Request)
   | show(Text)
-  | explain(laptop: Text, goal: Text)
-  | explain_by(laptop: Text, ProofId)
+  | explain(laptop: Text, Question)
   | crash(Text)
   | restart(Text)
   | split(List<List<Text>>)
@@ -63,9 +63,9 @@ pub fn parse(bytes: [u8]) -> Command? {
   match line.words().list() {
     ["laptops", _, ..] => :laptops(names(rest))
     ["show", laptop] => :show(name(laptop))
-    ["explain", laptop, goal] => :explain(name(laptop), name(goal))
+    ["explain", laptop, goal] => :explain(name(laptop), :about(name(goal)))
     ["explain", laptop, _, "by", _] =>
-      :explain_by(name(laptop), proof_id(laptop, first_word(rest).1))
+      :explain(name(laptop), :by_proof(proof_id(laptop, first_word(rest).1)))
     ["crash", laptop] => :crash(name(laptop))
     ["restart", laptop] => :restart(name(laptop))
     ["split", ..] => :split(groups(rest))

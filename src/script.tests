@@ -6,7 +6,7 @@ expect parse("  ") is none
 expect parse(" # ann: state x: y") is none
 expect parse("laptops ann, bob cat") == :laptops(["ann", "bob", "cat"])
 expect parse("split ann|bob cat") == :split([["ann"], ["bob", "cat"]])
-expect parse("explain ann lem:zorn") == :explain("ann", "lem:zorn")
+expect parse("explain ann lem:zorn") == :explain("ann", :about("lem:zorn"))
 expect parse("heal") == :split([])
 expect parse("\ttick  12 ") == :tick(12)
 
@@ -30,8 +30,8 @@ test "a proof is the author's own unless another is named" {
   id = ProofId { name: "a", author: "ann", label: "p" }
   expect parse("ann: recheck a by p") == :write("ann", :recheck(id))
   expect parse("bob: retract a by ann/p") == :write("bob", :retract(id))
-  expect parse("explain\tann  a by p") == :explain_by("ann", id)
-  expect parse("explain bob a by ann/p") == :explain_by("bob", id)
+  expect parse("explain\tann  a by p") == :explain("ann", :by_proof(id))
+  expect parse("explain bob a by ann/p") == :explain("bob", :by_proof(id))
 }
 
 fn each_awkward_name() -> Str { each("a", "by", "from", "lem:zorn", "Erdős") }
@@ -45,7 +45,7 @@ test "a proof's printed name reads back as that proof" {
 
   expect parse("ann: recheck {id}") == :write("ann", :recheck(id))
   expect parse("ann: retract {id}") == :write("ann", :retract(id))
-  expect parse("explain ann {id}") == :explain_by("ann", id)
+  expect parse("explain ann {id}") == :explain("ann", :by_proof(id))
 }
 
 // Each mistake gets its own message.

@@ -1,7 +1,7 @@
 // Carries out a script's commands on a world.
 import ./chains
 import ./draft { Refusal }
-import ./explanation { Explanation }
+import ./explanation { Explanation, Question }
 import ./paper { ProofId }
 import ./report
 import ./review { Review }
@@ -41,8 +41,7 @@ fn Session.run(edit self, command: Command) -> Text {
     :laptops(names) => for name in names { @world.join(name) }
     :write(author, request) => @world.write(author, request)
     :show(name) => return @show(name)
-    :explain(name, goal) => return @explain(name, goal)
-    :explain_by(name, id) => return @explain_by(name, id)
+    :explain(name, question) => return @explain(name, question)
     :crash(name) => @world.crash(name)
     :restart(name) => @world.restart(name)
     :split(groups) => @world.split(groups)
@@ -78,20 +77,19 @@ fn Session.show(edit self, name: Str) -> Text {
   output + "\n"
 }
 
-fn Session.explain(self, name: Str, goal: Str) -> Text {
+fn Session.explain(self, name: Str, question: Question) -> Text {
   paper = @world.paper(name)
-  if not paper.statements.has(goal) { fail Refusal.unknown_result(goal) }
-  answer = report.explain(paper, Explanation.of(paper, goal), author: name)
-  "== {goal} on {name}'s laptop ==\n{answer}\n"
-}
+  if not paper.statements.has(question.goal()) { fail Refusal.unknown_result(question.goal()) }
+  explanation = match question {
+    :about(goal) => Explanation.of(paper, goal)
+    :by_proof(id) => {
+      if not paper.has_proof(id) { fail Refusal.unknown_proof(id) }
+      Explanation.by_proof(paper, id) else fail UncountedProof { id }
+    }
+  }
 
-fn Session.explain_by(self, name: Str, id: ProofId) -> Text {
-  paper = @world.paper(name)
-  if not paper.statements.has(id.name) { fail Refusal.unknown_result(id.name) }
-  if not paper.has_proof(id) { fail Refusal.unknown_proof(id) }
-  explanation = Explanation.by_proof(paper, id) else fail UncountedProof { id }
   answer = report.explain(paper, explanation, author: name)
-  "== {id} on {name}'s laptop ==\n{answer}\n"
+  "== {question} on {name}'s laptop ==\n{answer}\n"
 }
 
 fn laptop_message(error: LaptopError) -> Text {

@@ -26,8 +26,8 @@ spec fn has_visible_names(command: Command) -> Bool {
       :recheck(id) | :retract(id) => is_visible_id(id)
     }
     :show(laptop) | :crash(laptop) | :restart(laptop) => is_visible(laptop)
-    :explain(laptop, goal) => is_visible(laptop) and is_visible(goal)
-    :explain_by(laptop, id) => is_visible(laptop) and is_visible_id(id)
+    :explain(laptop, :about(goal)) => is_visible(laptop) and is_visible(goal)
+    :explain(laptop, :by_proof(id)) => is_visible(laptop) and is_visible_id(id)
     :split(sides) => every side in sides { are_visible(side) }
     :faults(_) | :seed(_) | :tick(_) | :sync => true
   }
