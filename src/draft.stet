@@ -36,6 +36,17 @@ pub type Refusal =
   | unknown_proof(ProofId)
   | disputed_proof(ProofId)
 
+pub Refusal is Shown {
+  fn text(self) -> Text {
+    match self {
+      :unknown_result(name) => "this laptop has no statement of {name}"
+      :disputed_result(name) => "{name} is disputed, so state it again first"
+      :unknown_proof(id) => "this laptop has no proof of {id}"
+      :disputed_proof(id) => "{id} is disputed, so its author must prove it again first"
+    }
+  }
+}
+
 pub type Draft {
   statements: Map<Text, Register<Declaration>>,
   proofs: Map<ProofId, Register<List<Proof>>>,

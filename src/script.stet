@@ -19,31 +19,44 @@ pub type Command =
   | tick(Size)
   | sync
 
-const commands_expected = "expected `AUTHOR: EDIT`, `laptops LAPTOP...`, `show LAPTOP`, "
-  + "`explain LAPTOP NAME`, `crash LAPTOP`, `restart LAPTOP`, `split`, `heal`, `network`, "
-  + "`seed N`, `tick N` or `sync`"
+pub type SyntaxError =
+  | not_utf8
+  | line_break
+  | bad_name
+  | unprintable_name
+  | invisible_in_name(Char)
+  | command
+  | request
+  | declaration
+  | new_proof
+  | old_proof
+  | split
+  | faults
+  | number
 
-pub table SyntaxError | message: Str {
-  not_utf8            | "the line isn't UTF-8"
-  line_break          | "a line break must be LF or CR LF"
-  command             | commands_expected
-  request             | "expected `assume`, `state`, `prove`, `recheck` or `retract` after the author"
-  declaration         | "expected `NAME: WORDING` after `assume` or `state`"
-  new_proof           | "expected `prove NAME by LABEL`, and then perhaps `from NAME, ...`"
-  old_proof           | "expected `NAME by LABEL` or `NAME by AUTHOR/LABEL`"
-  bad_name            | "a name is one word, with no /, |, comma, leading # or final :"
-  unprintable_name    | "a name can't have a control character or a direction mark"
-  split               | "expected `split LAPTOP... | LAPTOP...`, with no laptop named twice"
-  faults              | "expected `network loss 0-99 repeat 0-100 delay 0-100`"
-  number              | "expected a whole number from 0 to 2^56"
-}
-
-// A name has this unusual space or invisible character.
-pub data InvisibleInName { char: Char }
-
-pub fn InvisibleInName.message(self) -> Text {
-  code = Int(@char).hex(4).upper_ascii()
-  "a name can't have an unusual space or an invisible character (U+{code})"
+pub SyntaxError is Shown {
+  fn text(self) -> Text {
+    match self {
+      :not_utf8 => "the line isn't UTF-8"
+      :line_break => "a line break must be LF or CR LF"
+      :bad_name => "a name is one word, with no /, |, comma, leading # or final :"
+      :unprintable_name => "a name can't have a control character or a direction mark"
+      :invisible_in_name(char) => {
+        code = Int(char).hex(4).upper_ascii()
+        "a name can't have an unusual space or an invisible character (U+{code})"
+      }
+      :command => "expected `AUTHOR: EDIT`, `laptops LAPTOP...`, `show LAPTOP`, "
+        + "`explain LAPTOP NAME`, `crash LAPTOP`, `restart LAPTOP`, `split`, `heal`, `network`, "
+        + "`seed N`, `tick N` or `sync`"
+      :request => "expected `assume`, `state`, `prove`, `recheck` or `retract` after the author"
+      :declaration => "expected `NAME: WORDING` after `assume` or `state`"
+      :new_proof => "expected `prove NAME by LABEL`, and then perhaps `from NAME, ...`"
+      :old_proof => "expected `NAME by LABEL` or `NAME by AUTHOR/LABEL`"
+      :split => "expected `split LAPTOP... | LAPTOP...`, with no laptop named twice"
+      :faults => "expected `network loss 0-99 repeat 0-100 delay 0-100`"
+      :number => "expected a whole number from 0 to 2^56"
+    }
+  }
 }
 
 // Returns none for a blank line or a comment.
@@ -182,7 +195,7 @@ fn name(word: Str) -> Text {
 
   // A report would print such a name with U+FFFD, so a plan's line wouldn't run as printed.
   if chars.any(char => char.is_unsafe_to_print()) { fail SyntaxError.unprintable_name }
-  if chars.first_where(is_invisible) is some(char) { fail InvisibleInName { char } }
+  if chars.first_where(is_invisible) is some(char) { fail SyntaxError.invisible_in_name(char) }
   word
 }
 

@@ -166,7 +166,7 @@ test "names are refused for just the characters that are invisible, or that a re
     if char is ' ' | '\t' | '\n' | '\u{c}' | '\r' | '/' | '|' | ',' {
       expect name(word) fails :bad_name
     } else if invisible.has(char) {
-      expect name(word) fails InvisibleInName(error) and error.char == char
+      expect name(word) fails :invisible_in_name(found) and found == char
     } else if printf.replace_control_chars(word) == word {
       expect name(word) == word
     } else {

@@ -5,8 +5,8 @@ import ./explanation { Explanation, Question }
 import ./paper { ProofId }
 import ./report
 import ./review { Review }
-import ./script { Command, InvisibleInName, SyntaxError }
-import ./world { LaptopError, World, max_laptops }
+import ./script { Command }
+import ./world { World }
 
 // `last_shown` has the results that were established when each laptop was last shown.
 pub type Session { pub readonly world: World, last_shown: Map<Text, Set<Text>> }
@@ -16,6 +16,10 @@ pub data Mistake { message: Text }
 // `explain` was asked to follow a proof that's suspended or disputed.
 type UncountedProof { id: ProofId }
 
+UncountedProof is Shown {
+  fn text(self) -> Text { "{@id} doesn't count on this laptop" }
+}
+
 pub fn Session.new() -> Session { Session { world: World(), last_shown: Map() } }
 
 // Returns what the line prints. A line with a mistake ends the script.
@@ -24,15 +28,7 @@ pub fn Session.run_line(edit self, line: [u8]) -> Text {
     command = script.parse(line) else return ""
     @run(command)
   } catch e {
-    message: Text = match e {
-      SyntaxError(error) => error.message
-      InvisibleInName(error) => error.message()
-      LaptopError(error) => laptop_message(error)
-      Refusal(refusal) => refusal_message(refusal)
-      UncountedProof { id } => "{id} doesn't count on this laptop"
-    }
-
-    fail Mistake { message }
+    fail Mistake { message: "{e}" }
   }
 }
 
@@ -90,23 +86,4 @@ fn Session.explain(self, name: Str, question: Question) -> Text {
 
   answer = report.explain(paper, explanation, author: name)
   "== {question} on {name}'s laptop ==\n{answer}\n"
-}
-
-fn laptop_message(error: LaptopError) -> Text {
-  match error {
-    :unknown(name) => "no `laptops` line has named {name}"
-    :name_taken(name) => "{name} already has a laptop"
-    :too_many => "there can be at most {max_laptops} laptops"
-    :is_down(name) => "{name}'s laptop has crashed, and hasn't been restarted"
-    :is_up(name) => "{name}'s laptop is already running"
-  }
-}
-
-fn refusal_message(refusal: Refusal) -> Text {
-  match refusal {
-    :unknown_result(name) => "this laptop has no statement of {name}"
-    :disputed_result(name) => "{name} is disputed, so state it again first"
-    :unknown_proof(id) => "this laptop has no proof of {id}"
-    :disputed_proof(id) => "{id} is disputed, so its author must prove it again first"
-  }
 }

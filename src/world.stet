@@ -17,6 +17,18 @@ type Machine = running(Laptop) | crashed(disk: List<Edit>)
 
 pub type LaptopError = unknown(Text) | name_taken(Text) | too_many | is_down(Text) | is_up(Text)
 
+pub LaptopError is Shown {
+  fn text(self) -> Text {
+    match self {
+      :unknown(name) => "no `laptops` line has named {name}"
+      :name_taken(name) => "{name} already has a laptop"
+      :too_many => "there can be at most {max_laptops} laptops"
+      :is_down(name) => "{name}'s laptop has crashed, and hasn't been restarted"
+      :is_up(name) => "{name}'s laptop is already running"
+    }
+  }
+}
+
 pub type World { machines: Map<Text, Machine>, pub readonly network: Network<Message> }
   claim @machines.size <= max_laptops
   claim every name, machine in @machines { is_sound(name, machine) }
