@@ -1,4 +1,5 @@
 // The language that drives a simulation, which has one command on each line. README.md lists them.
+import ./characters { CharacterError, decode_line, is_visible, looks_like_several_lines, name }
 import ./draft { Declaration, Request }
 import ./explanation { Question }
 import ./network { Delay, Faults, LossPercent, Percent }
@@ -20,11 +21,6 @@ pub type Command =
   | sync
 
 pub type SyntaxError =
-  | not_utf8
-  | line_break
-  | bad_name
-  | unprintable_name
-  | invisible_in_name(Char)
   | command
   | request
   | declaration
@@ -37,14 +33,6 @@ pub type SyntaxError =
 pub SyntaxError is Shown {
   fn text(self) -> Text {
     match self {
-      :not_utf8 => "the line isn't UTF-8"
-      :line_break => "a line break must be LF or CR LF"
-      :bad_name => "a name is one word, with no /, |, comma, leading # or final :"
-      :unprintable_name => "a name can't have a control character or a direction mark"
-      :invisible_in_name(char) => {
-        code = Int(char).hex(4).upper_ascii()
-        "a name can't have an unusual space or an invisible character (U+{code})"
-      }
       :command => "expected `AUTHOR: EDIT`, `laptops LAPTOP...`, `show LAPTOP`, "
         + "`explain LAPTOP NAME`, `crash LAPTOP`, `restart LAPTOP`, `split`, `heal`, `network`, "
         + "`seed N`, `tick N` or `sync`"
@@ -63,12 +51,10 @@ pub SyntaxError is Shown {
 pub fn parse(bytes: [u8]) -> Command? {
   claim if succeeds and result is some(command) { has_visible_names(command) }
   claim if bytes.utf8() is some(decoded) {
-    (fails SyntaxError(:line_break)) == looks_like_several_lines(decoded.chars.remaining())
+    (fails CharacterError(:line_break)) == looks_like_several_lines(decoded.chars.remaining())
   }
 
-  text = bytes.utf8() else fail SyntaxError.not_utf8
-  if has_inner_break(text) { fail SyntaxError.line_break }
-  line = text.trim()
+  line = decode_line(bytes).trim()
   if line.is_empty() or line.starts_with("#") { return none }
   (first, rest) = first_word(line)
   if first.strip_suffix(":") is some(author) { return :write(name(author), request(author, rest)) }
@@ -89,23 +75,6 @@ pub fn parse(bytes: [u8]) -> Command? {
     ["sync"] => :sync
     else => fail SyntaxError.command
   }
-}
-
-// An editor may show what follows such a break as a line of its own.
-fn has_inner_break(text: Str) -> Bool {
-  claim result == looks_like_several_lines(text.chars.remaining())
-
-  // Nearly every line stops here, without being copied.
-  if not text.chars.any(is_line_break) { return false }
-
-  chars = text.char_list()
-  first = chars.find_where(char => not char.is_space()) else return false
-  last = chars.find_last_where(char => not char.is_space()) else return false
-  chars[first..last].any(is_line_break)
-}
-
-fn is_line_break(char: Char) -> Bool {
-  char is '\r' | '\u{b}' | '\u{c}' | '\u{85}' | '\u{2028}' | '\u{2029}'
 }
 
 fn request(author: Str, text: Str) -> Request {
@@ -180,30 +149,8 @@ fn names(text: Str) -> List<Text> {
   claim if succeeds { are_visible(result) }
 
   found = text.replace(",", " ").words().map(word => name(word))
-  if found.is_empty() { fail SyntaxError.bad_name }
+  if found.is_empty() { fail CharacterError.bad_name }
   found
-}
-
-fn name(word: Str) -> Text {
-  claim if succeeds { is_visible(result) }
-
-  chars = word.char_list()
-  has_separator = chars.any(char => char is ' ' | '\t' | '\n' | '\u{c}' | '\r' | '/' | '|' | ',')
-  if word.is_empty() or has_separator or word.starts_with("#") or word.ends_with(":") {
-    fail SyntaxError.bad_name
-  }
-
-  // A report would print such a name with U+FFFD, so a plan's line wouldn't run as printed.
-  if chars.any(char => char.is_unsafe_to_print()) { fail SyntaxError.unprintable_name }
-  if chars.first_where(is_invisible) is some(char) { fail SyntaxError.invisible_in_name(char) }
-  word
-}
-
-// These would let a name pass for another, or for several words. The joiners U+200C and U+200D
-// aren't among them, since some languages spell with those.
-fn is_invisible(char: Char) -> Bool {
-  char is '\u{a0}' | '\u{ad}' | '\u{1680}' | '\u{180e}' | '\u{2000}'..='\u{200b}' | '\u{202f}'
-    | '\u{205f}'..='\u{2064}' | '\u{3000}' | '\u{feff}'
 }
 
 fn number(word: Str) -> Size {
