@@ -59,17 +59,18 @@ pub fn parse(bytes: [u8]) -> Command? {
   (first, rest) = first_word(line)
   if first.strip_suffix(":") is some(author) { return :write(name(author), request(author, rest)) }
 
-  match line.words().list() {
-    ["laptops", _, ..] => :laptops(names(rest))
+  words = line.words().list()
+  match words {
+    ["laptops", _, ..] => :laptops(names(words[1..]))
     ["show", laptop] => :show(name(laptop))
     ["explain", laptop, goal] => :explain(name(laptop), :about(name(goal)))
-    ["explain", laptop, _, "by", _] =>
-      :explain(name(laptop), :by_proof(proof_id(laptop, first_word(rest).1)))
+    ["explain", laptop, goal, "by", source] =>
+      :explain(name(laptop), :by_proof(proof_id(laptop, goal, source)))
     ["crash", laptop] => :crash(name(laptop))
     ["restart", laptop] => :restart(name(laptop))
     ["split", ..] => :split(groups(rest))
     ["heal"] => :split([])
-    ["network", ..] => :faults(faults(rest))
+    ["network", ..] => :faults(faults(words[1..]))
     ["seed", seed] => :seed(number(seed))
     ["tick", count] => :tick(number(count))
     ["sync"] => :sync
@@ -83,8 +84,8 @@ fn request(author: Str, text: Str) -> Request {
     "assume" => declaration(rest, is_assumed: true)
     "state" => declaration(rest, is_assumed: false)
     "prove" => new_proof(rest)
-    "recheck" => :recheck(proof_id(author, rest))
-    "retract" => :retract(proof_id(author, rest))
+    "recheck" => :recheck(old_proof(author, rest))
+    "retract" => :retract(old_proof(author, rest))
     else => fail SyntaxError.request
   }
 }
@@ -100,13 +101,18 @@ fn new_proof(text: Str) -> Request {
   match words {
     [subject, "by", label] => :write_proof(name(subject), name(label), [])
     [subject, "by", label, "from", _, ..] =>
-      :write_proof(name(subject), name(label), names(words[4..].join(" ")))
+      :write_proof(name(subject), name(label), names(words[4..]))
     else => fail SyntaxError.new_proof
   }
 }
 
-fn proof_id(default_author: Str, text: Str) -> ProofId {
+fn old_proof(default_author: Str, text: Str) -> ProofId {
   [subject, "by", source] = text.words().list() else fail SyntaxError.old_proof
+  proof_id(default_author, subject, source)
+}
+
+// The source is LABEL or AUTHOR/LABEL.
+fn proof_id(default_author: Str, subject: Str, source: Str) -> ProofId {
   (author, label) = match source.cut('/') {
     (owner, some(theirs)) => (owner, theirs)
     (own, none) => (default_author, own)
@@ -117,15 +123,14 @@ fn proof_id(default_author: Str, text: Str) -> ProofId {
 
 fn groups(text: Str) -> List<List<Text>> {
   if text.split('|').any(side => side.is_blank()) { fail SyntaxError.split }
-  sides = text.split('|').map(side => names(side))
+  sides = text.split('|').map(side => names(side.words().list()))
   everyone = sides.flat_map(side => side)
   if Set.of(everyone).size < everyone.size { fail SyntaxError.split }
   sides
 }
 
-fn faults(text: Str) -> Faults {
-  ["loss", loss, "repeat", repeat, "delay", delay] =
-    text.words().list() else fail SyntaxError.faults
+fn faults(words: [Str]) -> Faults {
+  ["loss", loss, "repeat", repeat, "delay", delay] = words else fail SyntaxError.faults
   Faults {
     loss: LossPercent.of(number(loss)) else fail SyntaxError.faults,
     repeat: Percent.of(number(repeat)) else fail SyntaxError.faults,
@@ -145,10 +150,16 @@ fn delay_ticks(word: Str) -> Delay {
 }
 
 // One or more names, with spaces or commas between them.
-fn names(text: Str) -> List<Text> {
+fn names(words: [Str]) -> List<Text> {
   claim if succeeds { are_visible(result) }
 
-  found = text.replace(",", " ").words().map(word => name(word))
+  var found = List<Text>()
+  for word in words {
+    for piece in word.split(',') {
+      if not piece.is_empty() { found.push(name(piece)) }
+    }
+  }
+
   if found.is_empty() { fail CharacterError.bad_name }
   found
 }
