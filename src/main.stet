@@ -21,6 +21,8 @@ fn each_line<E>(script: cli.FileOrDash?, handle: fn([u8]) fails E) {
   file = io.open(path)
   if file.stat().kind is not :file { return file.into_reader().each_line(handle) }
 
+  // The readers above drop a leading byte-order mark and the CR of each CR LF by themselves.
+  // `read_all` doesn't, so that's done here, to give a file the same lines as a pipe.
   contents = file.read_all()
   for line in (contents.strip_prefix(byte_order_mark) else contents).split('\n') {
     handle(line.strip_suffix("\r") else line)
