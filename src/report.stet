@@ -2,14 +2,22 @@
 import ./chains { Step }
 import ./circles { Circularity }
 import ./explanation { Explanation }
-import ./paper { Paper, Proof, ProofId, Side, Version }
-import ./review { Review }
+import ./paper { Dispute, Paper, Proof, ProofId, Side, Statement, Version }
+import ./review { Review, Verdict }
+
+// The parts of a paper that need attention: the results that aren't established, and the proofs
+// that don't count.
+data Problems {
+  unestablished: List<(Str, read Statement)> = [],
+  disputes: List<read Dispute> = [],
+  suspended: List<(read Proof, read Verdict)> = [],
+}
 
 // Sections with nothing in them are left out.
 pub fn render(paper: Paper, review: Review) -> Text {
   if paper.statements.is_empty() { return "The paper is empty.\n" }
-  section("Established, in reading order", established(paper, review))
-    + problems(paper, review, _ => true)
+  section("Established, in reading order", established_results(paper, review))
+    + problem_sections(paper, Problems.of(paper, review))
 }
 
 // A plan is written as script lines for `author`.
@@ -21,19 +29,44 @@ pub fn explain(paper: Paper, explanation: Explanation, author: Str) -> Text {
         + name_list("Can't do without", support.needed)
         + name_list("Rewording it would unsettle", support.dependents)
     }
-    :unestablished(outlook) => problems(paper, outlook.review, name => outlook.open.has(name))
-      + name_list("No proof yet", outlook.unproved)
-      + rechecks(outlook.plan, author)
+    :unestablished(outlook) => {
+      var problems = Problems.of(paper, outlook.review)
+      problems.narrow_to(outlook.open)
+      problem_sections(paper, problems)
+        + name_list("No proof yet", outlook.unproved)
+        + rechecks(outlook.plan, author)
+    }
   }
 }
 
-// The results that aren't established and the proofs that don't count, for the wanted results.
-fn problems(paper: Paper, review: Review, is_wanted: fn(Str) -> Bool) -> Text {
-  section("Not established", unsettled(paper, review, is_wanted))
-    + section("Disputed proofs", disputed_proofs(paper, is_wanted))
-    + section("Circular arguments", circular_arguments(paper, review, is_wanted))
-    + section("Proofs needing another look", stale_proofs(paper, review, is_wanted))
-    + section("Proofs waiting for support", waiting_proofs(paper, review, is_wanted))
+fn Problems.of(paper: Paper, review: Review) -> Problems {
+  established = chains.names(review.reading_order)
+  var problems = Problems {}
+  for name, statement in paper.statements {
+    if not established.has(name) { problems.unestablished.push((name, statement)) }
+  }
+
+  for dispute in paper.disputes { problems.disputes.push(dispute) }
+  for position, verdict in review.verdicts {
+    if verdict is not :valid { problems.suspended.push((paper.proofs[position], verdict)) }
+  }
+
+  problems
+}
+
+// Keeps just these results and their proofs.
+fn Problems.narrow_to(edit self, results: Set<Text>) {
+  @unestablished.retain(((name, _)) => results.has(name))
+  @disputes.retain(dispute => results.has(dispute.id.name))
+  @suspended.retain(((argument, _)) => results.has(argument.proves.name))
+}
+
+fn problem_sections(paper: Paper, problems: Problems) -> Text {
+  section("Not established", unestablished_results(problems))
+    + section("Disputed proofs", disputed_proofs(problems))
+    + section("Circular arguments", circular_arguments(problems))
+    + section("Proofs needing another look", stale_proofs(paper, problems))
+    + section("Proofs waiting for support", waiting_proofs(problems))
 }
 
 fn rechecks(plan: List<ProofId>?, author: Str) -> Text {
@@ -50,7 +83,7 @@ fn section(heading: Str, lines: [Text]) -> Text {
   if lines.is_empty() { "" } else { "{heading}:\n  {lines.join("\n  ")}\n" }
 }
 
-fn established(paper: Paper, review: Review) -> List<Text> {
+fn established_results(paper: Paper, review: Review) -> List<Text> {
   var valid_proofs = Map<Text, List<Size>>()
   for position, verdict in review.verdicts {
     if verdict is :valid {
@@ -93,11 +126,9 @@ fn citation(argument: Proof) -> Text {
   }
 }
 
-fn unsettled(paper: Paper, review: Review, is_wanted: fn(Str) -> Bool) -> List<Text> {
-  settled = chains.names(review.reading_order)
+fn unestablished_results(problems: Problems) -> List<Text> {
   var lines = List<Text>()
-  for name, statement in paper.statements {
-    if settled.has(name) or not is_wanted(name) { continue }
+  for (name, statement) in problems.unestablished {
     match statement {
       :assumed(wording) | :stated(wording) => lines.push("? {name}: {wording}")
       :disputed(rivals) => {
@@ -110,10 +141,9 @@ fn unsettled(paper: Paper, review: Review, is_wanted: fn(Str) -> Bool) -> List<T
   lines
 }
 
-fn disputed_proofs(paper: Paper, is_wanted: fn(Str) -> Bool) -> List<Text> {
+fn disputed_proofs(problems: Problems) -> List<Text> {
   var lines = List<Text>()
-  for dispute in paper.disputes {
-    if not is_wanted(dispute.id.name) { continue }
+  for dispute in problems.disputes {
     lines.push("{dispute.id}")
     for side in dispute.sides { lines.push("    {side.author} {what_was_done(side)}") }
   }
@@ -130,12 +160,11 @@ fn what_was_done(side: Side) -> Text {
   }
 }
 
-fn circular_arguments(paper: Paper, review: Review, is_wanted: fn(Str) -> Bool) -> List<Text> {
+fn circular_arguments(problems: Problems) -> List<Text> {
   var by_circle = Map<Text, List<Text>>()
-  for position, verdict in review.verdicts {
-    if verdict is :circular(found) and is_wanted(paper.proofs[position].proves.name) {
-      by_circle.get_or_insert(found.circle, []).push(circular_proof(paper.proofs[position], found))
-    }
+  for (argument, verdict) in problems.suspended {
+    :circular(found) = verdict else continue
+    by_circle.get_or_insert(found.circle, []).push(circular_proof(argument, found))
   }
 
   var lines = List<Text>()
@@ -162,12 +191,11 @@ fn circular_proof(argument: Proof, found: Circularity) -> Text {
   "{argument.id()} uses {ways_back.join(", and ")}"
 }
 
-fn stale_proofs(paper: Paper, review: Review, is_wanted: fn(Str) -> Bool) -> List<Text> {
+fn stale_proofs(paper: Paper, problems: Problems) -> List<Text> {
   var lines = List<Text>()
-  for position, verdict in review.verdicts {
+  for (argument, verdict) in problems.suspended {
     :stale(outdated) = verdict else continue
-    if not is_wanted(paper.proofs[position].proves.name) { continue }
-    lines.push("{paper.proofs[position].id()}")
+    lines.push("{argument.id()}")
     for version in outdated { lines.append(what_changed(paper, version)) }
   }
 
@@ -180,12 +208,11 @@ fn what_changed(paper: Paper, version: Version) -> List<Text> {
   ["    {version.name} was: {version.wording}", "    {version.name} {now}"]
 }
 
-fn waiting_proofs(paper: Paper, review: Review, is_wanted: fn(Str) -> Bool) -> List<Text> {
+fn waiting_proofs(problems: Problems) -> List<Text> {
   var lines = List<Text>()
-  for position, verdict in review.verdicts {
+  for (argument, verdict) in problems.suspended {
     :waiting(lacking) = verdict else continue
-    if not is_wanted(paper.proofs[position].proves.name) { continue }
-    lines.push("{paper.proofs[position].id()} waits for {lacking.join(", ")}")
+    lines.push("{argument.id()} waits for {lacking.join(", ")}")
   }
 
   lines
