@@ -1,7 +1,8 @@
-// Writes out a paper's review, or the explanation of one result, for its authors to read.
+// Words and lays out all that `show`, `explain` and `sync` print.
 import ./chains { Step }
 import ./circles { Circularity }
-import ./explanation { Explanation }
+import ./explanation { Explanation, Question }
+import ./network { Tally }
 import ./paper { Dispute, Paper, Proof, ProofId, Side, Statement, Version }
 import ./review { Review, Verdict }
 
@@ -13,27 +14,41 @@ data Problems {
   suspended: List<(read Proof, read Verdict)> = [],
 }
 
-// Sections with nothing in them are left out.
-pub fn render(paper: Paper, review: Review) -> Text {
+// `withdrawn` has the results that have lost their checkmarks since this laptop was last shown.
+pub fn show(laptop: Str, paper: Paper, review: Review, withdrawn: [Text]) -> Text {
+  body = whole_paper(paper, review) + name_list("Checkmarks withdrawn since last shown", withdrawn)
+  titled("{laptop}'s laptop", body)
+}
+
+pub fn explain(laptop: Str, paper: Paper, question: Question, explanation: Explanation) -> Text {
+  titled("{question} on {laptop}'s laptop", one_result(paper, explanation, author: laptop))
+}
+
+pub fn synced(now: Int, tally: Tally) -> Text {
+  "Synced at tick {now}. "
+    + "Messages so far: {tally.sent} sent, {tally.lost} lost, {tally.repeated} repeated.\n\n"
+}
+
+fn whole_paper(paper: Paper, review: Review) -> Text {
   if paper.statements.is_empty() { return "The paper is empty.\n" }
   section("Established, in reading order", established_results(paper, review))
     + problem_sections(paper, Problems.of(paper, review))
 }
 
 // A plan is written as script lines for `author`.
-pub fn explain(paper: Paper, explanation: Explanation, author: Str) -> Text {
+fn one_result(paper: Paper, explanation: Explanation, author: Str) -> Text {
   match explanation {
     :established(support) => {
       steps = support.reading_order.flat_map(step => checkmark(paper, step))
       section("Established, in reading order", steps)
-        + name_list("Can't do without", support.needed)
-        + name_list("Rewording it would unsettle", support.dependents)
+        + name_list("Can't do without", support.needed.keys().sorted())
+        + name_list("Rewording it would unsettle", support.dependents.keys().sorted())
     }
     :unestablished(outlook) => {
       var problems = Problems.of(paper, outlook.review)
       problems.narrow_to(outlook.open)
       problem_sections(paper, problems)
-        + name_list("No proof yet", outlook.unproved)
+        + name_list("No proof yet", outlook.unproved.keys().sorted())
         + rechecks(outlook.plan, author)
     }
   }
@@ -75,8 +90,11 @@ fn rechecks(plan: List<ProofId>?, author: Str) -> Text {
   section("These rechecks would establish it", lines)
 }
 
-fn name_list(heading: Str, names: Set<Text>) -> Text {
-  if names.is_empty() { "" } else { "{heading}: {names.keys().sorted().join(", ")}\n" }
+fn titled(title: Str, body: Str) -> Text { "== {title} ==\n{body}\n" }
+
+// A list with nothing in it is left out, and so is such a section.
+fn name_list(heading: Str, names: [Text]) -> Text {
+  if names.is_empty() { "" } else { "{heading}: {names.join(", ")}\n" }
 }
 
 fn section(heading: Str, lines: [Text]) -> Text {

@@ -2,7 +2,7 @@ import ./paper { Dispute, ProofId, Rival }
 import ./printout { names_marked }
 import ./samples { Sketch, follows, paper_of }
 
-fn report(paper: Paper) -> Text { render(paper, Review.of(paper)).trim_end() }
+fn report(paper: Paper) -> Text { whole_paper(paper, Review.of(paper)).trim_end() }
 
 expect report(Paper {}) == "The paper is empty."
 
@@ -222,7 +222,7 @@ test "a reader can follow each circle all the way round, by its own lines" (sket
 }
 
 fn explained(paper: Paper, goal: Str) -> Text {
-  explain(paper, Explanation.of(paper, goal), "bob").trim_end()
+  one_result(paper, Explanation.of(paper, goal), "bob").trim_end()
 }
 
 test "an explanation has only the open results and their proofs, and numbers its circles from 1" {

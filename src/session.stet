@@ -52,25 +52,16 @@ fn Session.run(edit self, command: Command) -> Text {
 
 fn Session.sync(edit self) -> Text {
   @world.sync()
-  tally = @world.network.tally
-  "Synced at tick {@world.network.now}. "
-    + "Messages so far: {tally.sent} sent, {tally.lost} lost, {tally.repeated} repeated.\n\n"
+  report.synced(@world.network.now, @world.network.tally)
 }
 
 fn Session.show(edit self, name: Str) -> Text {
   paper = @world.paper(name)
   review = Review.of(paper)
-  var output = "== {name}'s laptop ==\n{report.render(paper, review)}"
-
   established = chains.names(review.reading_order)
-  if @last_shown.put(name, established) is some(earlier) {
-    withdrawn = earlier.difference(established).keys()
-    if not withdrawn.is_empty() {
-      output += "Checkmarks withdrawn since last shown: {withdrawn.join(", ")}\n"
-    }
-  }
-
-  output + "\n"
+  withdrawn = @last_shown.get(name)?.difference(established).keys() else []
+  @last_shown[name] = established
+  report.show(name, paper, review, withdrawn)
 }
 
 fn Session.explain(self, name: Str, question: Question) -> Text {
@@ -84,6 +75,5 @@ fn Session.explain(self, name: Str, question: Question) -> Text {
     }
   }
 
-  answer = report.explain(paper, explanation, author: name)
-  "== {question} on {name}'s laptop ==\n{answer}\n"
+  report.explain(name, paper, question, explanation)
 }
