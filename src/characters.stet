@@ -24,7 +24,7 @@ pub CharacterError is Shown {
   }
 }
 
-pub fn decode_line(bytes: [u8]) -> Str {
+pub inline fn decode_line(bytes: [u8]) -> Str {
   text = bytes.utf8() else fail CharacterError.not_utf8
   if has_inner_break(text) { fail CharacterError.line_break }
   text

@@ -12,11 +12,8 @@ ProofId is Ordered
 // A proof's name prints as NAME by AUTHOR/LABEL. That's also how a script names it, which plans and
 // improvised scripts rely on.
 pub ProofId is Shown {
-  fn text(self) -> Text { "{@name} by {@source()}" }
+  fn text(self) -> Text { "{@name} by {@author}/{@label}" }
 }
-
-// What tells this proof from the others of its result.
-pub fn ProofId.source(self) -> Text { "{@author}/{@label}" }
 
 pub data Proof { author: Text, label: Text, proves: Version, premises: List<Version> }
 

@@ -136,7 +136,7 @@ fn basis(paper: Paper, step: Step) -> Text {
 }
 
 fn citation(argument: Proof) -> Text {
-  source = "by {argument.id().source()}"
+  source = "by {argument.author}/{argument.label}"
   if argument.premises.is_empty() {
     source
   } else {
