@@ -2,18 +2,22 @@
 
 part specs/characters
 
-pub type CharacterError =
-  | not_utf8
-  | line_break
-  | bad_name
-  | unprintable_name
-  | invisible_in_name(Char)
+pub type LineError = not_utf8 | line_break
 
-pub CharacterError is Shown {
+pub LineError is Shown {
   fn text(self) -> Text {
     match self {
       :not_utf8 => "the line isn't UTF-8"
       :line_break => "a line break must be LF or CR LF"
+    }
+  }
+}
+
+pub type NameError = bad_name | unprintable_name | invisible_in_name(Char)
+
+pub NameError is Shown {
+  fn text(self) -> Text {
+    match self {
       :bad_name => "a name is one word, with no /, |, comma, leading # or final :"
       :unprintable_name => "a name can't have a control character or a direction mark"
       :invisible_in_name(char) => {
@@ -25,8 +29,8 @@ pub CharacterError is Shown {
 }
 
 pub inline fn decode_line(bytes: [u8]) -> Str {
-  text = bytes.utf8() else fail CharacterError.not_utf8
-  if has_inner_break(text) { fail CharacterError.line_break }
+  text = bytes.utf8() else fail LineError.not_utf8
+  if has_inner_break(text) { fail LineError.line_break }
   text
 }
 
@@ -54,12 +58,12 @@ pub fn name(word: Str) -> Text {
   chars = word.char_list()
   has_separator = chars.any(char => char is ' ' | '\t' | '\n' | '\u{c}' | '\r' | '/' | '|' | ',')
   if word.is_empty() or has_separator or word.starts_with("#") or word.ends_with(":") {
-    fail CharacterError.bad_name
+    fail NameError.bad_name
   }
 
   // A report would print such a name with U+FFFD, so a plan's line wouldn't run as printed.
-  if chars.any(char => char.is_unsafe_to_print()) { fail CharacterError.unprintable_name }
-  if chars.first_where(is_invisible) is some(char) { fail CharacterError.invisible_in_name(char) }
+  if chars.any(char => char.is_unsafe_to_print()) { fail NameError.unprintable_name }
+  if chars.first_where(is_invisible) is some(char) { fail NameError.invisible_in_name(char) }
   word
 }
 

@@ -1,5 +1,7 @@
 // The language that drives a simulation, which has one command on each line. README.md lists them.
-import ./characters { CharacterError, decode_line, is_visible, looks_like_several_lines, name }
+import ./characters {
+  LineError, NameError, decode_line, is_visible, looks_like_several_lines, name,
+}
 import ./draft { Declaration, Request }
 import ./explanation { Question }
 import ./network { Delay, Faults, LossPercent, Percent }
@@ -51,7 +53,7 @@ pub SyntaxError is Shown {
 pub fn parse(bytes: [u8]) -> Command? {
   claim if succeeds and result is some(command) { has_visible_names(command) }
   claim if bytes.utf8() is some(decoded) {
-    (fails CharacterError(:line_break)) == looks_like_several_lines(decoded.chars.remaining())
+    (fails LineError(:line_break)) == looks_like_several_lines(decoded.chars.remaining())
   }
 
   line = decode_line(bytes).trim()
@@ -160,7 +162,7 @@ fn names(words: [Str]) -> List<Text> {
     }
   }
 
-  if found.is_empty() { fail CharacterError.bad_name }
+  if found.is_empty() { fail NameError.bad_name }
   found
 }
 
