@@ -1,7 +1,7 @@
 // The merged state of a paper: what each edit does to it, and which edit an author's request
 // becomes.
 import ./chains { differ_only_in, has_premise, is_up_to_date, reads_as }
-import ./paper { Dispute, Paper, Proof, ProofId, Rival, Side, Statement, Version, is_written }
+import ./paper { Dispute, Paper, Proof, ProofId, Rival, Party, Statement, Version, is_written }
 import ./progress { Stamp }
 import ./register { Entry, Register, has_seen, is_entry_of }
 
@@ -206,7 +206,7 @@ fn Draft.disputes(self, ids: [ProofId]) -> List<Dispute> {
     }
 
     revisions = @proofs[id]
-    if is_disputed(revisions) { found.push(Dispute { id, sides: sides_of(revisions) }) }
+    if is_disputed(revisions) { found.push(Dispute { id, parties: parties_of(revisions) }) }
   }
 
   found
@@ -278,10 +278,10 @@ fn is_disputed(revisions: Register<List<Proof>>) -> Bool {
   (is_retracted and not forms.is_empty()) or not have_same_premises(forms)
 }
 
-fn sides_of(revisions: Register<List<Proof>>) -> List<Side> {
-  claim are_sides_of(result, revisions.entries)
+fn parties_of(revisions: Register<List<Proof>>) -> List<Party> {
+  claim are_parties_of(result, revisions.entries)
 
-  revisions.entries.map(entry => Side { author: entry.id.author, forms: entry.value })
+  revisions.entries.map(entry => Party { author: entry.id.author, forms: entry.value })
 }
 
 fn distinct_forms(revisions: Register<List<Proof>>) -> List<Proof> {

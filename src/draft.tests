@@ -74,11 +74,11 @@ test "a retraction removes the proof, and disputes a recheck that it hadn't seen
   expect retracted.change_for("ann", :retract(direct)) fails :unknown_proof(_)
 
   disputed = apart(:retract(direct), :recheck(direct))
-  sides: List<Side> = [
-    Side { author: "ann", forms: [] },
-    Side { author: "bob", forms: shared_start().paper().proofs },
+  parties: List<Party> = [
+    Party { author: "ann", forms: [] },
+    Party { author: "bob", forms: shared_start().paper().proofs },
   ]
-  expect premises(disputed) == [] and disputed.paper().disputes == [Dispute { id: direct, sides }]
+  expect premises(disputed) == [] and disputed.paper().disputes == [Dispute { id: direct, parties }]
 }
 
 test "two rechecks leave one proof" {

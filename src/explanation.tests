@@ -25,7 +25,7 @@ fn Session.checkmarks_after(self, laptop: Str, lines: [Text]) -> List<Text> {
 fn every_form(paper: Paper) -> List<Proof> {
   var forms = copy paper.proofs
   for dispute in paper.disputes {
-    for side in dispute.sides { forms.extend(side.forms) }
+    for party in dispute.parties { forms.extend(party.forms) }
   }
 
   forms

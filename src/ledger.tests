@@ -2,7 +2,7 @@
 // coauthor has done, with what their laptop had at the time, and has no version vectors or
 // registers.
 import ./draft { Declaration, Refusal, Request }
-import ./paper { Dispute, Paper, Proof, ProofId, Rival, Side, Statement, Version }
+import ./paper { Dispute, Paper, Proof, ProofId, Rival, Party, Statement, Version }
 
 type Subject = statement(Text) | argument(ProofId)
 
@@ -83,8 +83,8 @@ pub fn Ledger.paper(self, known: Set<Int>) -> Paper {
     :argument(id) = act.subject else continue
     edits = standing.filter(other => other.subject == act.subject)
     if edits.any(one => edits.any(other => disagree(one, other))) {
-      sides = edits.map(other => Side { author: other.author, forms: other.forms })
-      paper.disputes.push_unique(Dispute { id, sides })
+      parties = edits.map(other => Party { author: other.author, forms: other.forms })
+      paper.disputes.push_unique(Dispute { id, parties })
     } else {
       for form in act.forms { paper.proofs.push_unique(form) }
     }
@@ -125,7 +125,7 @@ fn settle(declarations: [(Text, Declaration)]) -> Statement {
 fn shown_forms(screen: Paper, id: ProofId) -> List<Proof> {
   var forms = screen.proofs.filter(form => id_of(form) == id)
   for dispute in screen.disputes.filter(other => other.id == id) {
-    for form in dispute.sides.flat_map(side => side.forms) { forms.push_unique(form) }
+    for form in dispute.parties.flat_map(party => party.forms) { forms.push_unique(form) }
   }
 
   if forms.is_empty() { fail Refusal.unknown_proof(id) }

@@ -36,12 +36,12 @@ pub fn Statement.wording(self) -> Str? {
   }
 }
 
-// What one coauthor did to a disputed proof. They retracted it if there are no forms, and otherwise
-// kept it, with the same premises in each form.
-pub data Side { author: Text, forms: List<Proof> }
+// A coauthor in a dispute, and what they did to the proof. They retracted it if there are no forms,
+// and otherwise kept it, with the same premises in each form.
+pub data Party { author: Text, forms: List<Proof> }
 
-// A proof that coauthors disagree about. The sides are in order of author.
-pub data Dispute { id: ProofId, sides: List<Side> }
+// A proof that coauthors disagree about. The parties are in order of author.
+pub data Dispute { id: ProofId, parties: List<Party> }
 
 // A disputed proof isn't among `proofs`, so it supports nothing and is part of no circle.
 pub data Paper {
@@ -66,20 +66,20 @@ pub fn Paper.has_proof(self, id: ProofId) -> Bool {
   @proofs.any(form => form.id() == id) or @disputes.any(dispute => dispute.id == id)
 }
 
-// Every form of every proof, including those that a side of a dispute kept.
+// Every form of every proof, including those that a party to a dispute kept.
 pub fn Paper.forms(self) -> List<Proof> {
   claim every form: Proof { result.has(form) == is_written(self, form) }
 
   @proofs + @disputed_forms()
 }
 
-// A form is here once for each side that kept it.
+// A form is here once for each party that kept it.
 pub fn Paper.disputed_forms(self) -> List<Proof> {
-  @disputes.flat_map(dispute => dispute.sides.flat_map(side => side.forms))
+  @disputes.flat_map(dispute => dispute.parties.flat_map(party => party.forms))
 }
 
 pub spec fn is_written(paper: Paper, form: Proof) -> Bool {
   paper.proofs.has(form) or any dispute in paper.disputes {
-    any side in dispute.sides { side.forms.has(form) }
+    any party in dispute.parties { party.forms.has(form) }
   }
 }

@@ -3,7 +3,7 @@ import ./chains { Step }
 import ./circles { Circularity }
 import ./explanation { Explanation, Question }
 import ./network { Tally }
-import ./paper { Dispute, Paper, Proof, ProofId, Side, Statement, Version }
+import ./paper { Dispute, Paper, Proof, ProofId, Party, Statement, Version }
 import ./review { Review, Verdict }
 
 // The parts of a paper that need attention: the results that aren't established, and the proofs
@@ -163,14 +163,14 @@ fn disputed_proofs(problems: Problems) -> List<Text> {
   var lines = List<Text>()
   for dispute in problems.disputes {
     lines.push("{dispute.id}")
-    for side in dispute.sides { lines.push("    {side.author} {what_was_done(side)}") }
+    for party in dispute.parties { lines.push("    {party.author} {what_was_done(party)}") }
   }
 
   lines
 }
 
-fn what_was_done(side: Side) -> Text {
-  form = side.forms.first() else return "retracted it"
+fn what_was_done(party: Party) -> Text {
+  form = party.forms.first() else return "retracted it"
   if form.premises.is_empty() {
     "kept it, with no premises"
   } else {

@@ -59,14 +59,14 @@ test "a stale proof shows the old and the new words" {
     """
 }
 
-test "disputed proofs come before circular arguments, with a line for each side" {
+test "disputed proofs come before circular arguments, with a line for each party" {
   var paper = paper_of("", ["a a", "a z b", "a"])
-  sides: List<Side> = [
-    Side { author: "ann", forms: [] },
-    Side { author: "bob", forms: [paper.proofs.remove(1)] },
-    Side { author: "cat", forms: [paper.proofs.remove(1)] },
+  parties: List<Party> = [
+    Party { author: "ann", forms: [] },
+    Party { author: "bob", forms: [paper.proofs.remove(1)] },
+    Party { author: "cat", forms: [paper.proofs.remove(1)] },
   ]
-  paper.disputes.push(Dispute { id: ProofId { name: "a", author: "ann", label: "p1" }, sides })
+  paper.disputes.push(Dispute { id: ProofId { name: "a", author: "ann", label: "p1" }, parties })
   expect report(paper) == """
     Not established:
       ? a: old

@@ -5,7 +5,7 @@ import ./paper { Paper, Proof, is_written }
 part proofs/scope
 
 // The goal, what its proofs use, what theirs use, and so on, without going through the results that
-// are left out. Suspended proofs are followed too, and each kept side of a disputed one.
+// are left out. Suspended proofs are followed too, and each kept form of a disputed one.
 pub fn results_behind(paper: Paper, goal: Str, leaving_out: Set<Text>) -> Set<Text> {
   claim are_behind(paper, goal, leaving_out, result)
 
@@ -41,7 +41,7 @@ pub fn excerpt(paper: Paper, goal: Str) -> Paper {
     statements: paper.statements.filter((name, _) => names.has(name)),
     proofs: paper.proofs.filter(argument => names.has(argument.proves.name)),
     disputes: paper.disputes.filter(dispute => {
-      dispute.sides.any(side => side.forms.any(form => names.has(form.proves.name)))
+      dispute.parties.any(party => party.forms.any(form => names.has(form.proves.name)))
     }),
   }
 

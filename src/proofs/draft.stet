@@ -27,7 +27,7 @@ spec fn holds_form(draft: Draft, form: Proof) -> Bool {
 spec fn is_dispute_of(draft: Draft, listed: Dispute) -> Bool {
   draft.proofs.get(listed.id) is some(held)
     and has_disagreement(held.entries)
-    and are_sides_of(listed.sides, held.entries)
+    and are_parties_of(listed.parties, held.entries)
 }
 
 spec fn is_disputes_view(draft: Draft, disputes: [Dispute]) -> Bool {

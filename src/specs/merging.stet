@@ -86,22 +86,22 @@ pub spec fn lists_dispute(paper: Paper, id: ProofId) -> Bool {
   any dispute in paper.disputes { dispute.id == id }
 }
 
-// There's a side for each of these edits, with its author and the forms that it left.
-pub spec fn are_sides_of(sides: [Side], entries: [Entry<List<Proof>>]) -> Bool {
-  sides.size == entries.size and every at, side in sides {
-    side.author == entries[at].id.author and side.forms == entries[at].value
+// There's a party for each of these edits, with its author and the forms that it left.
+pub spec fn are_parties_of(parties: [Party], entries: [Entry<List<Proof>>]) -> Bool {
+  parties.size == entries.size and every at, party in parties {
+    party.author == entries[at].id.author and party.forms == entries[at].value
   }
 }
 
-// Just the contested proofs are listed as disputed, once each and in order of name, with a side
+// Just the contested proofs are listed as disputed, once each and in order of name, with a party
 // for each edit that stands, in order of author.
 pub spec fn shows_disputes(paper: Paper, edits: [Edit]) -> Bool {
   (every id: ProofId { lists_dispute(paper, id) == is_contested(edits, id) })
     and paper.disputes.strictly_sorted((one, other) => one.id < other.id)
     and every dispute in paper.disputes {
-      dispute.sides.strictly_sorted((one, other) => one.author < other.author)
+      dispute.parties.strictly_sorted((one, other) => one.author < other.author)
         and any entries: List<Entry<List<Proof>>> {
-          are_sides_of(dispute.sides, entries) and every entry: Entry<List<Proof>> {
+          are_parties_of(dispute.parties, entries) and every entry: Entry<List<Proof>> {
             entries.has(entry) == revision_stands(edits, dispute.id, entry)
           }
         }

@@ -12,11 +12,11 @@ pub spec fn is_named(form: Proof, id: ProofId) -> Bool {
   form.proves.name == id.name and form.author == id.author and form.label == id.label
 }
 
-// The proof has this form on the screen, perhaps as one side of a dispute.
+// The proof has this form on the screen, perhaps as kept by a party to a dispute.
 pub spec fn has_form(screen: Paper, id: ProofId, form: Proof) -> Bool {
   is_named(form, id)
     and (screen.proofs.has(form) or any dispute in screen.disputes {
-      any side in dispute.sides { side.forms.has(form) }
+      any party in dispute.parties { party.forms.has(form) }
     })
 }
 

@@ -149,7 +149,7 @@ test "the same premises are no dispute, in another order or for other wordings" 
           thm now: T2.
     """)
 
-  // A side that kept both forms still has one line.
+  // A party that kept both forms still has one line.
   session.apart("ann: retract thm by q; bob: recheck thm by ann/q")
   expect session.report("bob").contains("""
       thm by ann/q
@@ -220,7 +220,7 @@ test "a disputed proof isn't listed as stale, or rechecked against a disputed st
   expect session.checkmarks("bob") == "ax lem thm"
 }
 
-test "an edit that had seen only one side doesn't settle a dispute" {
+test "an edit that had seen only one party's doesn't settle a dispute" {
   var session = with_two_proofs()
   _ = session.play("laptops cat; sync; split ann; ann: retract lem by p")
   _ = session.play("bob: recheck lem by ann/p; sync; cat: recheck lem by ann/p; heal; sync")
