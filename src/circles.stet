@@ -90,7 +90,7 @@ fn note_established(
     if is_for_listed(paper, _steps, position) { is_noted(paper, found, position) }
   }
 
-  section = excerpt(paper, tangle, established)
+  isolated = isolate(paper, tangle, established)
   by_result = forward_references(paper, tangle, ranks)
   for name, suspects in by_result {
     invariant are_right(paper, found) and keeps(old found, found)
@@ -98,8 +98,8 @@ fn note_established(
       _rest.has(done) or every position in positions { is_noted(paper, found, position) }
     }
 
-    resting = tangle_resting_on(section, name)
-    proof section_tells(paper, _steps, established, _nothing, tangle, section, name)
+    resting = tangle_resting_on(isolated, name)
+    proof isolated_tangle_tells(paper, _steps, established, _nothing, tangle, isolated, name)
     dependents = resting else continue
     note_circular(edit found, paper, suspects, dependents, name)
   }
@@ -169,41 +169,41 @@ fn forward_references(
 
 // The tangle as a paper of its own, which assumes the established results that it uses from
 // outside.
-fn excerpt(paper: Paper, tangle: Tangle, established: Set<Text>) -> Paper {
+fn isolate(paper: Paper, tangle: Tangle, established: Set<Text>) -> Paper {
   proved require every position in tangle.proofs {
     paper.proofs.get(position) is some(argument) and is_up_to_date(paper, argument)
   }
 
-  claim is_excerpt(paper, tangle, established, result)
+  claim is_isolated(paper, tangle, established, result)
 
-  var section = Paper {}
+  var isolated = Paper {}
   for name in tangle.members {
-    invariant every other, statement in section.statements {
+    invariant every other, statement in isolated.statements {
       tangle.members.has(other) and paper.statements.get(other) == statement
     }
 
-    invariant every other in tangle.members { _rest.has(other) or section.statements.has(other) }
+    invariant every other in tangle.members { _rest.has(other) or isolated.statements.has(other) }
 
-    section.statements[name] = paper.statements[name]
+    isolated.statements[name] = paper.statements[name]
   }
 
   for at, position in tangle.proofs {
-    invariant section.proofs.size == at and has_proofs(paper, tangle, section)
-    invariant every argument in section.proofs {
-      every premise in argument.premises { section.statements.has(premise.name) }
+    invariant isolated.proofs.size == at and has_proofs(paper, tangle, isolated)
+    invariant every argument in isolated.proofs {
+      every premise in argument.premises { isolated.statements.has(premise.name) }
     }
 
-    section.proofs.push(paper.proofs[position])
-    spec earlier = section
+    isolated.proofs.push(paper.proofs[position])
+    spec earlier = isolated
     for count, premise in paper.proofs[position].premises {
-      invariant has_statements(paper, tangle, established, section)
-        and section.proofs == earlier.proofs
+      invariant has_statements(paper, tangle, established, isolated)
+        and isolated.proofs == earlier.proofs
       invariant every done in paper.proofs[position].premises[..count] {
-        section.statements.has(done.name)
+        isolated.statements.has(done.name)
       }
 
       if tangle.members.has(premise.name) { continue }
-      section.statements[premise.name] = if established.has(premise.name) {
+      isolated.statements[premise.name] = if established.has(premise.name) {
         :assumed(premise.wording)
       } else {
         :stated(premise.wording)
@@ -211,7 +211,7 @@ fn excerpt(paper: Paper, tangle: Tangle, established: Set<Text>) -> Paper {
     }
   }
 
-  section
+  isolated
 }
 
 // The tangle that `name` is in, among the results that aren't established without it.

@@ -131,16 +131,16 @@ pub fn needed(paper: Paper, steps: [Step], goal: Str) -> Set<Text> {
   proved require is_chain(paper, steps), lists(steps, goal)
   claim every name: Text { result.has(name) == depends_on(paper, goal, name) }
 
-  var trial = scope.excerpt(paper, goal), found = Set<Text>()
-  spec section = trial
+  var trial = scope.excerpt_for(paper, goal), found = Set<Text>()
+  spec excerpt = trial
   for at, step in steps {
-    invariant is_same_paper(trial, section)
+    invariant is_same_paper(trial, excerpt)
     invariant every name: Text {
       found.has(name) == (lists(steps[..at], name) and depends_on(paper, goal, name))
     }
 
-    proof scope.excerpt_needs_the_same(paper, goal, section, step.name)
-    proof chains.same_without_changed(section, trial, step.name)
+    proof scope.excerpt_needs_the_same(paper, goal, excerpt, step.name)
+    proof chains.same_without_changed(excerpt, trial, step.name)
     if step.name == goal { continue }
     left = order_without(edit trial, step.name)
     if not left.any(other => other.name == goal) { found.add(step.name) }

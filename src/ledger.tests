@@ -90,7 +90,7 @@ pub fn Ledger.paper(self, known: Set<Int>) -> Paper {
     }
   }
 
-  for name in declarations.keys().sorted() { paper.statements[name] = settle(declarations[name]) }
+  for name in declarations.keys().sorted() { paper.statements[name] = merge(declarations[name]) }
   paper.proofs.sort_by(form => id_of(form))
   paper.disputes.sort_by(dispute => copy dispute.id)
   paper
@@ -111,7 +111,7 @@ pub fn sorted_premises(form: Proof) -> List<Text> {
   form.premises.map(premise => copy premise.name).sorted()
 }
 
-fn settle(declarations: [(Text, Declaration)]) -> Statement {
+fn merge(declarations: [(Text, Declaration)]) -> Statement {
   [wording] = Set.of(declarations.map(((_, declared)) => copy declared.wording)).keys()
     else return :disputed(declarations.map(((author, declared)) => Rival {
       author,

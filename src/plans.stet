@@ -17,14 +17,14 @@ pub fn find(paper: Paper, goal: Str) -> List<ProofId>? {
     is_beyond_rechecks(paper, goal)
   }
 
-  section = scope.excerpt(paper, goal)
-  proof excerpt_has_same_plans(paper, section, goal)
-  enough = try enough_renewals(section, goal)
-  needed = without_spares(section, enough, goal)
+  excerpt = scope.excerpt_for(paper, goal)
+  proof excerpt_has_same_plans(paper, excerpt, goal)
+  enough = try enough_renewals(excerpt, goal)
+  needed = without_spares(excerpt, enough, goal)
   ids = Set.of(needed.map(form => form.id())).keys().sorted()
   prove every id: ProofId { ids.has(id) == ids_of(needed).has(id) }
-  proof more_rechecks_establish(section, ids_of(needed), ids, goal)
-  prove is_plan(section, ids, goal)
+  proof more_rechecks_establish(excerpt, ids_of(needed), ids, goal)
+  prove is_plan(excerpt, ids, goal)
   ids
 }
 

@@ -33,11 +33,11 @@ pub fn results_behind(paper: Paper, goal: Str, leaving_out: Set<Text>) -> Set<Te
 
 // Just the results that the goal's proofs lead to, with their proofs. Nothing else can affect its
 // checkmark, so it's quicker to try out changes on this than on the whole paper.
-pub fn excerpt(paper: Paper, goal: Str) -> Paper {
+pub fn excerpt_for(paper: Paper, goal: Str) -> Paper {
   claim is_excerpt(paper, goal, result)
 
   names = results_behind(paper, goal, leaving_out: Set())
-  section = Paper {
+  excerpt = Paper {
     statements: paper.statements.filter((name, _) => names.has(name)),
     proofs: paper.proofs.filter(argument => names.has(argument.proves.name)),
     disputes: paper.disputes.filter(dispute => {
@@ -45,8 +45,8 @@ pub fn excerpt(paper: Paper, goal: Str) -> Paper {
     }),
   }
 
-  prove is_excerpt_about(paper, names, section)
-  section
+  prove is_excerpt_about(paper, names, excerpt)
+  excerpt
 }
 
 fn premises_by_result(paper: Paper) -> Map<Text, List<Text>> {
@@ -115,12 +115,12 @@ pub spec fn carries_over(from: Paper, to: Paper, names: Set<Text>) -> Bool {
     }
 }
 
-pub spec fn is_excerpt(paper: Paper, goal: Str, section: Paper) -> Bool {
-  any names: Set<Text> { names.has(goal) and is_excerpt_about(paper, names, section) }
+pub spec fn is_excerpt(paper: Paper, goal: Str, excerpt: Paper) -> Bool {
+  any names: Set<Text> { names.has(goal) and is_excerpt_about(paper, names, excerpt) }
 }
 
-pub spec fn is_excerpt_about(paper: Paper, names: Set<Text>, section: Paper) -> Bool {
-  carries_over(paper, section, names)
-    and carries_over(section, paper, names)
-    and every name, _ in section.statements { names.has(name) }
+pub spec fn is_excerpt_about(paper: Paper, names: Set<Text>, excerpt: Paper) -> Bool {
+  carries_over(paper, excerpt, names)
+    and carries_over(excerpt, paper, names)
+    and every name, _ in excerpt.statements { names.has(name) }
 }

@@ -14,5 +14,5 @@ test "every proof is followed, around circles and through old wordings" {
 
 test "an excerpt leaves out the results that the goal's proofs don't lead to" {
   paper = paper_of("ax spare", ["thm lem", "lem ax", "cor thm spare"])
-  expect excerpt(paper, "thm") == paper_of("ax", ["thm lem", "lem ax"])
+  expect excerpt_for(paper, "thm") == paper_of("ax", ["thm lem", "lem ax"])
 }

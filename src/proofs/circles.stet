@@ -242,10 +242,10 @@ spec fn has_statements(
   paper: Paper,
   tangle: Tangle,
   established: Set<Text>,
-  section: Paper,
+  isolated: Paper,
 ) -> Bool {
-  (every name in tangle.members { section.statements.has(name) })
-    and every name, statement in section.statements {
+  (every name in tangle.members { isolated.statements.has(name) })
+    and every name, statement in isolated.statements {
       if tangle.members.has(name) {
         paper.statements.get(name) == statement
       } else {
@@ -260,70 +260,70 @@ spec fn has_statements(
     }
 }
 
-spec fn has_proofs(paper: Paper, tangle: Tangle, section: Paper) -> Bool {
-  every at, argument in section.proofs {
+spec fn has_proofs(paper: Paper, tangle: Tangle, isolated: Paper) -> Bool {
+  every at, argument in isolated.proofs {
     tangle.proofs.get(at) is some(position) and paper.proofs.get(position) == argument
   }
 }
 
-spec fn is_excerpt(paper: Paper, tangle: Tangle, established: Set<Text>, section: Paper) -> Bool {
-  has_statements(paper, tangle, established, section)
-    and section.proofs.size == tangle.proofs.size
-    and has_proofs(paper, tangle, section)
-    and every argument in section.proofs {
-      every premise in argument.premises { section.statements.has(premise.name) }
+spec fn is_isolated(paper: Paper, tangle: Tangle, established: Set<Text>, isolated: Paper) -> Bool {
+  has_statements(paper, tangle, established, isolated)
+    and isolated.proofs.size == tangle.proofs.size
+    and has_proofs(paper, tangle, isolated)
+    and every argument in isolated.proofs {
+      every premise in argument.premises { isolated.statements.has(premise.name) }
     }
 }
 
-// What the other lemmas need to know of an excerpt.
-spec fn mirrors(paper: Paper, members: Set<Text>, established: Set<Text>, section: Paper) -> Bool {
-  (every argument in section.proofs {
+// What the other lemmas need to know of an isolated tangle.
+spec fn mirrors(paper: Paper, members: Set<Text>, established: Set<Text>, isolated: Paper) -> Bool {
+  (every argument in isolated.proofs {
     paper.proofs.has(argument)
       and members.has(argument.proves.name)
       and is_up_to_date(paper, argument)
-      and is_up_to_date(section, argument)
+      and is_up_to_date(isolated, argument)
   })
     and (every argument in paper.proofs {
       if members.has(argument.proves.name) and is_up_to_date(paper, argument) {
-        section.proofs.has(argument)
+        isolated.proofs.has(argument)
       }
     })
     and (every name in members {
-      chains.is_assumed(section, name) == chains.is_assumed(paper, name)
+      chains.is_assumed(isolated, name) == chains.is_assumed(paper, name)
     })
-    and every argument in section.proofs {
+    and every argument in isolated.proofs {
       every premise in argument.premises {
         members.has(premise.name)
-          or chains.is_assumed(section, premise.name) == established.has(premise.name)
+          or chains.is_assumed(isolated, premise.name) == established.has(premise.name)
       }
     }
 }
 
-proof fn excerpt_mirrors(
+proof fn isolated_mirrors(
   paper: Paper,
   nothing: Set<Text>,
   tangle: Tangle,
   established: Set<Text>,
-  section: Paper,
+  isolated: Paper,
 ) {
-  require is_tangle(paper, nothing, tangle), is_excerpt(paper, tangle, established, section)
+  require is_tangle(paper, nothing, tangle), is_isolated(paper, tangle, established, isolated)
 
-  claim mirrors(paper, tangle.members, established, section)
+  claim mirrors(paper, tangle.members, established, isolated)
 }
 
-// A member that has a chain without `goal` in the excerpt has one in the paper.
-proof fn section_chain_holds(
+// A member that has a chain without `goal` in the isolated tangle has one in the paper.
+proof fn isolated_chain_holds(
   paper: Paper,
   members: Set<Text>,
   established: Set<Text>,
-  section: Paper,
+  isolated: Paper,
   goal: Text,
   chain: [Step],
 ) {
-  require mirrors(paper, members, established, section),
-    is_chain(section, chain),
+  require mirrors(paper, members, established, isolated),
+    is_chain(isolated, chain),
     not lists(chain, goal)
-  require every argument in section.proofs {
+  require every argument in isolated.proofs {
     every premise in argument.premises {
       if not members.has(premise.name) and established.has(premise.name) {
         follows_without(paper, premise.name, goal)
@@ -336,10 +336,10 @@ proof fn section_chain_holds(
   }
 
   if chain.last() is some(last) {
-    section_chain_holds(paper, members, established, section, goal, chain[..chain.size - 1])
+    isolated_chain_holds(paper, members, established, isolated, goal, chain[..chain.size - 1])
     if members.has(last.name) {
       if last.basis is :proved_by(at) {
-        argument = section.proofs[at]
+        argument = isolated.proofs[at]
 
         if paper.proofs.find(argument) is some(position) {
           chains.proof_follows_without(paper, position, goal)
@@ -356,34 +356,34 @@ proof fn paper_chain_holds(
   paper: Paper,
   members: Set<Text>,
   established: Set<Text>,
-  section: Paper,
+  isolated: Paper,
   goal: Text,
   chain: [Step],
 ) {
-  require mirrors(paper, members, established, section),
+  require mirrors(paper, members, established, isolated),
     is_chain(paper, chain),
     not lists(chain, goal)
   require every step in chain { established.has(step.name) }
 
   claim every step in chain {
-    if members.has(step.name) { follows_without(section, step.name, goal) }
+    if members.has(step.name) { follows_without(isolated, step.name, goal) }
   }
 
   if chain.last() is some(last) {
-    paper_chain_holds(paper, members, established, section, goal, chain[..chain.size - 1])
+    paper_chain_holds(paper, members, established, isolated, goal, chain[..chain.size - 1])
     if members.has(last.name) {
       if last.basis is :proved_by(position) {
         argument = paper.proofs[position]
         prove every premise in argument.premises {
-          follows_without(section, premise.name, goal)
+          follows_without(isolated, premise.name, goal)
         } by {
           if not members.has(premise.name) {
-            chains.assumption_follows_without(section, premise.name, goal)
+            chains.assumption_follows_without(isolated, premise.name, goal)
           }
         }
 
-        if section.proofs.find(argument) is some(at) {
-          chains.proof_follows_without(section, at, goal)
+        if isolated.proofs.find(argument) is some(at) {
+          chains.proof_follows_without(isolated, at, goal)
         }
       }
     }
@@ -396,18 +396,18 @@ proof fn same_members_are_independent(
   established: Set<Text>,
   nothing: Set<Text>,
   tangle: Tangle,
-  section: Paper,
+  isolated: Paper,
   goal: Text,
 ) {
   require is_setting(paper, steps, established, nothing, tangle), tangle.members.has(goal)
-  require mirrors(paper, tangle.members, established, section)
+  require mirrors(paper, tangle.members, established, isolated)
 
   claim every name in tangle.members {
-    follows_without(section, name, goal) == follows_without(paper, name, goal)
+    follows_without(isolated, name, goal) == follows_without(paper, name, goal)
   }
 
   dependents_lead_back(paper, steps, goal)
-  prove every argument in section.proofs {
+  prove every argument in isolated.proofs {
     every premise in argument.premises {
       if not tangle.members.has(premise.name) and established.has(premise.name) {
         follows_without(paper, premise.name, goal)
@@ -418,14 +418,14 @@ proof fn same_members_are_independent(
   }
 
   prove every chain: Chain {
-    if is_chain(section, chain.steps) and not lists(chain.steps, goal) {
+    if is_chain(isolated, chain.steps) and not lists(chain.steps, goal) {
       every step in chain.steps {
         if tangle.members.has(step.name) { follows_without(paper, step.name, goal) }
       }
     }
   } by {
-    if is_chain(section, chain.steps) and not lists(chain.steps, goal) {
-      section_chain_holds(paper, tangle.members, established, section, goal, chain.steps)
+    if is_chain(isolated, chain.steps) and not lists(chain.steps, goal) {
+      isolated_chain_holds(paper, tangle.members, established, isolated, goal, chain.steps)
     }
   }
 
@@ -433,38 +433,38 @@ proof fn same_members_are_independent(
   prove every chain: Chain {
     if is_chain(paper, chain.steps) and not lists(chain.steps, goal) {
       every step in chain.steps {
-        if tangle.members.has(step.name) { follows_without(section, step.name, goal) }
+        if tangle.members.has(step.name) { follows_without(isolated, step.name, goal) }
       }
     }
   } by {
     if is_chain(paper, chain.steps) and not lists(chain.steps, goal) {
-      paper_chain_holds(paper, tangle.members, established, section, goal, chain.steps)
+      paper_chain_holds(paper, tangle.members, established, isolated, goal, chain.steps)
     }
   }
 }
 
-// A member's premise leads back to it in the excerpt exactly if it does in the paper.
-proof fn section_tells(
+// A member's premise leads back to it in the isolated tangle exactly if it does in the paper.
+proof fn isolated_tangle_tells(
   paper: Paper,
   steps: [Step],
   established: Set<Text>,
   nothing: Set<Text>,
   tangle: Tangle,
-  section: Paper,
+  isolated: Paper,
   goal: Text,
 ) {
   require is_setting(paper, steps, established, nothing, tangle), tangle.members.has(goal)
-  require is_excerpt(paper, tangle, established, section)
+  require is_isolated(paper, tangle, established, isolated)
 
   claim every premise: Text {
     if leans_on(paper, goal, premise) {
-      leans_on(section, goal, premise)
-        and leads_back(section, premise, goal) == leads_back(paper, premise, goal)
+      leans_on(isolated, goal, premise)
+        and leads_back(isolated, premise, goal) == leads_back(paper, premise, goal)
     }
   } by {
-    excerpt_mirrors(paper, nothing, tangle, established, section)
-    same_members_are_independent(paper, steps, established, nothing, tangle, section, goal)
-    same_routes(paper, nothing, tangle, section, goal, premise)
+    isolated_mirrors(paper, nothing, tangle, established, isolated)
+    same_members_are_independent(paper, steps, established, nothing, tangle, isolated, goal)
+    same_routes(paper, nothing, tangle, isolated, goal, premise)
   }
 }
 
@@ -472,7 +472,7 @@ proof fn same_routes(
   paper: Paper,
   nothing: Set<Text>,
   tangle: Tangle,
-  section: Paper,
+  isolated: Paper,
   goal: Text,
   premise: Text,
 ) {
@@ -482,18 +482,18 @@ proof fn same_routes(
     leans_on(paper, goal, premise)
   require every name: Text {
     every other: Text {
-      leans_on(section, name, other) == (tangle.members.has(name) and leans_on(paper, name, other))
+      leans_on(isolated, name, other) == (tangle.members.has(name) and leans_on(paper, name, other))
     }
   }
 
   require every name in tangle.members {
-    follows_without(section, name, goal) == follows_without(paper, name, goal)
+    follows_without(isolated, name, goal) == follows_without(paper, name, goal)
   }
 
-  claim leads_back(section, premise, goal) == leads_back(paper, premise, goal)
+  claim leads_back(isolated, premise, goal) == leads_back(paper, premise, goal)
 
   prove every route: Route {
-    if is_route(section, route.names, premise, goal) {
+    if is_route(isolated, route.names, premise, goal) {
       is_route(paper, route.names, premise, goal)
         and every name in route.names { tangle.members.has(name) }
     }
@@ -501,7 +501,7 @@ proof fn same_routes(
 
   prove every route: Route {
     if is_route(paper, route.names, premise, goal) {
-      is_route(section, route.names, premise, goal)
+      is_route(isolated, route.names, premise, goal)
         and every name in route.names { tangle.members.has(name) }
     }
   } by {

@@ -228,52 +228,52 @@ proof fn one_more_is_tried(paper: Paper, renewed: [Proof], at: Int, goal: Str) {
   more_rechecks_establish(paper, ids_of(renewed), ids_of(rest + [renewed[at]]), goal)
 }
 
-proof fn excerpt_has_same_plans(paper: Paper, section: Paper, goal: Str) {
-  require scope.is_excerpt(paper, goal, section)
+proof fn excerpt_has_same_plans(paper: Paper, excerpt: Paper, goal: Str) {
+  require scope.is_excerpt(paper, goal, excerpt)
 
-  claim has_same_plans(paper, section, goal)
+  claim has_same_plans(paper, excerpt, goal)
 
   prove every names: Set<Text> {
-    if scope.is_excerpt_about(paper, names, section) and names.has(goal) {
-      has_same_plans(paper, section, goal)
+    if scope.is_excerpt_about(paper, names, excerpt) and names.has(goal) {
+      has_same_plans(paper, excerpt, goal)
     }
   } by {
-    plans_carry_over(paper, section, names, goal)
+    plans_carry_over(paper, excerpt, names, goal)
   }
 }
 
-spec fn has_same_plans(paper: Paper, section: Paper, goal: Str) -> Bool {
-  (if is_beyond_rechecks(section, goal) { is_beyond_rechecks(paper, goal) })
+spec fn has_same_plans(paper: Paper, excerpt: Paper, goal: Str) -> Bool {
+  (if is_beyond_rechecks(excerpt, goal) { is_beyond_rechecks(paper, goal) })
     and every ids: List<ProofId> {
-      if is_plan(section, ids, goal) { is_plan(paper, ids, goal) }
+      if is_plan(excerpt, ids, goal) { is_plan(paper, ids, goal) }
     }
 }
 
-proof fn plans_carry_over(paper: Paper, section: Paper, names: Set<Text>, goal: Str) {
-  require scope.is_excerpt_about(paper, names, section), names.has(goal)
+proof fn plans_carry_over(paper: Paper, excerpt: Paper, names: Set<Text>, goal: Str) {
+  require scope.is_excerpt_about(paper, names, excerpt), names.has(goal)
 
-  claim has_same_plans(paper, section, goal)
+  claim has_same_plans(paper, excerpt, goal)
 
   prove every id: ProofId {
-    may_recheck(section, id) == (names.has(id.name) and may_recheck(paper, id))
+    may_recheck(excerpt, id) == (names.has(id.name) and may_recheck(paper, id))
   } by {
-    permission_carries_over(paper, section, names, id)
+    permission_carries_over(paper, excerpt, names, id)
   }
 
   prove every ids: List<ProofId> {
-    would_establish(paper, ids, goal) == would_establish(section, ids, goal)
+    would_establish(paper, ids, goal) == would_establish(excerpt, ids, goal)
   } by {
-    still_establish(paper, ids, section, ids, names, goal)
-    still_establish(section, ids, paper, ids, names, goal)
+    still_establish(paper, ids, excerpt, ids, names, goal)
+    still_establish(excerpt, ids, paper, ids, names, goal)
   }
 
   prove every ids: List<ProofId> {
-    if is_beyond_rechecks(section, goal) and every id in ids { may_recheck(paper, id) } {
+    if is_beyond_rechecks(excerpt, goal) and every id in ids { may_recheck(paper, id) } {
       not would_establish(paper, ids, goal)
     }
   } by {
     spec inside = ids.filter(id => names.has(id.name))
-    still_establish(paper, ids, section, inside, names, goal)
+    still_establish(paper, ids, excerpt, inside, names, goal)
   }
 }
 

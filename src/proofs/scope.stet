@@ -1,22 +1,22 @@
 // Why an excerpt can stand in for the whole paper.
 part of scope
 
-pub proof fn excerpt_needs_the_same(paper: Paper, goal: Str, section: Paper, avoided: Str) {
-  require is_excerpt(paper, goal, section)
+pub proof fn excerpt_needs_the_same(paper: Paper, goal: Str, excerpt: Paper, avoided: Str) {
+  require is_excerpt(paper, goal, excerpt)
 
-  claim follows_without(section, goal, avoided) == follows_without(paper, goal, avoided)
+  claim follows_without(excerpt, goal, avoided) == follows_without(paper, goal, avoided)
 
   prove every names: Set<Text> {
     if names.has(goal)
-        and carries_over(paper, section, names)
-        and carries_over(section, paper, names) {
-      follows_without(section, goal, avoided) == follows_without(paper, goal, avoided)
+        and carries_over(paper, excerpt, names)
+        and carries_over(excerpt, paper, names) {
+      follows_without(excerpt, goal, avoided) == follows_without(paper, goal, avoided)
     }
   } by {
-    still_follows(paper, section, names, goal, avoided)
+    still_follows(paper, excerpt, names, goal, avoided)
 
     // The same argument goes the other way.
-    still_follows(section, paper, names, goal, avoided)
+    still_follows(excerpt, paper, names, goal, avoided)
   }
 }
 
