@@ -29,8 +29,9 @@ pub fn find(paper: Paper, steps: [Step]) -> Map<Size, Circularity> {
   for rank, step in steps { ranks[step.name] = rank }
 
   spec earlier = found
-  nothing = Set<Text>()
-  groups = tangles.find(paper, leaving_out: nothing)
+
+  // This time no result is left out, since these circles go through established ones.
+  groups = tangles.find(paper, leaving_out: Set())
   for at, tangle in groups {
     invariant are_right(paper, found) and keeps(earlier, found)
     invariant every done in groups[..at] {
@@ -39,10 +40,10 @@ pub fn find(paper: Paper, steps: [Step]) -> Map<Size, Circularity> {
       }
     }
 
-    note_established(edit found, paper, steps, tangle, established, ranks, proof_only(nothing))
+    note_established(edit found, paper, steps, tangle, established, ranks)
   }
 
-  proof circles_are_in_tangles(paper, nothing)
+  proof circles_are_in_tangles(paper)
   found
 }
 
@@ -81,9 +82,8 @@ fn note_established(
   tangle: Tangle,
   established: Set<Text>,
   ranks: Map<Text, Int>,
-  _nothing: ProofOnly<Set<Text>>,
 ) {
-  proved require is_setting(paper, _steps, established, _nothing, tangle)
+  proved require is_setting(paper, _steps, established, tangle)
   proved require chains.has_no_repeats(_steps), are_ranks(_steps, ranks), are_right(paper, found)
   claim are_right(paper, found) and keeps(old found, found)
   claim every position in tangle.proofs {
@@ -99,12 +99,12 @@ fn note_established(
     }
 
     resting = tangle_resting_on(isolated, name)
-    proof isolated_tangle_tells(paper, _steps, established, _nothing, tangle, isolated, name)
+    proof isolated_tangle_tells(paper, _steps, established, tangle, isolated, name)
     dependents = resting else continue
     note_circular(edit found, paper, suspects, dependents, name)
   }
 
-  proof only_suspects_are_circular(paper, _steps, established, _nothing, tangle, ranks)
+  proof only_suspects_are_circular(paper, _steps, established, tangle, ranks)
 }
 
 // Notes those of these proofs that use one of the tangle's members.

@@ -86,15 +86,13 @@ proof fn unestablished_circles_are_in_tangles(paper: Paper, steps: [Step], estab
   }
 }
 
-proof fn circles_are_in_tangles(paper: Paper, nothing: Set<Text>) {
-  require nothing.is_empty()
-
+proof fn circles_are_in_tangles(paper: Paper) {
   claim every argument in paper.proofs {
-    if is_circular(paper, argument) { tangles.is_on_circle(paper, nothing, argument.proves.name) }
+    if is_circular(paper, argument) { tangles.is_on_circle(paper, Set(), argument.proves.name) }
   } by {
     prove every name: Text {
       if leads_back(paper, name, argument.proves.name) {
-        leads_to(paper, nothing, name, argument.proves.name)
+        leads_to(paper, Set(), name, argument.proves.name)
       }
     }
   }
@@ -159,45 +157,32 @@ proof fn leads_back_through(paper: Paper, name: Text, premise: Text, goal: Text)
 }
 
 // One of the whole paper's tangles.
-spec fn is_setting(
-  paper: Paper,
-  steps: [Step],
-  established: Set<Text>,
-  nothing: Set<Text>,
-  tangle: Tangle,
-) -> Bool {
-  is_full_chain(paper, steps)
-    and are_names(steps, established)
-    and nothing.is_empty()
-    and is_tangle(paper, nothing, tangle)
+spec fn is_setting(paper: Paper, steps: [Step], established: Set<Text>, tangle: Tangle) -> Bool {
+  is_full_chain(paper, steps) and are_names(steps, established) and is_tangle(paper, Set(), tangle)
 }
 
 // What a member uses can only lead back to a member from inside the tangle.
 proof fn outsiders_never_lead_back(
   paper: Paper,
-  nothing: Set<Text>,
   tangle: Tangle,
   member: Text,
   premise: Text,
   goal: Text,
 ) {
-  require nothing.is_empty(),
-    is_tangle(paper, nothing, tangle),
-    tangle.members.has(member),
-    tangle.members.has(goal)
+  require is_tangle(paper, Set(), tangle), tangle.members.has(member), tangle.members.has(goal)
   require leans_on(paper, member, premise)
 
   claim if leads_back(paper, premise, goal) { tangle.members.has(premise) }
 
-  prove leads_to(paper, nothing, goal, member)
+  prove leads_to(paper, Set(), goal, member)
   prove every there: Route {
-    if is_route(paper, there.names, goal, member) { leads_to(paper, nothing, goal, premise) }
+    if is_route(paper, there.names, goal, member) { leads_to(paper, Set(), goal, premise) }
   } by {
     spec longer = Route { names: there.names + [premise] }
     prove is_route(paper, longer.names, goal, premise)
   }
 
-  prove if leads_back(paper, premise, goal) { leads_to(paper, nothing, premise, goal) }
+  prove if leads_back(paper, premise, goal) { leads_to(paper, Set(), premise, goal) }
 }
 
 spec fn is_suspect(tangle: Tangle, ranks: Map<Text, Int>, argument: Proof) -> Bool {
@@ -211,11 +196,10 @@ proof fn only_suspects_are_circular(
   paper: Paper,
   steps: [Step],
   established: Set<Text>,
-  nothing: Set<Text>,
   tangle: Tangle,
   ranks: Map<Text, Int>,
 ) {
-  require is_setting(paper, steps, established, nothing, tangle),
+  require is_setting(paper, steps, established, tangle),
     chains.has_no_repeats(steps),
     are_ranks(steps, ranks)
 
@@ -231,7 +215,7 @@ proof fn only_suspects_are_circular(
         tangle.members.has(premise.name) and not follows_without(paper, premise.name, goal)
       }
     } by {
-      outsiders_never_lead_back(paper, nothing, tangle, goal, premise.name, goal)
+      outsiders_never_lead_back(paper, tangle, goal, premise.name, goal)
     }
   }
 }
@@ -299,14 +283,8 @@ spec fn mirrors(paper: Paper, members: Set<Text>, established: Set<Text>, isolat
     }
 }
 
-proof fn isolated_mirrors(
-  paper: Paper,
-  nothing: Set<Text>,
-  tangle: Tangle,
-  established: Set<Text>,
-  isolated: Paper,
-) {
-  require is_tangle(paper, nothing, tangle), is_isolated(paper, tangle, established, isolated)
+proof fn isolated_mirrors(paper: Paper, tangle: Tangle, established: Set<Text>, isolated: Paper) {
+  require is_tangle(paper, Set(), tangle), is_isolated(paper, tangle, established, isolated)
 
   claim mirrors(paper, tangle.members, established, isolated)
 }
@@ -394,12 +372,11 @@ proof fn same_members_are_independent(
   paper: Paper,
   steps: [Step],
   established: Set<Text>,
-  nothing: Set<Text>,
   tangle: Tangle,
   isolated: Paper,
   goal: Text,
 ) {
-  require is_setting(paper, steps, established, nothing, tangle), tangle.members.has(goal)
+  require is_setting(paper, steps, established, tangle), tangle.members.has(goal)
   require mirrors(paper, tangle.members, established, isolated)
 
   claim every name in tangle.members {
@@ -414,7 +391,7 @@ proof fn same_members_are_independent(
       }
     }
   } by {
-    outsiders_never_lead_back(paper, nothing, tangle, argument.proves.name, premise.name, goal)
+    outsiders_never_lead_back(paper, tangle, argument.proves.name, premise.name, goal)
   }
 
   prove every chain: Chain {
@@ -448,12 +425,11 @@ proof fn isolated_tangle_tells(
   paper: Paper,
   steps: [Step],
   established: Set<Text>,
-  nothing: Set<Text>,
   tangle: Tangle,
   isolated: Paper,
   goal: Text,
 ) {
-  require is_setting(paper, steps, established, nothing, tangle), tangle.members.has(goal)
+  require is_setting(paper, steps, established, tangle), tangle.members.has(goal)
   require is_isolated(paper, tangle, established, isolated)
 
   claim every premise: Text {
@@ -462,24 +438,14 @@ proof fn isolated_tangle_tells(
         and leads_back(isolated, premise, goal) == leads_back(paper, premise, goal)
     }
   } by {
-    isolated_mirrors(paper, nothing, tangle, established, isolated)
-    same_members_are_independent(paper, steps, established, nothing, tangle, isolated, goal)
-    same_routes(paper, nothing, tangle, isolated, goal, premise)
+    isolated_mirrors(paper, tangle, established, isolated)
+    same_members_are_independent(paper, steps, established, tangle, isolated, goal)
+    same_routes(paper, tangle, isolated, goal, premise)
   }
 }
 
-proof fn same_routes(
-  paper: Paper,
-  nothing: Set<Text>,
-  tangle: Tangle,
-  isolated: Paper,
-  goal: Text,
-  premise: Text,
-) {
-  require nothing.is_empty(),
-    is_tangle(paper, nothing, tangle),
-    tangle.members.has(goal),
-    leans_on(paper, goal, premise)
+proof fn same_routes(paper: Paper, tangle: Tangle, isolated: Paper, goal: Text, premise: Text) {
+  require is_tangle(paper, Set(), tangle), tangle.members.has(goal), leans_on(paper, goal, premise)
   require every name: Text {
     every other: Text {
       leans_on(isolated, name, other) == (tangle.members.has(name) and leans_on(paper, name, other))
@@ -505,7 +471,7 @@ proof fn same_routes(
         and every name in route.names { tangle.members.has(name) }
     }
   } by {
-    tangles.circle_stays_inside(paper, nothing, tangle, goal, route.names)
+    tangles.circle_stays_inside(paper, Set(), tangle, goal, route.names)
   }
 }
 
