@@ -28,26 +28,6 @@ pub fn find(paper: Paper, goal: Str) -> List<ProofId>? {
   ids
 }
 
-// What `is_plan` and `is_beyond_rechecks` say of rechecks comes true when they're made in turn.
-// `papers` has the laptop's paper at first, and then after each one.
-pub proof fn rechecks_do_as_foretold(papers: [Paper], ids: [ProofId], goal: Str) {
-  require are_rechecked_in_turn(papers, ids)
-
-  claim if chains.reading_order(papers[ids.size]) returns steps {
-    lists(steps, goal) == would_establish(papers[0], ids, goal)
-  }
-
-  // No recheck changes whether another is refused.
-  claim every id: ProofId {
-    may_recheck(papers[ids.size], id) == may_recheck(papers[0], id)
-  }
-
-  rest_do_as_much(papers, ids, goal, ids.size)
-  if chains.reading_order(papers[ids.size]) returns steps {
-    no_rechecks_change_nothing(papers[ids.size], steps, goal)
-  }
-}
-
 // The renewals that the goal's reading order would use, if all that can be rechecked were.
 fn enough_renewals(paper: Paper, goal: Str) -> List<Proof>? {
   claim if result is some(used) {

@@ -58,3 +58,23 @@ pub spec fn are_rechecked_in_turn(papers: [Paper], ids: [ProofId]) -> Bool {
   papers.size == ids.size + 1
     and every at, id in ids { draft.is_after_recheck(papers[at], papers[at + 1], id) }
 }
+
+// What `is_plan` and `is_beyond_rechecks` say of rechecks comes true when they're made in turn.
+// `papers` has the laptop's paper at first, and then after each one.
+pub proof fn rechecks_do_as_foretold(papers: [Paper], ids: [ProofId], goal: Str) {
+  require are_rechecked_in_turn(papers, ids)
+
+  claim if chains.reading_order(papers[ids.size]) returns steps {
+    lists(steps, goal) == would_establish(papers[0], ids, goal)
+  }
+
+  // No recheck changes whether another is refused.
+  claim every id: ProofId {
+    may_recheck(papers[ids.size], id) == may_recheck(papers[0], id)
+  }
+
+  rest_do_as_much(papers, ids, goal, ids.size)
+  if chains.reading_order(papers[ids.size]) returns steps {
+    no_rechecks_change_nothing(papers[ids.size], steps, goal)
+  }
+}
