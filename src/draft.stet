@@ -163,21 +163,6 @@ pub fn Draft.paper(self) -> Paper {
   paper
 }
 
-// Drafts of the same edits give the same paper, down to the order of its statements, proofs and
-// disputes.
-pub proof fn same_edits_same_paper(one: Draft, other: Draft) {
-  require is_among(one.applied, other.applied), is_among(other.applied, one.applied)
-
-  claim if one.paper() returns first and other.paper() returns second { identical(first, second) }
-
-  if one.paper() returns first and other.paper() returns second {
-    registers_agree(one, other)
-    statements_agree(one, other, first, second)
-    proofs_agree(one, other, first, second)
-    disputes_agree(one, other, first.disputes, second.disputes)
-  }
-}
-
 fn Draft.undisputed_proofs(self, ids: [ProofId]) -> List<Proof> {
   proved require is_sorted_ids(self, ids)
   claim result == ids.flat_map(id => listed_under(self, id))

@@ -2,6 +2,8 @@
 import ./draft { Edit }
 import ./progress { EditId, Progress }
 
+part specs/history, proofs/history
+
 // `positions` says where each author's edits are in `edits`.
 pub type History {
   pub readonly edits: List<Edit>,
@@ -91,40 +93,4 @@ pub fn History.missing_from(self, peer: Progress, limit: Size) -> List<Edit> {
 
   proof if limit > 0 and missing.size > 0 { first_gap_is_ready(self, peer, missing[0]) }
   missing.first_items(limit).map(position => copy @edits[position])
-}
-
-pub spec fn has_counted(progress: Progress, id: EditId) -> Bool {
-  progress.counts.get(id.author) is some(count) and id.index < count
-}
-
-pub spec fn has_id(edits: [Edit], id: EditId) -> Bool {
-  any made in edits { made.stamp.id() == id }
-}
-
-pub spec fn is_in(edits: [Edit], made: Edit) -> Bool {
-  any other in edits { identical(other, made) }
-}
-
-// The peer lacks this edit, and has all that its author had seen.
-pub spec fn is_ready_for(peer: Progress, made: Edit) -> Bool {
-  not has_counted(peer, made.stamp.id()) and every id: EditId {
-    if has_counted(made.stamp.seen, id) { has_counted(peer, id) }
-  }
-}
-
-proof fn first_gap_is_ready(history: History, peer: Progress, first: Int) {
-  require 0 <= first < history.edits.size, not has_counted(peer, history.edits[first].stamp.id())
-  require every at in 0..first { has_counted(peer, history.edits[at].stamp.id()) }
-
-  claim is_ready_for(peer, history.edits[first])
-}
-
-proof fn includes_means(progress: Progress, other: Progress) {
-  claim progress.includes(other) == every id: EditId {
-    if has_counted(other, id) { has_counted(progress, id) }
-  }
-
-  prove every author, count in other.counts {
-    if count > 0 { has_counted(other, EditId { author, index: count - 1 }) }
-  }
 }

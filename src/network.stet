@@ -1,6 +1,8 @@
 // A simulated network that loses, repeats, delays and reorders messages. Its seed decides which.
 import random
 
+part specs/network
+
 // Some messages have to get through, or waiting for laptops to agree would never end. To stop them
 // all, split the network.
 pub type LossPercent = Int where 0 <= it <= 99
@@ -95,10 +97,4 @@ fn Network.schedule<T: Copy + Owned>(edit self, packet: Packet<T>) {
 
   arrival = @now + 1 + @rng.between(0, @faults.delay)
   @in_flight.get_or_insert(arrival, []).push(packet)
-}
-
-pub spec fn Network.holds(self, packet: Packet<T>) -> Bool {
-  any _, packets in @in_flight {
-    any other in packets { identical(other, packet) }
-  }
 }

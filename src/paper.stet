@@ -1,5 +1,7 @@
 // A paper as one laptop sees it at one moment: its statements, and all of their proofs.
 
+part specs/paper
+
 // One version of a result's statement. The wording itself identifies the version, so coauthors who
 // type the same words agree, and going back to old words goes back to the old version.
 pub data Version { name: Text, wording: Text }
@@ -76,10 +78,4 @@ pub fn Paper.forms(self) -> List<Proof> {
 // A form is here once for each party that kept it.
 pub fn Paper.disputed_forms(self) -> List<Proof> {
   @disputes.flat_map(dispute => dispute.parties.flat_map(party => party.forms))
-}
-
-pub spec fn is_written(paper: Paper, form: Proof) -> Bool {
-  paper.proofs.has(form) or any dispute in paper.disputes {
-    any party in dispute.parties { party.forms.has(form) }
-  }
 }

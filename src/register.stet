@@ -3,6 +3,8 @@
 // kept.
 import ./progress { EditId, Stamp }
 
+part specs/register
+
 pub data Entry<T> { id: EditId, value: T }
 
 // The entries are in order of author, so that the order they came in leaves no trace. There's at
@@ -29,12 +31,4 @@ pub fn Register.write<T: Copy + Equal + Owned>(edit self, stamp: Stamp, value: T
   @entries.retain(entry => not stamp.seen.covers(entry.id))
   @entries.push(Entry { id: stamp.id(), value })
   @entries.sort_by(entry => entry.id.author[..])
-}
-
-pub spec fn has_seen(stamp: Stamp, id: EditId) -> Bool {
-  stamp.seen.counts.get(id.author) is some(count) and id.index < count
-}
-
-pub spec fn is_entry_of<T: Equal>(entry: Entry<T>, stamp: Stamp, value: T) -> Bool {
-  entry.id == stamp.id() and entry.value == value
 }

@@ -174,3 +174,18 @@ pub spec fn revises(made: Edit, id: ProofId) -> Bool {
 pub spec fn keeps_premises(made: Edit, form: Proof) -> Bool {
   made.change is :set_proof(_, forms) and any kept in forms { has_same_premises(kept, form) }
 }
+
+// Drafts of the same edits give the same paper, down to the order of its statements, proofs and
+// disputes.
+pub proof fn same_edits_same_paper(one: Draft, other: Draft) {
+  require is_among(one.applied, other.applied), is_among(other.applied, one.applied)
+
+  claim if one.paper() returns first and other.paper() returns second { identical(first, second) }
+
+  if one.paper() returns first and other.paper() returns second {
+    registers_agree(one, other)
+    statements_agree(one, other, first, second)
+    proofs_agree(one, other, first, second)
+    disputes_agree(one, other, first.disputes, second.disputes)
+  }
+}
