@@ -130,11 +130,7 @@ fn up_to_date(paper: Paper, form: Proof) -> Proof? {
   claim if result is some(twin) { is_up_to_date(paper, twin) and is_twin(twin, form) }
 
   var premises = List<Version>()
-  for at, premise in form.premises {
-    invariant premises.size == at
-
-    premises.push(try current_version(paper, premise.name))
-  }
+  for premise in form.premises { premises.push(try current_version(paper, premise.name)) }
 
   Proof { ..form, proves: try current_version(paper, form.proves.name), premises }
 }

@@ -60,9 +60,7 @@ fn targets_of(paper: Paper, proofs_of: Map<Text, List<Size>>, positions: [Size])
   claim are_targets(paper, proofs_of, positions, result)
 
   var targets = List<Size>()
-  for at, position in positions {
-    invariant are_targets(paper, proofs_of, positions[..at], targets)
-
+  for position in positions {
     spec earlier = targets
     for count, premise in paper.proofs[position].premises {
       invariant every node in 0..proofs_of.size {
