@@ -4,7 +4,7 @@
 1. A result has a checkmark only through a chain of current proofs that ends in assumptions and has no circle. Reading the list from the top, I never meet a result before what it uses.
 2. Changing a statement unsettles exactly the results left without another valid proof.
 3. A suspended proof is kept, and counts again as soon as its support is back. A disputed one is kept too, but first has to be settled by someone who has seen the edits in dispute.
-4. Every proof that doesn't count is listed, with the true reason. For a disputed one, that's what each party did.
+4. Every proof that doesn't count is listed, with the true reason. For a disputed one, that's what each coauthor in the dispute did.
 5. Laptops that have the same edits show the same paper, with the same disputes, whatever order those came in. Laptops that can reach each other end up with the same edits.
 6. Once my laptop has taken my edit, no crash or network fault loses it, and nobody overwrites it without having seen it.
 7. A proof that I retracted, or whose premises I changed, never counts in its old form on a laptop that has my edit, unless someone who had seen my edit put it back.
@@ -20,13 +20,13 @@
 - Statements can't be deleted or renamed.
 - A proof that uses nothing establishes its result.
 - A rechecked proof is for the new words only, so putting the old words back doesn't bring it back.
-- `assume` or `state` settles a disputed statement, and decides afresh whether it needs proof.
+- The `assume` or `state` that settles a disputed statement decides afresh whether it needs proof.
 - Two people who settle a disputed proof in different ways, apart, dispute it again.
-- A laptop saves its coauthors' edits every five ticks. Nothing is kept from one run to the next.
+- A laptop saves its coauthors' edits every five ticks.
 
 ### Reports
 - A proof listed as "also by" may use a result that comes later in the reading order.
-- A disputed proof is listed only under "Disputed proofs:", which comes between "Not established:" and "Circular arguments:". Each party's premises are in order of name.
+- A disputed proof is listed only under "Disputed proofs:", which comes between "Not established:" and "Circular arguments:". Each coauthor's premises are in order of name.
 - `show` ends with the results that had a checkmark when that laptop was last shown, and have none now.
 - A tab, another control character or a direction mark in a wording is printed as U+FFFD.
 - If `show` lists a proof twice under its result, `explain ... by` follows the form that's printed first.
