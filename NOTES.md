@@ -33,6 +33,8 @@
 - When `explain ... by` has to avoid a circle, the results before mine take turns in the order of `show`. Each gets the first of its lines there that uses only results which already have a place. Any that has no such line gets another turn, after the rest.
 
 ### Which mistake a line gets
+- A line has a break inside it if it has CR, U+000B, U+000C, U+0085, U+2028 or U+2029 with something other than white space both before and after it. The mistake is `a line break must be LF or CR LF`, and comes before any other on that line except invalid UTF-8.
+- The unusual spaces and invisible characters that a name can't have are U+00A0, U+00AD, U+1680, U+180E, U+2000 to U+200B, U+202F, U+205F to U+2064, U+3000 and U+FEFF. The mistake gives the first one in the name.
 - A name that's wrong in several ways gets the first of these: `a name is one word ...`, `a name can't have a control character or a direction mark`, and `a name can't have an unusual space or an invisible character ...`.
 - A side of a `split` that has only white space, U+200B to U+200D, U+2060 or U+FEFF is empty. It gets the mistake for a bad `split`, and not one about a name.
 - A recheck of a proof that was kept with different premises is refused for that reason, even if it also meets a disputed statement.

@@ -43,6 +43,7 @@ Not established:
 Circular arguments:
   1. zermelo by bob/extension uses zorn, which leads back to zermelo
      zorn by ann/recursion uses zermelo, which leads back to zorn
+
 ```
 
 `tmp/main run examples/circle.lemmas` tells a longer story, in which they mend the circle. `tmp/main improvise --seed 7 | tmp/main run` makes up a random one and runs it.
@@ -59,7 +60,7 @@ A proof is **valid** if it's current and all of its premises are established wit
 - Otherwise it's **circular** if current proofs lead from one of its premises back to its own result, and nothing along the way is established without that result.
 - Otherwise it's **waiting** for its premises that aren't established.
 
-Such a proof is **suspended**. It supports nothing, but it's kept, and counts again as soon as its support is back. Its result keeps its checkmark if it has another valid proof.
+Such a proof is **suspended**. It supports nothing, but it's kept, and counts again as soon as its support is back. Its result keeps its checkmark if it's assumed or has another valid proof.
 
 ### When coauthors disagree
 An edit has **seen** all the edits that its author's laptop had at the time, whether or not the author had read them. It replaces only what it has seen, so edits that were made apart can clash.
@@ -147,6 +148,7 @@ Proofs needing another look:
 These rechecks would establish it:
   ann: recheck basis by ann/extension
   ann: recheck zorn by ann/recursion
+
 ```
 
 **An established result** gets its own reading order. "Can't do without" names the other results whose rewording would take its checkmark, considering every proof and not only those printed. "Rewording it would unsettle" names those that would lose theirs. Rewording here means giving words that no proof was written for.
@@ -159,8 +161,8 @@ These rechecks would establish it:
 - **Laptops.** A script has at most 50, counting crashed ones, and `improvise --laptops` takes 1 to 50.
 - **The network.** It loses at most 99% of messages, and delays one by at most 100 ticks.
 - **Files.** An ordinary file that's named on the command line is read whole before it runs, so saving it after that doesn't change the run. Standard input and pipes run a line at a time, even with `run < FILE`.
-- **Line breaks.** A line ends at LF or CR LF. Any line, even a comment, is refused if it has CR, U+000B, U+000C, U+0085, U+2028 or U+2029 with something other than white space both before and after it, since an editor may show that as two lines. The mistake is `a line break must be LF or CR LF`, and comes before any other on that line except invalid UTF-8.
-- **Names.** The name of a laptop, a result or a label is one word, with no `/`, `|`, comma, leading `#` or final colon. It can't have a control character or a direction mark. Nor can it have an unusual space or an invisible character: U+00A0, U+00AD, U+1680, U+180E, U+2000 to U+200B, U+202F, U+205F to U+2064, U+3000 or U+FEFF. That mistake gives the first one in the name. Wordings and comments may have them.
+- **Line breaks.** A line ends at LF or CR LF. Any line, even a comment, is refused if it has another kind of break inside it, since an editor may show that as two lines.
+- **Names.** The name of a laptop, a result or a label is one word, with no `/`, `|`, comma, leading `#` or final colon. It can't have a control character, a direction mark, or one of the unusual spaces and invisible characters that NOTES.md lists. Wordings and comments may have them.
 - **Look-alikes.** Names and wordings are compared byte for byte. So `ax` with a Cyrillic `а`, or with a joiner (U+200C or U+200D), is another name, and `é` isn't `e` with a combining accent.
 - **Colons.** In `assume` and `state`, the name ends at the first colon that has a space after it, so `lem:zorn` can be a name. A missed space can go unnoticed: `ann: assume ax:f: X -> Y is onto` adds `ax:f` and doesn't reword `ax`, so what used `ax` keeps its checkmark. To reword it, write `ann: assume ax: f: X -> Y is onto`.
 
@@ -194,8 +196,8 @@ The rules are numbered as in NOTES.md.
 
 **Changing a statement (rules 2 and 3)**
 - An `assume` or a `state` leaves every proof and every other statement as it was. Yours takes effect on your laptop at once.
-- A result that had a chain without the changed statement keeps its checkmark. The statement itself has one exactly when it's now assumed or has a valid proof.
-- If it has no checkmark, or has words that no proof was written for, every other result that needed it loses its checkmark, and no other gains one.
+- A result that had a chain without the changed statement keeps its checkmark.
+- If that statement has no checkmark, or has words that no proof was written for, every other result that needed it loses its checkmark, and no other gains one.
 - If it gets back both its old words and its checkmark, and the rest of the paper is as it was, the same results are established as before.
 
 **Making and merging edits (rules 3 to 7)**
@@ -217,12 +219,12 @@ The rules are numbered as in NOTES.md.
 - A result is explained as established exactly when it has a checkmark. Its reading order ends in it, uses only current proofs, and has each result once, after all that it uses.
 - "Can't do without", "Rewording it would unsettle", the open results and "No proof yet" have exactly the results described above.
 - There's a plan whenever rechecks that the laptop would accept can establish the result. If they're made in turn, none is refused and the result gets its checkmark. With any left out, it doesn't. They're in order of result, author and label.
-- A named proof is followed exactly when one of its forms is valid. The reading order then ends by that proof, with the same guarantees and the same two lists. If it's the proof that plain `explain` gives, the reading order is the same too.
+- A named proof is followed exactly when one of its forms is valid. The reading order then ends by that proof, with the same guarantees and the same two lists. If it's the proof that plain `explain` gives, the reading order is the same too. The command's earlier checks, that the result and the proof exist, are only tested.
 - An explanation is worked out from the paper alone, so laptops that have the same edits give the same one.
 
 **Reading a line (rules 11 and 12)**
-- No name in a command has white space of any kind, or one of the invisible characters under "Limits".
-- A line of valid UTF-8 is refused for a line break exactly when "Limits" says so.
+- No name in a command has white space of any kind, or one of the invisible characters that NOTES.md lists.
+- A line of valid UTF-8 is refused for a line break exactly when NOTES.md says so.
 
 ### Where the proofs stop
 - Only working out the checkmarks, with the reading order of `show`, is proved to end. Nothing is proved not to panic.

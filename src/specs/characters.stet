@@ -1,7 +1,7 @@
 // What it takes for a line to mean what its reader sees.
 part of characters
 
-// The name has no white space of any kind, and none of the invisible characters in README.md.
+// The name has no white space of any kind, and none of the invisible characters in NOTES.md.
 pub spec fn is_visible(word: Str) -> Bool {
   every char in word.chars {
     not char.is_space() and Int(char) is not (0xad | 0x180e | 0x200b | 0x2060..=0x2064 | 0xfeff)
