@@ -1,7 +1,7 @@
 // The merged state of a paper: what each edit does to it, and which edit an author's request
 // becomes.
 import ./chains { differ_only_in, has_premise, is_up_to_date, reads_as }
-import ./paper { Dispute, Paper, Proof, ProofId, Rival, Party, Statement, Version, is_written }
+import ./paper { Dispute, Paper, Party, Proof, ProofId, Rival, Statement, Version, is_written }
 import ./progress { Stamp }
 import ./register { Entry, Register, has_seen, is_entry_of }
 

@@ -2,7 +2,7 @@
 // coauthor has done, with what their laptop had at the time, and has no version vectors or
 // registers.
 import ./draft { Declaration, Refusal, Request }
-import ./paper { Dispute, Paper, Proof, ProofId, Rival, Party, Statement, Version }
+import ./paper { Dispute, Paper, Party, Proof, ProofId, Rival, Statement, Version }
 
 type Subject = statement(Text) | argument(ProofId)
 

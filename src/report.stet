@@ -3,7 +3,7 @@ import ./chains { Step }
 import ./circles { Circularity }
 import ./explanation { Explanation, Question }
 import ./network { Tally }
-import ./paper { Dispute, Paper, Proof, ProofId, Party, Statement, Version }
+import ./paper { Dispute, Paper, Party, Proof, ProofId, Statement, Version }
 import ./review { Review, Verdict }
 
 // The parts of a paper that need attention: the results that aren't established, and the proofs

@@ -220,7 +220,7 @@ test "a disputed proof isn't listed as stale, or rechecked against a disputed st
   expect session.checkmarks("bob") == "ax lem thm"
 }
 
-test "an edit that had seen only one party's doesn't settle a dispute" {
+test "an edit that had seen only one of the parties' edits doesn't settle a dispute" {
   var session = with_two_proofs()
   _ = session.play("laptops cat; sync; split ann; ann: retract lem by p")
   _ = session.play("bob: recheck lem by ann/p; sync; cat: recheck lem by ann/p; heal; sync")
